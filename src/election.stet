@@ -1,0 +1,45 @@
+// An election, as its JSON file describes it.
+import json { Json }
+
+pub const max_code_size = 32
+
+// The name of a language, district, precinct, portion, contest or candidate. It has no spaces, so
+// it's always one word in a datagram.
+pub type Code = Text
+  where is_code(it), "must be 1 to 32 letters, digits, dots, dashes or underscores"
+
+pub fn is_code(text: Str) -> Bool {
+  1 <= text.size <= max_code_size
+    and text.bytes.all(byte => byte is 'A'..='Z' | 'a'..='z' | '0'..='9' | '.' | '-' | '_')
+}
+
+// The part of a precinct whose voters all get the same ballot.
+pub data Portion {
+  code: Code,
+  precinct: Code,
+  languages: List<Code>,  // those that its ballot is printed in
+  districts: List<Code>,  // every district that it lies in
+}
+
+pub data Contest {
+  code: Code,
+  districts: List<Code>,   // It's held in each of these, and they may overlap.
+  candidates: List<Code>,  // in the order that they were filed or drawn
+}
+
+pub data Election {
+  name: Text,
+  languages: List<Code>,
+  districts: List<Code>,
+  precincts: List<Code>,
+  portions: List<Portion>,
+  contests: List<Contest>,  // in the order that they're printed
+}
+
+pub Election is Json
+
+pub fn Portion.is_entitled_to(self, contest: Contest) -> Bool {
+  claim result == any district in contest.districts { @districts.has(district) }
+
+  contest.districts.any(district => @districts.has(district))
+}

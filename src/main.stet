@@ -1,0 +1,76 @@
+// A UDP server that tells checking stations what belongs on each ballot of an election.
+import cli
+import io
+import net
+import serving
+import settings
+import tasks
+import ./answers
+import ./election { Election }
+
+const max_udp_size = 65_535
+
+// Requests take turns on one core, so more tasks would only hold more memory.
+const max_requests_at_once = 64
+
+data Datagram { sender: net.Peer, bytes: List<u8> }
+
+fn next_datagram(socket: net.Socket) -> tasks.Next<Datagram> {
+  var bytes = List<u8>()
+  match Udp.receive(socket, edit bytes, max_udp_size) {
+    :ok(_, sender) => :ok(Datagram { sender, bytes })
+    :refused | :timed_out => :not_yet
+    :closed | :canceled | :malformed => :done
+  }
+}
+
+fn handle_datagram(socket: net.Socket, election: Election, datagram: Datagram) {
+  reply = answers.reply_to(election, datagram.bytes) else return
+
+  // A reply that can't be sent is like one that's lost on the way, and the station asks again.
+  _ = Udp.reply(socket, datagram.sender, reply)
+}
+
+// Returns true if it was canceled, and false if the socket failed.
+fn answer_requests(socket: net.Socket, election: Election) -> Bool {
+  tasks.workers<Datagram>(
+    max_tasks: max_requests_at_once,
+    limits: tasks.request_limits,
+    () => next_datagram(socket),
+    datagram => handle_datagram(socket, election, datagram),
+  )
+  tasks.is_canceled()
+}
+
+fn serve(address: net.Address, file: Path) -> u8 {
+  election = settings.json_file<Election>(file) catch e { return io.report(2, "ballots: {e}") }
+
+  _serving = serving.begin()
+  socket = net.listen_udp(address.host, address.port) catch e {
+    return io.report(1, "ballots: {e}")
+  }
+
+  port = LocalPort.of_socket(socket) else panic("a UDP socket that's open has a port")
+  Console.line("listening on {address.line_with_port(port)}")
+  was_told_to_stop =
+    tasks.cancel_when(() => answer_requests(socket, election), () => { _ = Signal.wait_for_term() })
+  if was_told_to_stop { 0 } else { io.report(1, "ballots: the socket failed") }
+}
+
+data Serve {
+  listen: net.Address,  // where stations send their requests
+  election: cli.File,   // the election, in JSON
+}
+
+// Tells checking stations what belongs on each ballot of an election.
+type Command =
+  | serve(Serve)  // answer stations over UDP
+
+Command is cli.Cli
+
+fn main() -> u8 {
+  command = cli.read<Command>("ballots") catch e { return cli.report(e) }
+  match command {
+    :serve(options) => serve(options.listen, options.election.path())
+  }
+}
