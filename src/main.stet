@@ -7,6 +7,7 @@ import settings
 import tasks
 import ./answers
 import ./election { Election }
+import ./validate
 
 const max_udp_size = 65_535
 
@@ -44,6 +45,7 @@ fn answer_requests(socket: net.Socket, election: Election) -> Bool {
 
 fn serve(address: net.Address, file: Path) -> u8 {
   election = settings.json_file<Election>(file) catch e { return io.report(2, "ballots: {e}") }
+  validate.check_election(election) catch e { return io.report(2, "ballots: {e}") }
 
   _serving = serving.begin()
   socket = net.listen_udp(address.host, address.port) catch e {

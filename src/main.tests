@@ -1,15 +1,16 @@
 // These tests run the real main on a simulated network and clock.
-import server/scenarios { checkpoint, send_sigterm, udp_connect_to, write_bytes }
+import server/scenarios {
+  checkpoint, run_command, send_sigterm, udp_connect_to, write_bytes, write_file,
+}
+import ./sample
 
 with scenarios
-
-const alder: [u8] = embed "../examples/alder.json"
 
 fn with_server(scene: fn()) {
   scenarios.run(
     main,
     settings: ["serve", "--listen", "127.0.0.1:8090", "--election", "alder.json"],
-    files: [("alder.json", alder)],
+    files: [("alder.json", sample.alder_json())],
     () => {
       udp_connect_to("station", 8090)
       scene()
@@ -51,4 +52,27 @@ test "SIGTERM stops the server at once" {
     send_sigterm()
     expect since.exit_codes() == [0] and checkpoint().at - since.at < 1000
   })
+}
+
+// Starts the server on the sample election with a piece of its text replaced.
+fn expect_refused(before: Str, after: Str, message: Str) {
+  scenarios.run(main, autostart: false, () => {
+    write_file("bad.json", sample.alder_json().replace(before, after))
+    outcome = run_command("serve --listen 127.0.0.1:8090 --election bad.json")
+    expect outcome.exit_code == 2 and outcome.stdout == ""
+    expect outcome.stderr.starts_with("ballots: {message}")
+  })
+}
+
+test "the server doesn't start on an election with a mistake" {
+  expect_refused(`"CHEN"`, `"ADAMS"`, `"contest SENATE lists candidate ADAMS twice"`)
+}
+
+test "the server doesn't start on a code that isn't one word" {
+  reason = "must be 1 to 32 letters, digits, dots, dashes or underscores"
+  expect_refused(`"CHEN"`, `"MARY CHEN"`, "\"bad.json\":20: candidates: {reason}")
+}
+
+test "the server doesn't start on a misspelled field" {
+  expect_refused(`"name"`, `"nmae"`, `"bad.json":2: nmae isn't allowed here. Did you mean name?`)
 }

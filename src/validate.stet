@@ -1,0 +1,61 @@
+// Finds the mistakes in an election's file. A misspelled district would otherwise leave a contest
+// off some ballots, and every proof that lacked it would pass.
+import ./election { Code, Contest, Election, Portion }
+
+pub data Mistake { message: Text }
+
+pub Mistake is Shown {
+  fn text(self) -> Text { @message }
+}
+
+// The codes of one kind that an election declares.
+type Declared { kind: Str, codes: Set<Code> }
+
+fn Declared.new(kind: Str, codes: [Code]) -> Declared fails Mistake {
+  check_distinct("the election", kind, codes)
+  Declared { kind, codes: Set.of(codes) }
+}
+
+fn Declared.check(self, owner: Str, used: [Code]) fails Mistake {
+  check_distinct(owner, @kind, used)
+  if used.first_where(code => not @codes.has(code)) is some(code) {
+    fail Mistake { message: "{owner} names {@kind} {code}, which isn't declared" }
+  }
+}
+
+fn check_distinct(owner: Str, kind: Str, codes: [Code]) fails Mistake {
+  claim succeeds == codes.all_distinct(code => code)
+
+  var seen = Set<Code>()
+  for code in codes {
+    if not seen.add(code) {
+      fail Mistake { message: "{owner} lists {kind} {code} twice" }
+    }
+  }
+}
+
+// Fails with the first mistake that it finds.
+pub fn check_election(election: Election) fails Mistake {
+  languages = Declared("language", election.languages)
+  districts = Declared("district", election.districts)
+  precincts = Declared("precinct", election.precincts)
+  check_distinct("the election", "portion", election.portions.map(portion => portion.code))
+  check_distinct("the election", "contest", election.contests.map(contest => contest.code))
+
+  for portion in election.portions {
+    owner = "portion {portion.code}"
+    precincts.check(owner, [portion.precinct])
+    languages.check(owner, portion.languages)
+    districts.check(owner, portion.districts)
+    if portion.languages.is_empty() { fail Mistake { message: "{owner} has no language" } }
+  }
+
+  for contest in election.contests {
+    owner = "contest {contest.code}"
+    districts.check(owner, contest.districts)
+    check_distinct(owner, "candidate", contest.candidates)
+    if not election.portions.any(portion => portion.is_entitled_to(contest)) {
+      fail Mistake { message: "{owner} is on nobody's ballot" }
+    }
+  }
+}

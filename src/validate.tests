@@ -1,0 +1,42 @@
+import ./sample
+
+// Makes a change to the sample election, and returns what's then wrong with it.
+fn mistake_after(change: fn(edit Election)) -> Text {
+  var election = sample.alder()
+  change(edit election)
+  check_election(election) catch mistake { return mistake.message }
+  "nothing"
+}
+
+expect mistake_after(_ => {}) == "nothing"
+
+test "a code can't be used twice" {
+  expect mistake_after(e => e.languages.push("en")) == "the election lists language en twice"
+  expect mistake_after(e => e.districts.push("CITY")) == "the election lists district CITY twice"
+  expect mistake_after(e => e.precincts.push("101")) == "the election lists precinct 101 twice"
+  expect mistake_after(e => e.portions[1].code = "101-A")
+    == "the election lists portion 101-A twice"
+  expect mistake_after(e => e.contests[1].code = "SENATE")
+    == "the election lists contest SENATE twice"
+  expect mistake_after(e => e.contests[0].candidates.push("ADAMS"))
+    == "contest SENATE lists candidate ADAMS twice"
+  expect mistake_after(e => e.portions[0].languages.push("en"))
+    == "portion 101-A lists language en twice"
+}
+
+test "a misspelled code is refused" {
+  expect mistake_after(e => e.portions[0].precinct = "1O1")
+    == "portion 101-A names precinct 1O1, which isn't declared"
+  expect mistake_after(e => e.portions[0].languages.push("EN"))
+    == "portion 101-A names language EN, which isn't declared"
+  expect mistake_after(e => e.portions[0].districts.push("CTY"))
+    == "portion 101-A names district CTY, which isn't declared"
+  expect mistake_after(e => e.contests[1].districts.push("CTY"))
+    == "contest MAYOR names district CTY, which isn't declared"
+}
+
+test "every portion and every contest has to be printed somewhere" {
+  expect mistake_after(e => e.portions[0].languages.clear()) == "portion 101-A has no language"
+  expect mistake_after(e => e.contests[1].districts.clear())
+    == "contest MAYOR is on nobody's ballot"
+}
