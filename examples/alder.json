@@ -1,26 +1,31 @@
 {
   "name": "Alder County General Election",
   "languages": ["en", "es"],
+  "electorates": ["resident", "federal-only"],
   "districts": ["COUNTY", "CITY", "SCHOOL", "EAST", "WEST"],
   "precincts": ["101", "102", "103", "104"],
   "portions": [
-    {"code": "101-A", "precinct": "101", "languages": ["en", "es"],
+    {"code": "101-A", "precinct": "101", "electorate": "resident", "languages": ["en", "es"],
      "districts": ["COUNTY", "EAST", "CITY", "SCHOOL"]},
-    {"code": "101-B", "precinct": "101", "languages": ["en", "es"],
+    {"code": "101-B", "precinct": "101", "electorate": "resident", "languages": ["en", "es"],
      "districts": ["COUNTY", "EAST", "SCHOOL"]},
-    {"code": "102-A", "precinct": "102", "languages": ["en"],
+    {"code": "102-A", "precinct": "102", "electorate": "resident", "languages": ["en"],
      "districts": ["COUNTY", "EAST", "CITY"]},
-    {"code": "103-A", "precinct": "103", "languages": ["en", "es"],
+    {"code": "103-A", "precinct": "103", "electorate": "resident", "languages": ["en", "es"],
      "districts": ["COUNTY", "WEST"]},
-    {"code": "104-A", "precinct": "104", "languages": ["en"],
+    {"code": "103-F", "precinct": "103", "electorate": "federal-only", "languages": ["en"],
+     "districts": ["COUNTY", "WEST"]},
+    {"code": "104-A", "precinct": "104", "electorate": "resident", "languages": ["en"],
      "districts": ["COUNTY", "EAST", "CITY", "SCHOOL"]}
   ],
   "contests": [
-    {"code": "SENATE", "districts": ["COUNTY"],
+    {"code": "SENATE", "districts": ["COUNTY"], "open_to": ["resident", "federal-only"],
      "candidates": ["ADAMS", "BAKER", "CHEN"]},
-    {"code": "MAYOR", "districts": ["CITY"],
+    {"code": "MAYOR", "districts": ["CITY"], "open_to": ["resident"],
      "candidates": ["DIAZ", "EVANS"]},
-    {"code": "LIBRARY-BOND", "districts": ["CITY", "SCHOOL"],
+    {"code": "LIBRARY-BOND", "districts": ["CITY", "SCHOOL"], "open_to": ["resident"],
+     "candidates": ["YES", "NO"]},
+    {"code": "ROAD-LEVY", "districts": ["COUNTY"], "except": ["CITY"], "open_to": ["resident"],
      "candidates": ["YES", "NO"]}
   ]
 }

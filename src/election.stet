@@ -3,8 +3,8 @@ import json { Json }
 
 pub const max_code_size = 32
 
-// The name of a language, district, precinct, portion, contest or candidate. It has no spaces, so
-// it's always one word in a datagram.
+// The name of a language, a district, a contest or anything else in an election. It has no spaces,
+// so it's always one word in a datagram.
 pub type Code = Text
   where is_code(it), "must be 1 to 32 letters, digits, dots, dashes or underscores"
 
@@ -17,19 +17,23 @@ pub fn is_code(text: Str) -> Bool {
 pub data Portion {
   code: Code,
   precinct: Code,
+  electorate: Code,       // the kind of voter, such as a resident or one party's member
   languages: List<Code>,  // those that its ballot is printed in
   districts: List<Code>,  // every district that it lies in
 }
 
 pub data Contest {
   code: Code,
-  districts: List<Code>,   // It's held in each of these, and they may overlap.
-  candidates: List<Code>,  // in the order that they were filed or drawn
+  districts: List<Code>,    // It's held in each of these, and they may overlap.
+  except: List<Code> = [],  // Nobody in any of these votes in it.
+  open_to: List<Code>,      // the electorates that vote in it
+  candidates: List<Code>,   // in the order that they were filed or drawn
 }
 
 pub data Election {
   name: Text,
   languages: List<Code>,
+  electorates: List<Code>,
   districts: List<Code>,
   precincts: List<Code>,
   portions: List<Portion>,
@@ -39,7 +43,16 @@ pub data Election {
 pub Election is Json
 
 pub fn Portion.is_entitled_to(self, contest: Contest) -> Bool {
-  claim result == any district in contest.districts { @districts.has(district) }
+  claim result
+    == (contest.open_to.has(@electorate)
+      and (any district in @districts { contest.districts.has(district) })
+      and (every district in @districts { not contest.except.has(district) }))
 
-  contest.districts.any(district => @districts.has(district))
+  contest.open_to.has(@electorate)
+    and @is_in_any(contest.districts)
+    and not @is_in_any(contest.except)
+}
+
+fn Portion.is_in_any(self, districts: [Code]) -> Bool {
+  districts.any(district => @districts.has(district))
 }

@@ -25,7 +25,7 @@ test "a ballot has the contests of its districts, once each even where they over
   with_server(() => {
     expect send("BALLOT 1 101-A en")
       == "REPORT 1\nSENATE ADAMS BAKER CHEN\nMAYOR DIAZ EVANS\nLIBRARY-BOND YES NO\n"
-    expect send("BALLOT 2 103-A es\n") == "REPORT 2\nSENATE ADAMS BAKER CHEN\n"
+    expect send("BALLOT 2 103-A es\n") == "REPORT 2\nSENATE ADAMS BAKER CHEN\nROAD-LEVY YES NO\n"
   })
 }
 
@@ -70,7 +70,7 @@ test "the server doesn't start on an election with a mistake" {
 
 test "the server doesn't start on a code that isn't one word" {
   reason = "must be 1 to 32 letters, digits, dots, dashes or underscores"
-  expect_refused(`"CHEN"`, `"MARY CHEN"`, "\"bad.json\":20: candidates: {reason}")
+  expect_refused(`"es"`, `"es MX"`, "\"bad.json\":3: languages: {reason}")
 }
 
 test "the server doesn't start on a misspelled field" {

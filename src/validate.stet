@@ -37,6 +37,7 @@ fn check_distinct(owner: Str, kind: Str, codes: [Code]) fails Mistake {
 // Fails with the first mistake that it finds.
 pub fn check_election(election: Election) fails Mistake {
   languages = Declared("language", election.languages)
+  electorates = Declared("electorate", election.electorates)
   districts = Declared("district", election.districts)
   precincts = Declared("precinct", election.precincts)
   check_distinct("the election", "portion", election.portions.map(portion => portion.code))
@@ -45,6 +46,7 @@ pub fn check_election(election: Election) fails Mistake {
   for portion in election.portions {
     owner = "portion {portion.code}"
     precincts.check(owner, [portion.precinct])
+    electorates.check(owner, [portion.electorate])
     languages.check(owner, portion.languages)
     districts.check(owner, portion.districts)
     if portion.languages.is_empty() { fail Mistake { message: "{owner} has no language" } }
@@ -53,6 +55,8 @@ pub fn check_election(election: Election) fails Mistake {
   for contest in election.contests {
     owner = "contest {contest.code}"
     districts.check(owner, contest.districts)
+    districts.check(owner, contest.except)
+    electorates.check(owner, contest.open_to)
     check_distinct(owner, "candidate", contest.candidates)
     if not election.portions.any(portion => portion.is_entitled_to(contest)) {
       fail Mistake { message: "{owner} is on nobody's ballot" }

@@ -33,6 +33,12 @@ test "a misspelled code is refused" {
     == "portion 101-A names district CTY, which isn't declared"
   expect mistake_after(e => e.contests[1].districts.push("CTY"))
     == "contest MAYOR names district CTY, which isn't declared"
+  expect mistake_after(e => e.contests[1].except.push("CTY"))
+    == "contest MAYOR names district CTY, which isn't declared"
+  expect mistake_after(e => e.portions[0].electorate = "residents")
+    == "portion 101-A names electorate residents, which isn't declared"
+  expect mistake_after(e => e.contests[1].open_to.push("federal"))
+    == "contest MAYOR names electorate federal, which isn't declared"
 }
 
 test "every portion and every contest has to be printed somewhere" {
