@@ -5,9 +5,8 @@ import net
 import serving
 import settings
 import tasks
-import ./answers
+import ./service { Service }
 import ./election { Election }
-import ./validate
 
 const max_udp_size = 65_535
 
@@ -25,27 +24,27 @@ fn next_datagram(socket: net.Socket) -> tasks.Next<Datagram> {
   }
 }
 
-fn handle_datagram(socket: net.Socket, election: Election, datagram: Datagram) {
-  reply = answers.reply_to(election, datagram.bytes) else return
+fn handle_datagram(socket: net.Socket, service: Service, datagram: Datagram) {
+  reply = service.reply_to(datagram.bytes) else return
 
   // A reply that can't be sent is like one that's lost on the way, and the station asks again.
   _ = Udp.reply(socket, datagram.sender, reply)
 }
 
 // Returns true if it was canceled, and false if the socket failed.
-fn answer_requests(socket: net.Socket, election: Election) -> Bool {
+fn answer_requests(socket: net.Socket, service: Service) -> Bool {
   tasks.workers<Datagram>(
     max_tasks: max_requests_at_once,
     limits: tasks.request_limits,
     () => next_datagram(socket),
-    datagram => handle_datagram(socket, election, datagram),
+    datagram => handle_datagram(socket, service, datagram),
   )
   tasks.is_canceled()
 }
 
 fn serve(address: net.Address, file: Path) -> u8 {
   election = settings.json_file<Election>(file) catch e { return io.report(2, "ballots: {e}") }
-  validate.check_election(election) catch e { return io.report(2, "ballots: {e}") }
+  service = Service(election) catch e { return io.report(2, "ballots: {e}") }
 
   _serving = serving.begin()
   socket = net.listen_udp(address.host, address.port) catch e {
@@ -55,7 +54,7 @@ fn serve(address: net.Address, file: Path) -> u8 {
   port = LocalPort.of_socket(socket) else panic("a UDP socket that's open has a port")
   Console.line("listening on {address.line_with_port(port)}")
   was_told_to_stop =
-    tasks.cancel_when(() => answer_requests(socket, election), () => { _ = Signal.wait_for_term() })
+    tasks.cancel_when(() => answer_requests(socket, service), () => { _ = Signal.wait_for_term() })
   if was_told_to_stop { 0 } else { io.report(1, "ballots: the socket failed") }
 }
 

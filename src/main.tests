@@ -19,30 +19,57 @@ fn with_server(scene: fn()) {
 }
 
 // Returns the reply, which is empty if none comes.
-fn send(datagram: [u8]) -> Text { write_bytes("station", datagram, 1s).bytes().utf8_lossy() }
+fn send_unpadded(datagram: [u8]) -> Text {
+  reply = write_bytes("station", datagram, 1s).bytes()
+  expect reply.size <= datagram.size
+  reply.utf8_lossy()
+}
+
+fn send(request: Str, size: Size = 1200) -> Text { send_unpadded(request.pad_end(size)) }
+
+// Returns a report that fits on one page, without its header.
+fn report(request: Str) -> Text {
+  (header, rest) = send(request).cut('\n')
+  body = rest else panic("there's no header")
+  expect header.starts_with("REPORT ") and header.ends_with(" 0 {body.size}")
+  body
+}
 
 test "a ballot has the contests of its districts, once each even where they overlap" {
   with_server(() => {
-    expect send("BALLOT 1 101-A en")
-      == "REPORT 1\nSENATE ADAMS BAKER CHEN\nMAYOR DIAZ EVANS\nLIBRARY-BOND YES NO\n"
-    expect send("BALLOT 2 103-A es\n") == "REPORT 2\nSENATE ADAMS BAKER CHEN\nROAD-LEVY YES NO\n"
+    expect report("BALLOT 1 0 101-A en")
+      == "SENATE ADAMS BAKER CHEN\nMAYOR DIAZ EVANS\nLIBRARY-BOND YES NO\n"
+    expect report("BALLOT 2 0 103-A es\n") == "SENATE ADAMS BAKER CHEN\nROAD-LEVY YES NO\n"
   })
 }
 
 test "a request that can't be answered is told why" {
   with_server(() => {
-    expect send("BALLOT 1 999-A en") == "ERROR 1 unknown_portion\n"
-    expect send("BALLOT 2 102-A es") == "ERROR 2 language_not_printed\n"
-    expect send("BALLOT 3 101-A") == "ERROR 3 bad_request\n"
-    expect send("BALLOT 4 101-A en\nSENATE") == "ERROR 4 bad_request\n"
-    expect send("BALLOT ? 101-A en") == "ERROR - bad_request\n"
+    expect send("BALLOT 1 0 999-A en") == "ERROR 1 unknown_portion\n"
+    expect send("BALLOT 2 0 102-A es") == "ERROR 2 language_not_printed\n"
+    expect send("BALLOT 3 0 101-A") == "ERROR 3 bad_request\n"
+    expect send("BALLOT 4 0 101-A en\nSENATE") == "ERROR 4 bad_request\n"
+    expect send("BALLOT ? 0 101-A en") == "ERROR - bad_request\n"
+    expect send("BALLOT 5 -1 101-A en") == "ERROR 5 bad_request\n"
+    expect send("BALLOT 6 99999999999999999999 101-A en") == "ERROR 6 bad_request\n"
+    expect send("BALLOT 7 1000 101-A en") == "ERROR 7 bad_offset\n"
+  })
+}
+
+test "a short request is asked for padding, if even that fits" {
+  with_server(() => {
+    expect send("BALLOT 1 0 101-A en", size: 255) == "PAD 256\n"
+    expect send("BALLOT 1 0 101-A en", size: 256).starts_with("REPORT 1 ")
+    expect send_unpadded("BALLOT 1") == "PAD 256\n"
+    expect send_unpadded("BALLOT ") == ""
   })
 }
 
 test "a datagram that isn't a request gets no reply" {
   with_server(() => {
-    expect send(each("ERROR 1 bad_request\n", "REPORT 1\n", "GET / HTTP/1.1\r\n", "\0")) == ""
-    expect send("BALLOT 1 103-A en").starts_with("REPORT 1")
+    expect send(each("ERROR 1 bad_request\n", "PAD 256\n", "REPORT 1", "GET / HTTP/1.1", "\0"))
+      == ""
+    expect send("BALLOT 1 0 103-A en").starts_with("REPORT 1")
   })
 }
 

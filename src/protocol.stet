@@ -2,11 +2,22 @@
 import ./ballot { Race }
 import ./election { Code }
 
+// A sender's address can be forged, so a reply is never longer than its request, which a station
+// pads with spaces. This much leaves room for any refusal, or for a header and part of a report.
+pub const min_request_size = 256
+
+pub const ask_for_padding: Str = "PAD {min_request_size}\n"
+
+// Identifies the election's data, so that a station can't join pages from before and after a
+// change.
+pub type Edition = Text where it.size == 16
+
 pub type Question = ballot(portion: Code, language: Code)
 
-pub data Request { id: Code, question: Question }
+// `offset` is how many bytes of the report the station already has.
+pub data Request { id: Code, offset: Size, question: Question }
 
-pub type Refusal = bad_request | unknown_portion | language_not_printed
+pub type Refusal = bad_request | unknown_portion | language_not_printed | bad_offset
 
 // Nothing else gets a reply. Two servers that answered each other's errors would never stop.
 pub fn is_request(datagram: [u8]) -> Bool { datagram.starts_with("BALLOT ") }
@@ -22,15 +33,18 @@ pub fn request_id(datagram: [u8]) -> Code? {
 pub fn parse_request(datagram: [u8]) -> Request fails Refusal {
   (first_line, body) = datagram.cut('\n')
   words = parse_codes(first_line) else fail :bad_request
+  [verb, id, digits, ..] = words[..] else fail :bad_request
+  offset = parse_offset(digits) else fail :bad_request
   has_body = body is some(text) and not text.trim().is_empty()
-  match words {
-    ["BALLOT", id, portion, language] if not has_body => Request {
-      id,
-      question: :ballot(portion, language),
-    }
+  question: Question = match words[3..] {
+    [portion, language] if verb == "BALLOT" and not has_body => :ballot(portion, language)
     else => fail :bad_request
   }
+
+  Request { id, offset, question }
 }
+
+fn parse_offset(digits: Str) -> Size? { Size.of(try digits.parse_digits(10)) }
 
 fn parse_codes(line: [u8]) -> List<Code>? {
   var codes = List<Code>()
@@ -50,8 +64,21 @@ pub fn format_races(races: [Race]) -> Text {
   text
 }
 
-pub fn format_report(id: Code, report: Str) -> List<u8> { concat(["REPORT {id}\n", report]) }
+// Writes a header, and as much of the report from the request's offset on as fits in `room` bytes.
+pub fn format_page(request: Request, edition: Edition, report: [u8], room: Size) -> List<u8>
+    fails Refusal {
+  require room >= min_request_size
+  claim fails == (request.offset > report.size)
+  claim if succeeds { result.size <= room }
+
+  if request.offset > report.size { fail :bad_offset }
+  var page = "REPORT {request.id} {edition} {request.offset} {report.size}\n".into_bytes()
+  page.extend(report[request.offset..].first_items(room - page.size))
+  page
+}
 
 pub fn format_refusal(id: Code?, refusal: Refusal) -> List<u8> {
+  claim result.size <= min_request_size
+
   "ERROR {id else "-"} {refusal.name}\n".into_bytes()
 }

@@ -1,0 +1,35 @@
+import ./sample
+
+fn Service.send(self, request: Str, size: Size = 1200) -> Text {
+  (@reply_to(request.pad_end(size)) else panic("there's no reply")).utf8_lossy()
+}
+
+// The sample, with so many candidates for the Senate that a ballot takes several pages.
+fn crowded_alder() -> Election {
+  var election = sample.alder()
+  for number in 0..200 { election.contests[0].candidates.push("HOPEFUL-{number}") }
+  election
+}
+
+test "pages of any size join up to the whole report" {
+  service = Service(crowded_alder())
+  whole = service.report(:ballot("101-A", "en"))
+  size = each(256, 257, 1200, 65_507)
+  id = "i".repeat(32)
+
+  var joined = ""
+  while joined.size < whole.size {
+    page = service.send("BALLOT {id} {joined.size} 101-A en", size)
+    header = "REPORT {id} {service.edition} {joined.size} {whole.size}\n"
+    joined.add(page.strip_prefix(header) else panic("the header is wrong"))
+    expect page.size == size or joined.size == whole.size
+  }
+
+  expect joined == whole
+  expect service.send("BALLOT 1 {whole.size + 1} 101-A en") == "ERROR 1 bad_offset\n"
+}
+
+test "the edition changes when the election does, and only then" {
+  expect Service(sample.alder()).edition == Service(sample.alder()).edition
+  expect Service(sample.alder()).edition != Service(crowded_alder()).edition
+}
