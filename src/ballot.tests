@@ -3,7 +3,8 @@ import ./sample
 fn contests_on(code: Str) -> List<Code> {
   alder = sample.alder()
   portion = alder.portions.first_where(each => each.code == code) else panic("no such portion")
-  races_for(portion, alder.contests).map(race => race.contest)
+  races_for(portion, alder.contests.map(contest => rotation.plan(alder, contest)))
+    .map(race => race.contest)
 }
 
 // 101-A is in both of the bond's districts, 101-B and 102-A are in one each, and 103-A in neither.

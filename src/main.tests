@@ -39,7 +39,7 @@ test "a ballot has the contests of its districts, once each even where they over
   with_server(() => {
     expect report("BALLOT 1 0 101-A en")
       == "SENATE ADAMS BAKER CHEN\nMAYOR DIAZ EVANS\nLIBRARY-BOND YES NO\n"
-    expect report("BALLOT 2 0 103-A es\n") == "SENATE ADAMS BAKER CHEN\nROAD-LEVY YES NO\n"
+    expect report("BALLOT 2 0 103-A es\n") == "SENATE CHEN ADAMS BAKER\nROAD-LEVY YES NO\n"
   })
 }
 

@@ -5,14 +5,16 @@ import sha256
 import ./ballot
 import ./election { Election }
 import ./protocol { Edition, Question, Refusal, ask_for_padding, min_request_size }
+import ./rotation { PlannedContest }
 import ./validate
 
-pub type Service { election: Election, edition: Edition }
+pub type Service { election: Election, contests: List<PlannedContest>, edition: Edition }
 
 pub fn Service.new(take election: Election) -> Service fails validate.Mistake {
   validate.check_election(election)
   edition = codec.hex(sha256.sha256(json.encode(election))[..8])
-  Service { election, edition }
+  contests = election.contests.map(contest => rotation.plan(election, contest))
+  Service { election, contests, edition }
 }
 
 pub fn Service.reply_to(self, datagram: [u8]) -> List<u8>? {
@@ -42,7 +44,7 @@ fn Service.report(self, question: Question) -> Text fails Refusal {
     :ballot(code, language) => {
       portion = @election.portions.first_where(each => each.code == code) else fail :unknown_portion
       if not portion.languages.has(language) { fail :language_not_printed }
-      protocol.format_races(ballot.races_for(portion, @election.contests))
+      protocol.format_races(ballot.races_for(portion, @contests))
     }
   }
 }

@@ -61,5 +61,23 @@ pub fn check_election(election: Election) fails Mistake {
     if not election.portions.any(portion => portion.is_entitled_to(contest)) {
       fail Mistake { message: "{owner} is on nobody's ballot" }
     }
+
+    if election.scheme_for(contest) is :by_district(listed) {
+      districts.check("the rotation of {owner}", listed)
+      check_one_district_each(election.portions, contest, Set.of(listed))
+    }
+  }
+}
+
+// A portion in two of the districts that a contest rotates by would have two orders.
+fn check_one_district_each(portions: [Portion], contest: Contest, listed: Set<Code>) fails Mistake {
+  for portion in portions {
+    if not portion.is_entitled_to(contest) { continue }
+    count = portion.districts.count(district => listed.has(district))
+    if count != 1 {
+      fail Mistake {
+        message: "portion {portion.code} is in {count} of the districts that {contest.code} rotates by",
+      }
+    }
   }
 }

@@ -46,3 +46,14 @@ test "every portion and every contest has to be printed somewhere" {
   expect mistake_after(e => e.contests[1].districts.clear())
     == "contest MAYOR is on nobody's ballot"
 }
+
+test "each portion has to be in just one of the districts that its contests rotate by" {
+  expect mistake_after(e => e.rotation = :by_district(["EAST", "WEST"])) == "nothing"
+  expect mistake_after(e => e.contests[1].rotation = :by_district(["EAST"])) == "nothing"
+  expect mistake_after(e => e.rotation = :by_district(["EAST"]))
+    == "portion 103-A is in 0 of the districts that SENATE rotates by"
+  expect mistake_after(e => e.rotation = :by_district(["EAST", "WEST", "CITY"]))
+    == "portion 101-A is in 2 of the districts that SENATE rotates by"
+  expect mistake_after(e => e.rotation = :by_district(["EAST", "WSET"]))
+    == "the rotation of contest SENATE names district WSET, which isn't declared"
+}
