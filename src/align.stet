@@ -1,0 +1,151 @@
+// Lines up the codes on a proof with those that were expected. It serves for both a ballot's
+// contests and a contest's candidates. Positions count from 0.
+import ./election { Code }
+
+pub type Difference =
+  | missing(code: Code, expected_at: Size)
+  | extra(code: Code, found_at: Size)  // It doesn't belong, or it's a second copy.
+  | misplaced(code: Code, expected_at: Size, found_at: Size)
+
+pub data Alignment {
+  differences: List<Difference>,
+  partners: List<Size?>,  // where each expected code was found
+}
+
+// Calls as few codes misplaced as it can, so one that's missing doesn't put the rest out of place.
+// The expected codes are all different.
+pub fn align(expected: [Code], found: [Code]) -> Alignment {
+  claim result.differences.is_empty() == (expected == found)
+  claim result.partners.size == expected.size
+  claim if expected == found {
+    every at in 0..expected.size { result.partners[at] == at }
+  }
+
+  // A code is called missing just when it's nowhere on the proof, and no intruder goes unreported.
+  claim every at, code in expected {
+    result.differences.has(:missing(code, at)) == not found.has(code)
+  }
+
+  claim every at, code in found {
+    expected.has(code) or result.differences.has(:extra(code, at))
+  }
+
+  if expected == found {
+    return Alignment { differences: [], partners: List.filled_by(expected.size, at => some(at)) }
+  }
+
+  anchors = find_anchors(expected, found)
+  found_positions = first_positions(found)
+  var differences = List<Difference>(), partners = List<Size?>()
+  var is_paired = List.filled(found.size, false), next = 0
+  for expected_at, code in expected {
+    invariant partners.size == expected_at
+    invariant 0 <= next <= found.size
+    invariant every at in 0..expected.size {
+      differences.has(:missing(expected[at], at))
+        == (at < expected_at and not found.has(expected[at]))
+    }
+
+    invariant every at in 0..found.size { not is_paired[at] or expected.has(found[at]) }
+    invariant if differences.is_empty() {
+      (every at in next..found.size { not is_paired[at] })
+        and (found[..next] == expected[..expected_at] or any at in 0..next { not is_paired[at] })
+    }
+
+    // The anchors only advise. Checking them here keeps the search out of what has to be trusted.
+    if anchors[expected_at] is some(found_at) and found_at >= next and found[found_at] == code {
+      is_paired[found_at] = true
+      partners.push(found_at)
+      next = found_at + 1
+    } else if found_positions.get(code) is some(found_at) {
+      is_paired[found_at] = true
+      partners.push(found_at)
+      differences.push(:misplaced(code, expected_at, found_at))
+    } else {
+      partners.push(none)
+      differences.push(:missing(code, expected_at))
+    }
+  }
+
+  spec are_all_anchored = differences.is_empty()
+  for found_at, code in found {
+    invariant if differences.is_empty() {
+      are_all_anchored and every at in 0..found_at { is_paired[at] }
+    }
+
+    invariant every at in 0..expected.size {
+      differences.has(:missing(expected[at], at)) == not found.has(expected[at])
+    }
+
+    invariant every at in 0..found_at { is_paired[at] or differences.has(:extra(found[at], at)) }
+
+    if not is_paired[found_at] { differences.push(:extra(code, found_at)) }
+  }
+
+  Alignment { differences, partners }
+}
+
+fn first_positions(codes: [Code]) -> Map<Code, Size> {
+  claim every code in codes { result.has(code) }
+  claim every code, at in result { at < codes.size and codes[at] == code }
+
+  var positions = Map<Code, Size>()
+  for at, code in codes {
+    if not positions.has(code) { positions[code] = at }
+  }
+
+  positions
+}
+
+// Some of the found codes, which are in the expected order among themselves. `unmoved` counts those
+// at exactly their expected position, and `last` is where the last one was found.
+data Chain { length: Int = 0, unmoved: Int = 0, last: Size? = none }
+
+// If A B C is printed as C B A, the tie goes to B, and it's A and C that are misplaced.
+fn Chain.beats(self, other: Chain) -> Bool { (@length, @unmoved) > (other.length, other.unmoved) }
+
+// The best chain that ends before each expected position. It's a Fenwick tree, so that a datagram
+// full of codes takes only n log n steps.
+type BestChains { nodes: List<Chain> }
+
+fn BestChains.before(self, position: Size) -> Chain {
+  var best = Chain {}, node = position
+  while node > 0 {
+    if @nodes[node - 1].beats(best) { best = @nodes[node - 1] }
+    node &= node - 1
+  }
+
+  best
+}
+
+fn BestChains.offer(edit self, position: Size, chain: Chain) {
+  var node = position
+  while node < @nodes.size {
+    if chain.beats(@nodes[node]) { @nodes[node] = chain }
+    node |= node + 1
+  }
+}
+
+// Finds the best chain. Returns where it has each expected code, or none for one that it leaves
+// out.
+fn find_anchors(expected: [Code], found: [Code]) -> List<Size?> {
+  expected_positions = first_positions(expected)
+  var chains = BestChains { nodes: List.filled(expected.size, Chain {}) }
+  var previous: List<Size?> = List.filled(found.size, none)
+  for found_at, code in found {
+    expected_at = expected_positions.get(code) else continue
+    start = chains.before(expected_at)
+    previous[found_at] = start.last
+    unmoved = start.unmoved + Int(found_at == expected_at)
+    chains.offer(expected_at, Chain { length: start.length + 1, unmoved, last: found_at })
+  }
+
+  var anchors: List<Size?> = List.filled(expected.size, none)
+  var link = chains.before(expected.size).last
+  while link is some(found_at) {
+    anchors[expected_positions[found[found_at]]] = found_at
+    link = previous[found_at]
+  }
+
+  anchors
+}
