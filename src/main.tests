@@ -43,6 +43,43 @@ test "a ballot has the contests of its districts, once each even where they over
   })
 }
 
+test "the expected ballot passes as a proof" {
+  with_server(() => {
+    portion = each("101-A", "101-B", "102-A", "103-A", "103-F", "104-A")
+    proof = report("BALLOT 1 0 {portion} en")
+    expect report("CHECK 2 0 {portion} en\n{proof}") == "matches\n"
+  })
+}
+
+test "a wrong proof is told what's missing, extra and misplaced" {
+  with_server(() => {
+    proof = "LIBRARY-BOND YES\nSENATE BAKER CHEN ADAMS\nMAYOR DIAZ EVANS CHEN\nROAD-LEVY YES NO"
+    expect report("CHECK 1 0 101-A en\n{proof}") == """
+      differs
+      misplaced contest LIBRARY-BOND expected 3 found 1
+      extra contest ROAD-LEVY found 4
+      misplaced candidate SENATE ADAMS expected 1 found 3
+      extra candidate MAYOR CHEN found 3
+      missing candidate LIBRARY-BOND NO expected 2
+
+      """
+  })
+}
+
+test "a blank proof lacks every contest" {
+  with_server(() => {
+    expect report("CHECK 1 0 103-A es")
+      == "differs\nmissing contest SENATE expected 1\nmissing contest ROAD-LEVY expected 2\n"
+  })
+}
+
+test "a contest that's printed twice is extra once" {
+  with_server(() => {
+    expect report("CHECK 1 0 103-F en\nSENATE CHEN ADAMS BAKER\nSENATE CHEN ADAMS BAKER")
+      == "differs\nextra contest SENATE found 2\n"
+  })
+}
+
 test "a request that can't be answered is told why" {
   with_server(() => {
     expect send("BALLOT 1 0 999-A en") == "ERROR 1 unknown_portion\n"
@@ -53,6 +90,8 @@ test "a request that can't be answered is told why" {
     expect send("BALLOT 5 -1 101-A en") == "ERROR 5 bad_request\n"
     expect send("BALLOT 6 99999999999999999999 101-A en") == "ERROR 6 bad_request\n"
     expect send("BALLOT 7 1000 101-A en") == "ERROR 7 bad_offset\n"
+    expect send("CHECK 8 0 101-A en\nSENATE AD@MS") == "ERROR 8 bad_proof\n"
+    expect send("CHECK 9 0 102-A es\nSENATE") == "ERROR 9 language_not_printed\n"
   })
 }
 

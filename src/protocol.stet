@@ -1,5 +1,7 @@
 // Reads and writes datagrams. README.md describes them.
+import ./align { Difference }
 import ./ballot { Race }
+import ./compare { Finding }
 import ./election { Code }
 
 // A sender's address can be forged, so a reply is never longer than its request, which a station
@@ -12,15 +14,19 @@ pub const ask_for_padding: Str = "PAD {min_request_size}\n"
 // change.
 pub type Edition = Text where it.size == 16
 
-pub type Question = ballot(portion: Code, language: Code)
+pub type Question =
+  | ballot(portion: Code, language: Code)
+  | check(portion: Code, language: Code, proof: List<Race>)
 
 // `offset` is how many bytes of the report the station already has.
 pub data Request { id: Code, offset: Size, question: Question }
 
-pub type Refusal = bad_request | unknown_portion | language_not_printed | bad_offset
+pub type Refusal = bad_request | bad_proof | unknown_portion | language_not_printed | bad_offset
 
 // Nothing else gets a reply. Two servers that answered each other's errors would never stop.
-pub fn is_request(datagram: [u8]) -> Bool { datagram.starts_with("BALLOT ") }
+pub fn is_request(datagram: [u8]) -> Bool {
+  datagram.starts_with("CHECK ") or datagram.starts_with("BALLOT ")
+}
 
 fn parse_code(word: [u8]) -> Code? { Code.of(try word.utf8()) }
 
@@ -31,13 +37,15 @@ pub fn request_id(datagram: [u8]) -> Code? {
 }
 
 pub fn parse_request(datagram: [u8]) -> Request fails Refusal {
-  (first_line, body) = datagram.cut('\n')
+  (first_line, rest) = datagram.cut('\n')
+  body = (rest else []).trim()
   words = parse_codes(first_line) else fail :bad_request
   [verb, id, digits, ..] = words[..] else fail :bad_request
   offset = parse_offset(digits) else fail :bad_request
-  has_body = body is some(text) and not text.trim().is_empty()
   question: Question = match words[3..] {
-    [portion, language] if verb == "BALLOT" and not has_body => :ballot(portion, language)
+    [portion, language] if verb == "BALLOT" and body.is_empty() => :ballot(portion, language)
+    [portion, language] if verb == "CHECK" =>
+      :check(portion, language, parse_races(body) else fail :bad_proof)
     else => fail :bad_request
   }
 
@@ -52,6 +60,16 @@ fn parse_codes(line: [u8]) -> List<Code>? {
   codes
 }
 
+fn parse_races(text: [u8]) -> List<Race>? {
+  var races = List<Race>()
+  for line in text.split('\n') {
+    codes = try parse_codes(line)
+    if codes.first() is some(contest) { races.push(Race { contest, candidates: codes[1..] }) }
+  }
+
+  races
+}
+
 // Writes a line for each contest, with its code and then its candidates'.
 pub fn format_races(races: [Race]) -> Text {
   var text = ""
@@ -62,6 +80,29 @@ pub fn format_races(races: [Race]) -> Text {
   }
 
   text
+}
+
+// Writes the verdict, and then a line for each finding.
+pub fn format_findings(findings: [Finding]) -> Text {
+  var text: Text = if findings.is_empty() { "matches\n" } else { "differs\n" }
+  for finding in findings {
+    text.add(match finding {
+      :contest(difference) => format_difference("contest", difference)
+      :candidate(contest, difference) => format_difference("candidate {contest}", difference)
+    })
+  }
+
+  text
+}
+
+// People count positions from 1.
+fn format_difference(subject: Str, difference: Difference) -> Text {
+  match difference {
+    :missing(code, expected_at) => "missing {subject} {code} expected {expected_at + 1}\n"
+    :extra(code, found_at) => "extra {subject} {code} found {found_at + 1}\n"
+    :misplaced(code, expected_at, found_at) =>
+      "misplaced {subject} {code} expected {expected_at + 1} found {found_at + 1}\n"
+  }
 }
 
 // Writes a header, and as much of the report from the request's offset on as fits in `room` bytes.

@@ -2,8 +2,9 @@
 import codec
 import json
 import sha256
-import ./ballot
-import ./election { Election }
+import ./ballot { Race }
+import ./compare
+import ./election { Code, Election }
 import ./protocol { Edition, Question, Refusal, ask_for_padding, min_request_size }
 import ./rotation { PlannedContest }
 import ./validate
@@ -41,10 +42,14 @@ fn Service.answer(self, datagram: [u8]) -> List<u8> fails Refusal {
 
 fn Service.report(self, question: Question) -> Text fails Refusal {
   match question {
-    :ballot(code, language) => {
-      portion = @election.portions.first_where(each => each.code == code) else fail :unknown_portion
-      if not portion.languages.has(language) { fail :language_not_printed }
-      protocol.format_races(ballot.races_for(portion, @contests))
-    }
+    :ballot(code, language) => protocol.format_races(@expected_races(code, language))
+    :check(code, language, proof) =>
+      protocol.format_findings(compare.findings(@expected_races(code, language), proof))
   }
+}
+
+fn Service.expected_races(self, code: Code, language: Code) -> List<Race> fails Refusal {
+  portion = @election.portions.first_where(each => each.code == code) else fail :unknown_portion
+  if not portion.languages.has(language) { fail :language_not_printed }
+  ballot.races_for(portion, @contests)
 }
