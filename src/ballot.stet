@@ -5,21 +5,24 @@ import ./rotation { PlannedContest }
 // A contest as it's printed, with its candidates from top to bottom.
 pub data Race { contest: Code, candidates: List<Code> }
 
-pub fn races_for(portion: Portion, contests: [PlannedContest]) -> List<Race> {
-  // A contest is there exactly once if these voters are entitled to it, and otherwise not at all.
-  claim if contests.all_distinct(planned => planned.contest.code) {
-    every planned in contests {
-      result.count(race => race.contest == planned.contest.code)
-        == Int(portion.is_entitled_to(planned.contest))
+// A contest is there exactly once if these voters are entitled to it, and otherwise not at all.
+// Nothing else is there, and each contest has just the candidates who were filed for it.
+pub spec fn is_complete(races: [Race], portion: Portion, contests: [PlannedContest]) -> Bool {
+  (every planned in contests {
+    races.count(race => race.contest == planned.contest.code)
+      == Int(portion.is_entitled_to(planned.contest))
+  })
+    and every race in races {
+      any planned in contests {
+        race.contest == planned.contest.code
+          and is_permutation(race.candidates, planned.contest.candidates)
+      }
     }
-  }
+}
 
-  // Nothing else is there, and each contest has just the candidates who were filed for it.
-  claim every race in result {
-    any planned in contests {
-      race.contest == planned.contest.code
-        and is_permutation(race.candidates, planned.contest.candidates)
-    }
+pub fn races_for(portion: Portion, contests: [PlannedContest]) -> List<Race> {
+  claim if contests.all_distinct(planned => planned.contest.code) {
+    is_complete(result, portion, contests)
   }
 
   contests

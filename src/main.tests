@@ -47,7 +47,7 @@ test "the expected ballot passes as a proof" {
   with_server(() => {
     portion = each("101-A", "101-B", "102-A", "103-A", "103-F", "104-A")
     proof = report("BALLOT 1 0 {portion} en")
-    expect report("CHECK 2 0 {portion} en\n{proof}") == "matches\n"
+    expect report("CHECK 2 0 {portion} en\n{proof}").starts_with("matches\n")
   })
 }
 
@@ -61,6 +61,28 @@ test "a wrong proof is told what's missing, extra and misplaced" {
       misplaced candidate SENATE ADAMS expected 1 found 3
       extra candidate MAYOR CHEN found 3
       missing candidate LIBRARY-BOND NO expected 2
+      shared precinct 104 portion 104-A
+
+      """
+  })
+}
+
+test "a version is shared only where the language, the contests and the orders all match" {
+  with_server(() => {
+    proof = "SENATE ADAMS BAKER CHEN\nMAYOR DIAZ EVANS\nLIBRARY-BOND YES NO"
+    expect report("CHECK 1 0 101-A en\n{proof}") == "matches\nshared precinct 104 portion 104-A\n"
+    expect report("CHECK 2 0 104-A en\n{proof}") == "matches\nshared precinct 101 portion 101-A\n"
+
+    // 104-A isn't printed in Spanish.
+    expect report("CHECK 3 0 101-A es\n{proof}") == "matches\n"
+
+    // 102-A has the same contests as those two, in another rotation.
+    expect report("CHECK 4 0 102-A en\n{proof}") == """
+      differs
+      misplaced candidate SENATE ADAMS expected 3 found 1
+      misplaced candidate MAYOR EVANS expected 1 found 2
+      fits precinct 101 portion 101-A
+      fits precinct 104 portion 104-A
 
       """
   })

@@ -2,7 +2,7 @@
 import ./align { Difference }
 import ./ballot { Race }
 import ./compare { Finding }
-import ./election { Code }
+import ./election { Code, Portion }
 
 // A sender's address can be forged, so a reply is never longer than its request, which a station
 // pads with spaces. This much leaves room for any refusal, or for a header and part of a report.
@@ -103,6 +103,16 @@ fn format_difference(subject: Str, difference: Difference) -> Text {
     :misplaced(code, expected_at, found_at) =>
       "misplaced {subject} {code} expected {expected_at + 1} found {found_at + 1}\n"
   }
+}
+
+// Writes a line for each portion, which begins with the label.
+pub fn format_portions(label: Str, portions: [Portion], positions: [Size]) -> Text {
+  var text = ""
+  for at in positions {
+    text.add("{label} precinct {portions[at].precinct} portion {portions[at].code}\n")
+  }
+
+  text
 }
 
 // Writes a header, and as much of the report from the request's offset on as fits in `room` bytes.

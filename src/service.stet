@@ -2,20 +2,17 @@
 import codec
 import json
 import sha256
-import ./ballot { Race }
+import ./catalog { Catalog, Version }
 import ./compare
 import ./election { Code, Election }
 import ./protocol { Edition, Question, Refusal, ask_for_padding, min_request_size }
-import ./rotation { PlannedContest }
 import ./validate
 
-pub type Service { election: Election, contests: List<PlannedContest>, edition: Edition }
+pub type Service { catalog: Catalog, edition: Edition }
 
-pub fn Service.new(take election: Election) -> Service fails validate.Mistake {
-  validate.check_election(election)
+pub fn Service.new(election: Election) -> Service fails validate.Mistake {
   edition = codec.hex(sha256.sha256(json.encode(election))[..8])
-  contests = election.contests.map(contest => rotation.plan(election, contest))
-  Service { election, contests, edition }
+  Service { catalog: Catalog(election), edition }
 }
 
 pub fn Service.reply_to(self, datagram: [u8]) -> List<u8>? {
@@ -42,14 +39,29 @@ fn Service.answer(self, datagram: [u8]) -> List<u8> fails Refusal {
 
 fn Service.report(self, question: Question) -> Text fails Refusal {
   match question {
-    :ballot(code, language) => protocol.format_races(@expected_races(code, language))
-    :check(code, language, proof) =>
-      protocol.format_findings(compare.findings(@expected_races(code, language), proof))
+    :ballot(code, language) => protocol.format_races(@expected_version(code, language).races)
+    :check(code, language, proof) => @check(code, Version { language, races: proof })
   }
 }
 
-fn Service.expected_races(self, code: Code, language: Code) -> List<Race> fails Refusal {
-  portion = @election.portions.first_where(each => each.code == code) else fail :unknown_portion
-  if not portion.languages.has(language) { fail :language_not_printed }
-  ballot.races_for(portion, @contests)
+fn Service.expected_version(self, code: Code, language: Code) -> Version fails Refusal {
+  at = @catalog.portions.find_where(portion => portion.code == code) else fail :unknown_portion
+  @catalog.version_for(at, language) else fail :language_not_printed
+}
+
+fn Service.check(self, code: Code, proof: Version) -> Text fails Refusal {
+  expected = @expected_version(code, proof.language)
+  findings = compare.findings(expected.races, proof.races)
+  var text = protocol.format_findings(findings)
+
+  portions = @catalog.portions
+  others = @catalog.portions_with(expected).filter(at => portions[at].code != code)
+  text.add(protocol.format_portions("shared", portions, others))
+
+  // A wrong proof is often the right one for somewhere else.
+  if not findings.is_empty() {
+    text.add(protocol.format_portions("fits", portions, @catalog.portions_with(proof)))
+  }
+
+  text
 }

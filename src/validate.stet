@@ -36,6 +36,8 @@ fn check_distinct(owner: Str, kind: Str, codes: [Code]) fails Mistake {
 
 // Fails with the first mistake that it finds.
 pub fn check_election(election: Election) fails Mistake {
+  claim if succeeds { election.contests.all_distinct(contest => contest.code) }
+
   languages = Declared("language", election.languages)
   electorates = Declared("electorate", election.electorates)
   districts = Declared("district", election.districts)

@@ -1,0 +1,76 @@
+// Every portion's ballot, worked out once, and which of them are identical.
+import ./ballot { Race }
+import ./election { Code, Election, Portion }
+import ./rotation { PlannedContest }
+import ./validate
+
+// One thing to print. Two are identical only if every part is.
+pub data Version { language: Code, races: List<Race> }
+
+// A style is a ballot's contests and candidate orders, in any language. Each is kept once, and is
+// compared whole and never by a digest. `style_of` has the position of each portion's style.
+pub type Catalog {
+  pub readonly portions: List<Portion>,
+  pub readonly contests: List<PlannedContest>,
+  styles: Set<List<Race>>,
+  style_of: List<Size>,
+}
+  claim @contests.all_distinct(planned => planned.contest.code)
+  claim @style_of.size == @portions.size
+  claim every at, style in @style_of {
+    style < @styles.size and @styles.key_at(style) == ballot.races_for(@portions[at], @contests)
+  }
+  claim every at, style in @style_of {
+    ballot.is_complete(@styles.key_at(style), @portions[at], @contests)
+  }
+
+pub fn Catalog.new(election: Election) -> Catalog fails validate.Mistake {
+  claim if succeeds {
+    result.portions == election.portions
+      and result.contests.map(planned => planned.contest) == election.contests
+  }
+
+  validate.check_election(election)
+  contests = election.contests.map(contest => rotation.plan(election, contest))
+  var styles = Set<List<Race>>(), style_of = List<Size>()
+  for portion in election.portions {
+    races = ballot.races_for(portion, contests)
+    styles.add(races)
+    style_of.push(styles.position(races) else panic("it was just added"))
+  }
+
+  Catalog { portions: election.portions, contests, styles, style_of }
+}
+
+// Returns the version for the portion at this position, or none if it isn't printed in the
+// language.
+pub fn Catalog.version_for(self, at: Size, language: Code) -> Version? {
+  require at < @portions.size
+  claim (result is none) == not @portions[at].languages.has(language)
+  claim if result is some(version) {
+    version.language == language and version.races == ballot.races_for(@portions[at], @contests)
+  }
+
+  claim if result is some(version) { ballot.is_complete(version.races, @portions[at], @contests) }
+
+  if not @portions[at].languages.has(language) { return none }
+  Version { language, races: @styles.key_at(@style_of[at]) }
+}
+
+// Returns the positions of the portions that get exactly this version, in order.
+pub fn Catalog.portions_with(self, version: Version) -> List<Size> {
+  claim every at in result { at < @portions.size }
+  claim every at, portion in @portions {
+    result.has(at)
+      == (portion.languages.has(version.language)
+        and ballot.races_for(portion, @contests) == version.races)
+  }
+
+  wanted = @styles.position(version.races) else return []
+  var positions = List<Size>()
+  for at, style in @style_of {
+    if style == wanted and @portions[at].languages.has(version.language) { positions.push(at) }
+  }
+
+  positions
+}
