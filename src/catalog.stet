@@ -74,3 +74,19 @@ pub fn Catalog.portions_with(self, version: Version) -> List<Size> {
 
   positions
 }
+
+// A version to proof: the first portion that gets it, and how many portions do.
+pub data Listing { portion: Code, language: Code, portion_count: Int }
+
+// Lists each version once, in the order of the portions.
+pub fn Catalog.listings(self) -> List<Listing> {
+  var listings = Map<(Size, Code), Listing>()
+  for at, portion in @portions {
+    for language in portion.languages {
+      first = Listing { portion: portion.code, language, portion_count: 0 }
+      listings.get_or_insert((@style_of[at], language), first).portion_count += 1
+    }
+  }
+
+  listings.values()
+}

@@ -102,6 +102,23 @@ test "a contest that's printed twice is extra once" {
   })
 }
 
+test "each version is listed once, with how many portions get it" {
+  with_server(() => {
+    expect report("VERSIONS 1 0") == """
+      101-A en 2
+      101-A es 1
+      101-B en 1
+      101-B es 1
+      102-A en 1
+      103-A en 1
+      103-A es 1
+      103-F en 1
+
+      """
+    expect send("VERSIONS 2 0 en") == "ERROR 2 bad_request\n"
+  })
+}
+
 test "a request that can't be answered is told why" {
   with_server(() => {
     expect send("BALLOT 1 0 999-A en") == "ERROR 1 unknown_portion\n"

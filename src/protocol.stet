@@ -1,6 +1,7 @@
 // Reads and writes datagrams. README.md describes them.
 import ./align { Difference }
 import ./ballot { Race }
+import ./catalog { Listing }
 import ./compare { Finding }
 import ./election { Code, Portion }
 
@@ -17,6 +18,7 @@ pub type Edition = Text where it.size == 16
 pub type Question =
   | ballot(portion: Code, language: Code)
   | check(portion: Code, language: Code, proof: List<Race>)
+  | versions
 
 // `offset` is how many bytes of the report the station already has.
 pub data Request { id: Code, offset: Size, question: Question }
@@ -25,7 +27,7 @@ pub type Refusal = bad_request | bad_proof | unknown_portion | language_not_prin
 
 // Nothing else gets a reply. Two servers that answered each other's errors would never stop.
 pub fn is_request(datagram: [u8]) -> Bool {
-  datagram.starts_with("CHECK ") or datagram.starts_with("BALLOT ")
+  ["CHECK ", "BALLOT ", "VERSIONS "].any(start => datagram.starts_with(start))
 }
 
 fn parse_code(word: [u8]) -> Code? { Code.of(try word.utf8()) }
@@ -46,6 +48,7 @@ pub fn parse_request(datagram: [u8]) -> Request fails Refusal {
     [portion, language] if verb == "BALLOT" and body.is_empty() => :ballot(portion, language)
     [portion, language] if verb == "CHECK" =>
       :check(portion, language, parse_races(body) else fail :bad_proof)
+    [] if verb == "VERSIONS" and body.is_empty() => :versions
     else => fail :bad_request
   }
 
@@ -113,6 +116,10 @@ pub fn format_portions(label: Str, portions: [Portion], positions: [Size]) -> Te
   }
 
   text
+}
+
+pub fn format_listings(listings: [Listing]) -> Text {
+  listings.map(each => "{each.portion} {each.language} {each.portion_count}\n").join("")
 }
 
 // Writes a header, and as much of the report from the request's offset on as fits in `room` bytes.

@@ -8,11 +8,14 @@ import ./election { Code, Election }
 import ./protocol { Edition, Question, Refusal, ask_for_padding, min_request_size }
 import ./validate
 
-pub type Service { catalog: Catalog, edition: Edition }
+// The list of versions can run to many pages, so it's written once and not for each of them.
+pub type Service { catalog: Catalog, edition: Edition, version_list: Text }
 
 pub fn Service.new(election: Election) -> Service fails validate.Mistake {
   edition = codec.hex(sha256.sha256(json.encode(election))[..8])
-  Service { catalog: Catalog(election), edition }
+  ballots = Catalog(election)
+  version_list = protocol.format_listings(ballots.listings())
+  Service { catalog: ballots, edition, version_list }
 }
 
 pub fn Service.reply_to(self, datagram: [u8]) -> List<u8>? {
@@ -41,6 +44,7 @@ fn Service.report(self, question: Question) -> Text fails Refusal {
   match question {
     :ballot(code, language) => protocol.format_races(@expected_version(code, language).races)
     :check(code, language, proof) => @check(code, Version { language, races: proof })
+    :versions => @version_list
   }
 }
 
