@@ -54,7 +54,13 @@ pub fn Catalog.version_for(self, at: Size, language: Code) -> Version? {
   claim if result is some(version) { ballot.is_complete(version.races, @portions[at], @contests) }
 
   if not @portions[at].languages.has(language) { return none }
-  Version { language, races: @styles.key_at(@style_of[at]) }
+  Version { language, races: @races_at(at) }
+}
+
+pub fn Catalog.races_at(self, at: Size) -> [Race] {
+  require at < @portions.size
+
+  @styles.key_at(@style_of[at])
 }
 
 // Returns the positions of the portions that get exactly this version, in order.

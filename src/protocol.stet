@@ -9,6 +9,9 @@ import ./election { Code, Portion }
 // pads with spaces. This much leaves room for any refusal, or for a header and part of a report.
 pub const min_request_size = 256
 
+// A proof this long still fits in one datagram, of at most 65,507 bytes, with its first line.
+pub const max_proof_size = 65_000
+
 pub const ask_for_padding: Str = "PAD {min_request_size}\n"
 
 // Identifies the election's data, so that a station can't join pages from before and after a

@@ -14,8 +14,21 @@ pub type Service { catalog: Catalog, edition: Edition, version_list: Text }
 pub fn Service.new(election: Election) -> Service fails validate.Mistake {
   edition = codec.hex(sha256.sha256(json.encode(election))[..8])
   ballots = Catalog(election)
+  check_proof_sizes(ballots)
   version_list = protocol.format_listings(ballots.listings())
   Service { catalog: ballots, edition, version_list }
+}
+
+// No station could check a ballot that's too long to send, so the operator is told at the start.
+fn check_proof_sizes(ballots: Catalog) fails validate.Mistake {
+  for at, portion in ballots.portions {
+    size = protocol.format_races(ballots.races_at(at)).size
+    if size > protocol.max_proof_size {
+      fail validate.Mistake {
+        message: "portion {portion.code}'s ballot is {size} bytes, which is too long for a datagram",
+      }
+    }
+  }
 }
 
 pub fn Service.reply_to(self, datagram: [u8]) -> List<u8>? {

@@ -33,3 +33,23 @@ test "the edition changes when the election does, and only then" {
   expect Service(sample.alder()).edition == Service(sample.alder()).edition
   expect Service(sample.alder()).edition != Service(crowded_alder()).edition
 }
+
+// The sample, with more candidates for the Senate, so that its longest ballot has this many bytes.
+fn alder_with_ballot_of(size: Size) -> Election {
+  var election = sample.alder()
+  room = size - Service(election).report(:ballot("101-A", "en")).size
+  for number in 1..room / 10 { election.contests[0].candidates.push(number.zero_pad(9)) }
+  election.contests[0].candidates.push("x".repeat(9 + room % 10))
+  election
+}
+
+test "the longest ballot that's allowed can be checked, and a longer one is refused at the start" {
+  service = Service(alder_with_ballot_of(65_000))
+  request = "CHECK {"i".repeat(32)} 0 101-A en\n{service.report(:ballot("101-A", "en"))}"
+  expect 65_000 < request.size <= 65_507
+  expect service.send(request).contains("\nmatches\n")
+
+  expect Service(alder_with_ballot_of(65_001)) fails validate.Mistake {
+    message: "portion 101-A's ballot is 65001 bytes, which is too long for a datagram",
+  }
+}
