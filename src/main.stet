@@ -1,10 +1,12 @@
 // A UDP server that tells checking stations what belongs on each ballot of an election.
 import cli
 import io
+import json
 import net
 import serving
 import settings
 import tasks
+import ./invent { PrecinctCount }
 import ./service { Service }
 import ./election { Election }
 
@@ -63,9 +65,15 @@ data Serve {
   election: cli.File,   // the election, in JSON
 }
 
+data Invent {
+  seed: u64 = 1,                   // the same seed gives the same election
+  precincts: PrecinctCount = 300,  // how many precincts it has
+}
+
 // Tells checking stations what belongs on each ballot of an election.
 type Command =
-  | serve(Serve)  // answer stations over UDP
+  | serve(Serve)    // answer stations over UDP
+  | invent(Invent)  // print a made-up election, in JSON
 
 Command is cli.Cli
 
@@ -73,5 +81,9 @@ fn main() -> u8 {
   command = cli.read<Command>("ballots") catch e { return cli.report(e) }
   match command {
     :serve(options) => serve(options.listen, options.election.path())
+    :invent(options) => {
+      Console.print(json.pretty(json.encode(invent.invent(options.seed, options.precincts))))
+      0
+    }
   }
 }

@@ -1,6 +1,6 @@
 // These tests run the real main on a simulated network and clock.
 import server/scenarios {
-  checkpoint, run_command, send_sigterm, udp_connect_to, write_bytes, write_file,
+  checkpoint, run_command, send_sigterm, start, udp_connect_to, write_bytes, write_file,
 }
 import ./sample
 
@@ -180,4 +180,17 @@ test "the server doesn't start on a code that isn't one word" {
 
 test "the server doesn't start on a misspelled field" {
   expect_refused(`"name"`, `"nmae"`, `"bad.json":2: nmae isn't allowed here. Did you mean name?`)
+}
+
+test "an invented election can be served" {
+  scenarios.run(main, autostart: false, () => {
+    invented = run_command("invent --seed 7 --precincts 12")
+    expect invented.exit_code == 0
+    write_file("invented.json", invented.stdout)
+    start(["serve", "--listen", "127.0.0.1:8090", "--election", "invented.json"])
+    udp_connect_to("station", 8090)
+    expect report("BALLOT 1 0 0012-1 en").starts_with("SENATE ")
+
+    expect run_command("invent --precincts 0").exit_code == 2
+  })
 }
