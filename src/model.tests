@@ -1,0 +1,182 @@
+// A slow, plain model of README.md's rules, which calls none of the code's. The service's replies
+// are compared with it, from datagram to datagram.
+import ./election { Code, Contest, Election, Portion, Scheme }
+import ./invent
+import ./sample
+import ./service { Service }
+
+fn votes_in(portion: Portion, contest: Contest) -> Bool {
+  for district in contest.except {
+    if portion.districts.has(district) { return false }
+  }
+
+  contest.open_to.has(portion.electorate)
+    and portion.districts.count(district => contest.districts.has(district)) > 0
+}
+
+fn turns_by_voters(precincts: [Code], voting: [Portion], field: Size, wanted: Code) -> Int {
+  var waiting = precincts.map(precinct => {
+    (precinct, voting.filter(each => each.precinct == precinct).sum(each => Int(each.voters)))
+  })
+
+  var leads = List.filled_by(field, candidate => (0, 0, candidate))
+  loop {
+    var largest = 0
+    for at, (_, voters) in waiting {
+      if voters > waiting[largest].1 { largest = at }
+    }
+
+    (precinct, voters) = waiting.remove(largest)
+    leads.sort()
+    if precinct == wanted { return leads[0].2 }
+    leads[0] = (leads[0].0 + voters, leads[0].1 + 1, leads[0].2)
+  }
+}
+
+fn turns(election: Election, contest: Contest, portion: Portion) -> Int {
+  voting = election.portions.filter(each => votes_in(each, contest))
+  precincts = election.precincts.filter(code => voting.any(each => each.precinct == code))
+  found = match contest.rotation else election.rotation {
+    :fixed => some(0)
+    :by_precinct => precincts.find(portion.precinct)
+    :by_voters => turns_by_voters(precincts, voting, contest.candidates.size, portion.precinct)
+    :by_district(listed) => listed
+      .filter(code => voting.any(each => each.districts.has(code)))
+      .find_where(code => portion.districts.has(code))
+  }
+
+  found else panic("the portion has no turn")
+}
+
+fn ballot_text(election: Election, portion: Portion) -> Text {
+  var text = ""
+  for contest in election.contests {
+    if not votes_in(portion, contest) { continue }
+    var names = copy contest.candidates
+    if not names.is_empty() {
+      for _ in 0..turns(election, contest, portion) { names.push(names.remove(0)) }
+    }
+
+    text.add("{([contest.code] + names).join(" ")}\n")
+  }
+
+  text
+}
+
+data Printed { precinct: Code, portion: Code, language: Code, text: Text }
+
+fn Printed.is_like(self, other: Printed) -> Bool {
+  @language == other.language and @text == other.text
+}
+
+fn lines(label: Str, ballots: [Printed]) -> List<Text> {
+  ballots.map(each => "{label} precinct {each.precinct} portion {each.portion}")
+}
+
+fn ask(service: Service, request: Str) -> Text {
+  reply = service.reply_to(request.pad_end(4000)) else panic("there's no reply")
+  reply.utf8_lossy().cut('\n').1 else panic("there's no header")
+}
+
+fn expect_agreement(election: Election) {
+  service = Service(election)
+  var printed = List<Printed>()
+  for portion in election.portions {
+    text = ballot_text(election, portion)
+    for language in portion.languages {
+      printed.push(Printed { precinct: portion.precinct, portion: portion.code, language, text })
+    }
+  }
+
+  var versions = ""
+  for at, own in printed {
+    expect ask(service, "BALLOT 1 0 {own.portion} {own.language}") == own.text
+    alike = printed.filter(each => each.is_like(own))
+    if alike[0] == own { versions.add("{own.portion} {own.language} {alike.size}\n") }
+
+    shared = lines("shared", alike.filter(each => each.portion != own.portion))
+    check = "CHECK 1 0 {own.portion} {own.language}\n"
+    expect ask(service, "{check}{own.text}").lines().join("\n") == (["matches"] + shared).join("\n")
+
+    // The printer mixes this ballot up with its neighbor.
+    mixed_up = Printed { ..own, text: printed[(at + 1) % printed.size].text }
+    if mixed_up.text == own.text { continue }
+    fits = lines("fits", printed.filter(each => each.is_like(mixed_up)))
+    report = ask(service, "{check}{mixed_up.text}").lines().map(line => Text(line))
+    expect report[0] == "differs" and report.size > 1 + shared.size + fits.size
+    expect report.filter(line => line.starts_with("shared") or line.starts_with("fits"))
+      == shared + fits
+  }
+
+  expect ask(service, "VERSIONS 1 0") == versions
+}
+
+// With so few of everything, districts overlap, sizes tie and versions repeat.
+type Few = Int where 0 <= it <= 3
+type Spoken = english | spanish | both
+
+data PortionSketch {
+  precinct: Few,
+  zone: Few,
+  area: Few,
+  is_federal: Bool,
+  spoken: Spoken,
+  voters: Few,
+}
+
+data ContestSketch { places: [Few; 2], except: Few?, is_federal: Bool, field: Few, scheme: Few? }
+
+const zones: List<Code> = ["Z2", "Z0", "Z3", "Z1"]
+
+fn scheme(choice: Few) -> Scheme {
+  [Scheme.by_precinct, :by_voters, :by_district(zones), :fixed][choice]
+}
+
+fn sketched(rotation: Few, places: [PortionSketch], offices: [ContestSketch]) -> Election {
+  portions = List.filled_by(places.size, at => Portion {
+    code: "PORTION-{at}",
+    precinct: "P{places[at].precinct}",
+    electorate: if places[at].is_federal { "federal" } else { "resident" },
+    languages: match places[at].spoken {
+      :english => ["en"]
+      :spanish => ["es"]
+      :both => ["es", "en"]
+    },
+    districts: ["A{places[at].area}", "Z{places[at].zone}"],
+    voters: u32(places[at].voters),
+  })
+
+  contests = List.filled_by(offices.size, at => Contest {
+    code: "CONTEST-{at}",
+    districts: ["A{offices[at].places[0]}", "Z{offices[at].places[1]}"],
+    except: if offices[at].except is some(area) { ["A{area}"] } else { [] },
+    open_to: if offices[at].is_federal { ["resident", "federal"] } else { ["resident"] },
+    candidates: List.filled_by(offices[at].field, number => Code("N{number}")),
+    rotation: offices[at].scheme.map(choice => scheme(choice)),
+  })
+
+  Election {
+    name: "Sketch",
+    languages: ["en", "es"],
+    electorates: ["resident", "federal"],
+    districts: zones + ["A0", "A1", "A2", "A3"],
+    precincts: ["P3", "P0", "P2", "P1"],
+    rotation: scheme(rotation),
+    portions,
+    contests: contests.filter(contest => portions.any(portion => votes_in(portion, contest))),
+  }
+}
+
+test "the service agrees with the model" (
+  rotation: Few,
+  portions: [PortionSketch; 10],
+  contests: [ContestSketch; 4],
+) {
+  expect_agreement(sketched(rotation, portions, contests))
+}
+
+test "it does on the sample, an invented election and an empty one too" {
+  expect_agreement(sample.alder())
+  expect_agreement(invent.invent(1, 100))
+  expect_agreement(sketched(0, [], []))
+}
