@@ -2,6 +2,7 @@
 import server/scenarios {
   checkpoint, run_command, send_sigterm, start, udp_connect_to, write_bytes, write_file,
 }
+import tasks
 import ./sample
 
 with scenarios
@@ -148,6 +149,42 @@ test "a datagram that isn't a request gets no reply" {
     expect send(each("ERROR 1 bad_request\n", "PAD 256\n", "REPORT 1", "GET / HTTP/1.1", "\0"))
       == ""
     expect send("BALLOT 1 0 103-A en").starts_with("REPORT 1")
+  })
+}
+
+// Asks until a reply comes, as a station does, and returns it. It's empty if none ever does.
+fn ask_patiently(station: Str, request: Str) -> Text {
+  udp_connect_to(station, 8090)
+  for _ in 0..5 {
+    reply = write_bytes(station, request.pad_end(1200), 1s).bytes()
+    if not reply.is_empty() { return reply.utf8_lossy() }
+  }
+
+  ""
+}
+
+const checks: List<Text> = [
+  "CHECK a 0 103-F en\nSENATE CHEN ADAMS BAKER",
+  "CHECK b 0 103-F en\nSENATE ADAMS BAKER CHEN",
+  "CHECK c 0 101-A es\nMAYOR",
+]
+
+test "stations that ask at once each get their own answer" {
+  with_server(() => {
+    alone = checks.map(request => send(request))
+    together = simulate(only: [], () => tasks.map_index(3, i => ask_patiently("s{i}", checks[i])))
+    expect together == alone
+  })
+}
+
+test "faults may lose an answer, but never change it" {
+  with_server(() => {
+    before = send(checks[1])
+    during = simulate(() => ask_patiently("unlucky", checks[1]))
+    expect during == before or during == ""
+
+    start(["serve", "--listen", "127.0.0.1:8090", "--election", "alder.json"])
+    expect send(checks[1]) == before
   })
 }
 

@@ -53,3 +53,17 @@ test "the longest ballot that's allowed can be checked, and a longer one is refu
     message: "portion 101-A's ballot is 65001 bytes, which is too long for a datagram",
   }
 }
+
+test "a damaged request gets a report, a refusal or nothing" (damage: List<(u8, u8)>) {
+  var datagram =
+    "CHECK 1 0 101-A en\nSENATE BAKER ADAMS\nMAYOR DIAZ EVANS\n".pad_end(256).into_bytes()
+  for (at, byte) in damage { datagram[at % 64] = byte }
+
+  reply = Service(sample.alder()).reply_to(datagram) else {
+    expect not datagram.starts_with("CHECK ")
+    return
+  }
+
+  expect reply.starts_with("REPORT ") or reply.starts_with("ERROR ")
+  expect reply.is_ascii() and not protocol.is_request(reply)
+}
