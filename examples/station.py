@@ -1,0 +1,77 @@
+#!/usr/bin/env python3
+"""A small checking station. It exits with 1 if a proof differs, and 2 if there's no report.
+
+usage: station.py HOST:PORT versions
+       station.py HOST:PORT ballot PORTION LANGUAGE
+       station.py HOST:PORT check PORTION LANGUAGE < PROOF
+"""
+import secrets
+import socket
+import sys
+import time
+
+PAGE_SIZE = 1200  # A reply is as long as its request at most. This fits in one packet.
+ATTEMPTS = 8
+
+
+class NoReport(Exception):
+    pass
+
+
+class Station:
+    def __init__(self, host, port, timeout=0.5):
+        family, kind, _, _, address = socket.getaddrinfo(host, port, type=socket.SOCK_DGRAM)[0]
+        self.socket = socket.socket(family, kind)
+        self.socket.connect(address)
+        self.timeout = timeout
+
+    def page(self, verb, offset, operands, proof):
+        """Returns the edition, the size of the whole report, and its bytes from the offset on."""
+        request_id = secrets.token_hex(8).encode()
+        first_line = f"{verb} {request_id.decode()} {offset} {' '.join(operands)}\n"
+        request = (first_line.encode() + proof).ljust(PAGE_SIZE)
+        for _ in range(ATTEMPTS):
+            self.socket.send(request)
+            deadline = time.monotonic() + self.timeout
+            while (left := deadline - time.monotonic()) > 0:
+                self.socket.settimeout(left)
+                try:
+                    header, _, body = self.socket.recv(65535).partition(b"\n")
+                except socket.timeout:
+                    break
+                words = header.split()
+                if words[:2] == [b"REPORT", request_id]:
+                    return words[2], int(words[4]), body
+                if words[:2] == [b"ERROR", request_id]:
+                    raise NoReport(words[2].decode())
+                # Anything else is a late or repeated reply to an earlier request.
+        raise NoReport("the server didn't answer")
+
+    def ask(self, verb, operands=(), proof=b""):
+        edition, size, report = self.page(verb, 0, operands, proof)
+        while len(report) < size:
+            page_edition, _, body = self.page(verb, len(report), operands, proof)
+            if page_edition != edition:
+                raise NoReport("the election changed partway through the report")
+            report += body
+        return report.decode()
+
+
+def main(args):
+    host, _, port = args[0].rpartition(":") if args else ("", "", "")
+    if len(args) < 2 or args[1] not in ("versions", "ballot", "check") or not port.isdigit():
+        print(__doc__, file=sys.stderr)
+        return 2
+    is_check = args[1] == "check"
+    proof = sys.stdin.buffer.read() if is_check else b""
+    try:
+        report = Station(host.strip("[]"), int(port)).ask(args[1].upper(), args[2:], proof)
+    except (NoReport, OSError) as error:
+        print(f"station: {error}", file=sys.stderr)
+        return 2
+    print(report, end="")
+    return 1 if is_check and not report.startswith("matches\n") else 0
+
+
+if __name__ == "__main__":
+    sys.exit(main(sys.argv[1:]))
