@@ -25,7 +25,17 @@ pub fn races_for(portion: Portion, contests: [PlannedContest]) -> List<Race> {
     is_complete(result, portion, contests)
   }
 
-  contests
-    .filter(planned => portion.is_entitled_to(planned.contest))
-    .map(planned => Race { contest: planned.contest.code, candidates: planned.order_for(portion) })
+  // A `filter` here would copy each contest's whole plan, for every portion.
+  var races = List<Race>()
+  for at, planned in contests {
+    invariant if contests.all_distinct(each => each.contest.code) {
+      is_complete(races, portion, contests[..at])
+    }
+
+    if portion.is_entitled_to(planned.contest) {
+      races.push(Race { contest: planned.contest.code, candidates: planned.order_for(portion) })
+    }
+  }
+
+  races
 }

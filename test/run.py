@@ -3,8 +3,10 @@
 import collections
 import concurrent.futures
 import itertools
+import json
 import os
 import pathlib
+import select
 import socket
 import subprocess
 import sys
@@ -84,12 +86,23 @@ def check_stop_under_flood(server, port):
     thread.join()
 
 
+def write_election():
+    """Adds county-wide contests that rotate by precinct, which are the most work to plan."""
+    election = json.loads(subprocess.check_output([PROGRAM, "invent", "--precincts", PRECINCTS]))
+    election["contests"] += [
+        {"code": f"JUDGE-{seat}", "districts": ["COUNTY"], "open_to": ["resident"],
+         "candidates": ["A", "B"], "rotation": "by_precinct"}
+        for seat in range(40)
+    ]
+    pathlib.Path("election.json").write_text(json.dumps(election))
+
+
 def main():
-    with open("election.json", "wb") as file:
-        subprocess.run([PROGRAM, "invent", "--precincts", PRECINCTS], stdout=file, check=True)
+    write_election()
     command = [PROGRAM, "serve", "--listen", f"{HOST}:0", "--election", "election.json"]
     server = subprocess.Popen(command, stdout=subprocess.PIPE, text=True)
     try:
+        assert select.select([server.stdout], [], [], 20)[0], "it should start in about a second"
         port = int(server.stdout.readline().rpartition(":")[2])
         versions = Station(HOST, port, timeout=5).ask("VERSIONS")
         listings = [line.split() for line in versions.splitlines()]
