@@ -20,3 +20,18 @@
 4. A proof passes only if it's exactly the expected ballot. If it fails, I'm told what to mend.
 5. A lost, repeated or malformed datagram never changes an answer or stops the server.
 6. Nobody can use the server to flood someone else: a reply is never longer than its request.
+
+## Other rules that a user would notice
+- Codes are compared exactly, so `en` isn't `EN`. A proof with a word that isn't a code is refused whole.
+- The server won't start if a code is repeated or undeclared, a field is unknown, a portion has no
+  language, a contest is on nobody's ballot, or a ballot is over 65,000 bytes and so can't be sent.
+- A portion may have no contests, and a contest no candidates. Declared codes may go unused.
+- The election is read once, so a changed file needs a restart.
+- Under `by_voters`, precincts of equal size go in their declared order. Among candidates who lead for
+  equally many voters, the one with fewer precincts goes first, and then the one filed earlier.
+- A missing or extra contest is one finding, and its candidates aren't listed. A misplaced contest has
+  its candidates checked. Of a contest that's printed twice, only the copy that isn't extra does.
+- "Misplaced" is about order among the other entries, so its two positions can be the same number.
+  Where there's a choice, an entry that's at its expected position isn't the one named.
+- `shared` lists other portions of the same precinct too, but never the one that was asked about.
+- `invent` makes from 1 to 20,000 precincts.

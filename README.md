@@ -1,3 +1,110 @@
 # What Belongs on This Ballot
 
-A UDP server that derives the ballot for any precinct portion of an election.
+A UDP server for proofing ballots. A station sends it a precinct portion, a language and the codes
+that it found on a proof. The server derives that portion's ballot, replies with what's missing,
+extra or misplaced, and says which other precincts share the same version.
+
+## Try it
+
+    stet build
+    tmp/main serve --listen 127.0.0.1:8683 --election examples/alder.json
+
+SIGTERM stops it. In another terminal, use the small station in examples/:
+
+    $ examples/station.py 127.0.0.1:8683 ballot 101-A en
+    SENATE ADAMS BAKER CHEN
+    MAYOR DIAZ EVANS
+    LIBRARY-BOND YES NO
+
+    $ printf 'SENATE BAKER CHEN ADAMS\nMAYOR DIAZ EVANS\nROAD-LEVY YES NO\n' |
+        examples/station.py 127.0.0.1:8683 check 101-A en
+    differs
+    missing contest LIBRARY-BOND expected 3
+    extra contest ROAD-LEVY found 3
+    misplaced candidate SENATE ADAMS expected 1 found 3
+    shared precinct 104 portion 104-A
+
+To make up a larger election, with 234 versions to proof, and serve that instead:
+
+    tmp/main invent --seed 1 --precincts 300 > tmp/invented.json
+    tmp/main serve --listen 127.0.0.1:8683 --election tmp/invented.json
+
+## The election file
+[examples/alder.json](examples/alder.json) is a whole one. It has a `name`, and declares its
+`languages`, `electorates`, `districts` and `precincts`. Each of those is a list of *codes*, which have
+1 to 32 ASCII letters, digits, dots, dashes or underscores.
+
+- Each of the `portions` is a part of a `precinct` whose voters get one ballot. It has a `code`, an
+  `electorate`, its `languages`, every one of the `districts` that it lies in, and a count of `voters`.
+- The `contests` are in printed order. Each has a `code` and `candidates`. A portion votes in one if
+  its electorate is in `open_to`, and it lies in any of the contest's `districts` and in none of the
+  optional `except`.
+- `rotation` is the jurisdiction's scheme, and a contest may have its own. One *turn* moves the top
+  name to the bottom. Only precincts and districts that vote in the contest are counted.
+
+| `rotation` | Turns |
+|-|-|
+| `"fixed"` | None |
+| `"by_precinct"` | None in the first of `precincts`, one in the second, and so on |
+| `{"by_district": ["EAST", "WEST"]}` | The same, for these districts. Each portion that votes has to lie in exactly one |
+| `"by_voters"` | Precincts are taken from the one with most voters in the contest down. Each is led by the candidate who so far leads for the fewest voters |
+
+If the file has a mistake, the server says what it is and exits with 2.
+
+## The protocol
+A request is one datagram. Its first line is one of these, where ID is a code that the station chooses
+and OFFSET is 0 at first:
+
+| Request | The report |
+|-|-|
+| `BALLOT ID OFFSET PORTION LANGUAGE` | A line for each contest: its code, and then its candidates from top to bottom |
+| `CHECK ID OFFSET PORTION LANGUAGE`, and then the proof, in lines like those | `matches` or `differs`, and then the lines below |
+| `VERSIONS ID OFFSET` | `PORTION LANGUAGE COUNT` for each version: the first portion that gets it, and how many do |
+
+| A line of a check | Means |
+|-|-|
+| `missing contest C expected N` | It's nowhere on the proof. Positions count from 1 |
+| `extra contest C found N` | It doesn't belong, or it's a second copy |
+| `misplaced contest C expected N found M` | It's out of order. As few entries as possible are named |
+| The same with `candidate C NAME` in place of `contest C` | The same, among the candidates of contest C |
+| `shared precinct P portion Q` | That portion gets the expected version too |
+| `fits precinct P portion Q` | The proof is wrong here, but it's exactly that portion's ballot |
+
+**A reply is never longer than its request,** so pad each request with spaces, to at least 256 bytes.
+1,200 is a good size. A reply begins with one of these lines:
+
+- `REPORT ID EDITION OFFSET TOTAL`, and then as much of the report's TOTAL bytes as fits, from OFFSET
+  on. For the rest, send the same request with OFFSET set to how many bytes you have. EDITION changes
+  when the election does, so only join pages that agree on it.
+- `ERROR ID REASON`, where REASON is `bad_request`, `bad_proof`, `bad_offset`, `unknown_portion` or
+  `language_not_printed`. ID is `-` if it couldn't be read.
+- `PAD 256`, if the request was too short.
+
+If no reply comes, send the request again. Datagrams that aren't requests are ignored.
+
+## How sure it is
+**Proved,** for any election that the server accepts:
+- A derived ballot has each contest that its portion is entitled to exactly once, and no other.
+- Each contest on it has just the candidates who were filed, however they were rotated.
+- The portions found for a version are exactly those that are printed in its language and have the
+  same contests and candidate orders.
+- Comparing a proof with a ballot finds nothing if they're equal, and something if they aren't.
+- When two lists of codes are lined up, a code is called missing just when it's absent, and every code
+  that doesn't belong is called extra.
+- No reply is longer than its request.
+
+**Only tested:**
+- How many turns each scheme gives, looking up the portion that a request names, and the list of
+  versions. These are compared with a plain model, on generated elections.
+- That the findings are enough to mend a proof, and that as few as possible are called misplaced.
+- Reading requests, wording reports, paging, and which election files are refused.
+- That lost, repeated, damaged and simultaneous requests change no answer. A script checks every
+  version of a 5,000-precinct election over real sockets.
+
+**Checked at run time:** indexes and arithmetic that the compiler couldn't prove safe, and that a
+contest's rotation covers each portion that votes in it. A failure there stops the start, or ends just
+that request.
+
+An invented election of 5,000 precincts starts in 0.1 s and takes 20 MB, and a check takes about 0.1 ms.
+One of 20,000 precincts, with nearly 70 contests on each ballot and few ballots alike, starts in 4 s and
+takes 840 MB.
