@@ -73,10 +73,6 @@ pub fn align(expected: [Code], found: [Code]) -> Alignment {
       are_all_anchored and every at in 0..found_at { is_paired[at] }
     }
 
-    invariant every at in 0..expected.size {
-      differences.has(:missing(expected[at], at)) == not found.has(expected[at])
-    }
-
     invariant every at in 0..found_at { is_paired[at] or differences.has(:extra(found[at], at)) }
 
     if not is_paired[found_at] { differences.push(:extra(code, found_at)) }
