@@ -1,7 +1,9 @@
 // A slow, plain model of README.md's rules, which calls none of the code's. The service's replies
 // are compared with it, from datagram to datagram.
+import ./ballot { Race }
 import ./election { Code, Contest, Election, Portion, Scheme }
 import ./invent
+import ./printer
 import ./sample
 import ./service { Service }
 
@@ -73,6 +75,13 @@ fn lines(label: Str, ballots: [Printed]) -> List<Text> {
   ballots.map(each => "{label} precinct {each.precinct} portion {each.portion}")
 }
 
+fn Printed.races(self) -> List<Race> {
+  @text.lines().filter(line => not line.is_empty()).map(line => {
+    codes = line.words().map(word => Code(word))
+    Race { contest: codes[0], candidates: codes[1..] }
+  })
+}
+
 fn ask(service: Service, request: Str) -> Text {
   reply = service.reply_to(request.pad_end(4000)) else panic("there's no reply")
   reply.utf8_lossy().cut('\n').1 else panic("there's no header")
@@ -106,6 +115,7 @@ fn expect_agreement(election: Election) {
     expect report[0] == "differs" and report.size > 1 + shared.size + fits.size
     expect report.filter(line => line.starts_with("shared") or line.starts_with("fits"))
       == shared + fits
+    expect printer.mend(mixed_up.races(), report.join("\n"), own.races()) == own.races()
   }
 
   expect ask(service, "VERSIONS 1 0") == versions
