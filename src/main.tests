@@ -196,6 +196,24 @@ test "SIGTERM stops the server at once" {
   })
 }
 
+// Restarts the server on this election, and returns the edition that a station is then told.
+fn edition_serving(election: Str) -> Text {
+  send_sigterm()
+  write_file("alder.json", election)
+  start(["serve", "--listen", "127.0.0.1:8090", "--election", "alder.json"])
+  send("VERSIONS 1 0").words().get(2) else panic("there's no header")
+}
+
+test "a station can tell that a portion has moved to another district between two pages" {
+  with_server(() => {
+    before = edition_serving(sample.alder_json())
+    expect edition_serving(sample.alder_json().replace("\n", "\n ")) == before
+
+    moved = sample.alder_json().replace(`"EAST", "SCHOOL"]`, `"EAST", "CITY"]`)
+    expect edition_serving(moved) != before
+  })
+}
+
 // Starts the server on the sample election with a piece of its text replaced.
 fn expect_refused(before: Str, after: Str, message: Str) {
   scenarios.run(main, autostart: false, () => {

@@ -34,6 +34,44 @@ test "the edition changes when the election does, and only then" {
   expect Service(sample.alder()).edition != Service(crowded_alder()).edition
 }
 
+fn edition_after(change: fn(edit Election)) -> Text {
+  var election = sample.alder()
+  change(edit election)
+  Service(election).edition
+}
+
+// None of these adds or removes a portion or a contest, so counting those wouldn't do.
+test "a change to any one field gives an edition of its own" {
+  at = each(0, 3, 5)
+  editions = [
+    edition_after(_ => {}),
+    edition_after(e => e.name = "Alder County Special Election"),
+    edition_after(e => e.languages.push("zh")),
+    edition_after(e => e.electorates.push("overseas")),
+    edition_after(e => e.districts.push("NORTH")),
+    edition_after(e => e.precincts.reverse()),
+    edition_after(e => e.rotation = :by_voters),
+    edition_after(e => e.rotation = :by_district(["EAST", "WEST"])),
+    edition_after(e => e.rotation = :by_district(["WEST", "EAST"])),
+    edition_after(e => e.portions.swap(at, 1)),
+    edition_after(e => e.portions[at].code = "105-A"),
+    edition_after(e => e.portions[at].precinct = "102"),
+    edition_after(e => e.portions[at].electorate = "federal-only"),
+    edition_after(e => e.portions[at].languages = ["es"]),
+    edition_after(e => e.portions[at].districts[0] = if at == 3 { "CITY" } else { "WEST" }),
+    edition_after(e => e.portions[at].voters += 1),
+    edition_after(e => e.contests.swap(0, 1)),
+    edition_after(e => e.contests[3].code = "PARK-LEVY"),
+    edition_after(e => e.contests[3].districts[0] = "EAST"),
+    edition_after(e => e.contests[3].except[0] = "SCHOOL"),
+    edition_after(e => e.contests[3].open_to[0] = "federal-only"),
+    edition_after(e => e.contests[3].candidates[1] = "NAY"),
+    edition_after(e => e.contests[3].candidates.reverse()),
+    edition_after(e => e.contests[3].rotation = none),
+  ]
+  expect Set.of(editions).size == editions.size
+}
+
 // The sample, with more candidates for the Senate, so that its longest ballot has this many bytes.
 fn alder_with_ballot_of(size: Size) -> Election {
   var election = sample.alder()
