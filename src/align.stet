@@ -12,6 +12,24 @@ pub data Alignment {
   partners: List<Size?>,  // where each expected code was found
 }
 
+// A difference names the code that really is at each of its positions. `partners` has to agree, so
+// no copy is both extra and the one that counts.
+pub spec fn is_true(
+  difference: Difference,
+  expected: [Code],
+  found: [Code],
+  partners: [Size?],
+) -> Bool {
+  match difference {
+    :missing(code, at) => expected.get(at) == code and not found.has(code)
+    :extra(code, at) => found.get(at) == code and not partners.has(at)
+    :misplaced(code, at, found_at) => expected.get(at) == code
+      and found.get(found_at) == code
+      and at < partners.size
+      and partners[at] == found_at
+  }
+}
+
 // Calls as few codes misplaced as it can, so one that's missing doesn't put the rest out of place.
 // The expected codes are all different.
 pub fn align(expected: [Code], found: [Code]) -> Alignment {
@@ -28,6 +46,33 @@ pub fn align(expected: [Code], found: [Code]) -> Alignment {
 
   claim every at, code in found {
     expected.has(code) or result.differences.has(:extra(code, at))
+  }
+
+  // Each expected code that's on the proof is paired with one copy of it, and the rest are extra.
+  claim every at, code in expected {
+    match result.partners[at] {
+      some(found_at) => found_at < found.size and found[found_at] == code
+      none => not found.has(code)
+    }
+  }
+
+  claim every at, code in found {
+    result.partners.has(at) or result.differences.has(:extra(code, at))
+  }
+
+  // Of two codes that are the wrong way round, at least one is called misplaced.
+  claim every first in 0..expected.size {
+    every second in first + 1..expected.size {
+      if result.partners[first] is some(one) and result.partners[second] is some(other) {
+        one < other
+          or result.differences.has(:misplaced(expected[first], first, one))
+          or result.differences.has(:misplaced(expected[second], second, other))
+      }
+    }
+  }
+
+  claim every difference in result.differences {
+    is_true(difference, expected, found, result.partners)
   }
 
   if expected == found {
@@ -52,6 +97,31 @@ pub fn align(expected: [Code], found: [Code]) -> Alignment {
         and (found[..next] == expected[..expected_at] or any at in 0..next { not is_paired[at] })
     }
 
+    invariant is_paired.size == found.size
+    invariant every at in 0..found.size { is_paired[at] == partners.has(at) }
+    invariant every at in 0..expected_at {
+      match partners[at] {
+        some(found_at) => found_at < found.size
+          and found[found_at] == expected[at]
+          and (found_at < next or differences.has(:misplaced(expected[at], at, found_at)))
+        none => not found.has(expected[at])
+      }
+    }
+
+    invariant every first in 0..expected_at {
+      every second in first + 1..expected_at {
+        if partners[first] is some(one) and partners[second] is some(other) {
+          one < other
+            or differences.has(:misplaced(expected[first], first, one))
+            or differences.has(:misplaced(expected[second], second, other))
+        }
+      }
+    }
+
+    invariant every difference in differences {
+      difference is not :extra(_, _) and is_true(difference, expected, found, partners)
+    }
+
     // The anchors only advise. Checking them here keeps the search out of what has to be trusted.
     if anchors[expected_at] is some(found_at) and found_at >= next and found[found_at] == code {
       is_paired[found_at] = true
@@ -67,6 +137,7 @@ pub fn align(expected: [Code], found: [Code]) -> Alignment {
     }
   }
 
+  spec paired = differences
   spec are_all_anchored = differences.is_empty()
   for found_at, code in found {
     invariant if differences.is_empty() {
@@ -74,6 +145,9 @@ pub fn align(expected: [Code], found: [Code]) -> Alignment {
     }
 
     invariant every at in 0..found_at { is_paired[at] or differences.has(:extra(found[at], at)) }
+
+    invariant every difference in differences { is_true(difference, expected, found, partners) }
+    invariant every difference in paired { differences.has(difference) }
 
     if not is_paired[found_at] { differences.push(:extra(code, found_at)) }
   }
