@@ -11,6 +11,28 @@ pub fn findings(expected: [Race], found: [Race]) -> List<Finding> {
   // A proof passes if it's exactly the expected ballot, and never otherwise.
   claim result.is_empty() == (expected == found)
 
+  // Whatever else is wrong with a proof, no contest with wrong candidates goes unmentioned.
+  claim every at, race in expected {
+    found.has(race)
+      or result.has(:contest(:missing(race.contest, at)))
+      or result.any(finding => finding is :candidate(contest, _) and contest == race.contest)
+  }
+
+  // The findings are just the differences among the contests, and those among the candidates of
+  // every contest that was found, wherever it was.
+  claim if align.align(contest_codes(expected), contest_codes(found)) returns contests {
+    every finding: Finding {
+      result.has(finding) == match finding {
+        :contest(difference) => contests.differences.has(difference)
+        :candidate(contest, difference) => any at, race in expected {
+          race.contest == contest
+            and contests.partners[at] is some(found_at)
+            and align.align(race.candidates, found[found_at].candidates).differences.has(difference)
+        }
+      }
+    }
+  }
+
   contests = align.align(contest_codes(expected), contest_codes(found))
   var all = contests.differences.map(difference => Finding.contest(difference))
   for at, race in expected {
@@ -24,4 +46,8 @@ pub fn findings(expected: [Race], found: [Race]) -> List<Finding> {
   all
 }
 
-fn contest_codes(races: [Race]) -> List<Code> { races.map(race => race.contest) }
+fn contest_codes(races: [Race]) -> List<Code> {
+  claim result.size == races.size and every at, race in races { result[at] == race.contest }
+
+  races.map(race => race.contest)
+}
