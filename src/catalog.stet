@@ -25,6 +25,7 @@ pub type Catalog {
   }
 
 pub fn Catalog.new(election: Election) -> Catalog fails validate.Mistake {
+  claim succeeds == validate.is_valid(election)
   claim if succeeds {
     result.portions == election.portions
       and result.contests.map(planned => planned.contest) == election.contests
