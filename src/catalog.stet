@@ -4,6 +4,8 @@ import ./election { Code, Election, Portion }
 import ./rotation { PlannedContest }
 import ./validate
 
+part proofs/catalog
+
 // One thing to print. Two are identical only if every part is.
 pub data Version { language: Code, races: List<Race> }
 
@@ -16,6 +18,8 @@ pub type Catalog {
   style_of: List<Size>,
 }
   claim @contests.all_distinct(planned => planned.contest.code)
+  claim @portions.all_distinct(portion => portion.code)
+  claim every portion in @portions { portion.languages.all_distinct(language => language) }
   claim @style_of.size == @portions.size
   claim every at, style in @style_of {
     style < @styles.size and @styles.key_at(style) == ballot.races_for(@portions[at], @contests)
@@ -64,6 +68,13 @@ pub fn Catalog.races_at(self, at: Size) -> [Race] {
   @styles.key_at(@style_of[at])
 }
 
+// Whether the portion at this position is printed in the language, with just these races.
+pub spec fn Catalog.gets(self, at: Int, language: Code, races: [Race]) -> Bool {
+  0 <= at < @portions.size
+    and @portions[at].languages.has(language)
+    and ballot.races_for(@portions[at], @contests) == races
+}
+
 // Returns the positions of the portions that get exactly this version, in order.
 pub fn Catalog.portions_with(self, version: Version) -> List<Size> {
   claim every at in result { at < @portions.size }
@@ -85,14 +96,81 @@ pub fn Catalog.portions_with(self, version: Version) -> List<Size> {
 // A version to proof: the first portion that gets it, and how many portions do.
 pub data Listing { portion: Code, language: Code, portion_count: Int }
 
+// The listing names the first portion that gets this version, and counts all that do.
+pub spec fn Catalog.is_listing_of(self, listing: Listing, language: Code, races: [Race]) -> Bool {
+  positions = range_list(0, @portions.size)
+  first = positions.find_where(at => @gets(at, language, races)) else return false
+  listing.language == language
+    and listing.portion == @portions[first].code
+    and listing.portion_count == positions.count(at => @gets(at, language, races))
+}
+
 // Lists each version once, in the order of the portions.
 pub fn Catalog.listings(self) -> List<Listing> {
+  // A version that's left off this list is never proofed.
+  claim every portion in @portions {
+    every language in portion.languages {
+      any listing in result {
+        @is_listing_of(listing, language, ballot.races_for(portion, @contests))
+      }
+    }
+  }
+
+  // Nothing is listed that isn't printed.
+  claim every listing in result {
+    any portion in @portions {
+      @is_listing_of(listing, listing.language, ballot.races_for(portion, @contests))
+    }
+  }
+
+  // No version is listed twice.
+  claim result.all_distinct(listing => (listing.portion, listing.language))
+
   var listings = Map<(Size, Code), Listing>()
   for at, portion in @portions {
-    for language in portion.languages {
+    invariant every earlier in 0..at {
+      every language in @portions[earlier].languages {
+        listings.has((@style_of[earlier], language))
+      }
+    }
+
+    invariant every key, listing in listings {
+      @names_first(listing, key.0, key.1)
+        and listing.portion_count == @count_before(at, key.0, key.1)
+    }
+
+    for done, language in portion.languages {
+      invariant every earlier in 0..at {
+        every each in @portions[earlier].languages { listings.has((@style_of[earlier], each)) }
+      }
+
+      invariant every each in portion.languages[..done] { listings.has((@style_of[at], each)) }
+      invariant every key, listing in listings {
+        @names_first(listing, key.0, key.1)
+          and listing.portion_count
+            == @count_before(at, key.0, key.1)
+              + Int(key.0 == @style_of[at] and portion.languages[..done].has(key.1))
+      }
+
+      prove not portion.languages[..done].has(language)
+      prove if not listings.has((@style_of[at], language)) {
+        (every earlier in 0..at { not @has_style(earlier, @style_of[at], language) })
+          and @count_before(at, @style_of[at], language) == 0
+      }
+
       first = Listing { portion: portion.code, language, portion_count: 0 }
+      prove if not listings.has((@style_of[at], language)) {
+        @names_first(first, @style_of[at], language)
+      }
+
       listings.get_or_insert((@style_of[at], language), first).portion_count += 1
     }
+  }
+
+  prove every key, listing in listings {
+    key.0 < @styles.size and @is_listing_of(listing, key.1, @styles.key_at(key.0))
+  } by {
+    @style_means_races(listing, key.0, key.1)
   }
 
   listings.values()
