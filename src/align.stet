@@ -91,13 +91,11 @@ pub fn align(expected: [Code], found: [Code]) -> Alignment {
         == (at < expected_at and not found.has(expected[at]))
     }
 
-    invariant every at in 0..found.size { not is_paired[at] or expected.has(found[at]) }
     invariant if differences.is_empty() {
       (every at in next..found.size { not is_paired[at] })
         and (found[..next] == expected[..expected_at] or any at in 0..next { not is_paired[at] })
     }
 
-    invariant is_paired.size == found.size
     invariant every at in 0..found.size { is_paired[at] == partners.has(at) }
     invariant every at in 0..expected_at {
       match partners[at] {
@@ -137,7 +135,6 @@ pub fn align(expected: [Code], found: [Code]) -> Alignment {
     }
   }
 
-  spec paired = differences
   spec are_all_anchored = differences.is_empty()
   for found_at, code in found {
     invariant if differences.is_empty() {
@@ -145,9 +142,6 @@ pub fn align(expected: [Code], found: [Code]) -> Alignment {
     }
 
     invariant every at in 0..found_at { is_paired[at] or differences.has(:extra(found[at], at)) }
-
-    invariant every difference in differences { is_true(difference, expected, found, partners) }
-    invariant every difference in paired { differences.has(difference) }
 
     if not is_paired[found_at] { differences.push(:extra(code, found_at)) }
   }
