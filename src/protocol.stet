@@ -78,6 +78,10 @@ fn parse_races(text: [u8]) -> List<Race>? {
 
 // Writes a line for each contest, with its code and then its candidates'.
 pub fn format_races(races: [Race]) -> Text {
+  claim result == races.flat_map(
+    race => race.contest.bytes + race.candidates.flat_map(name => " {name}".bytes) + "\n".bytes
+  )
+
   var text = ""
   for race in races {
     text.add(race.contest)
@@ -88,8 +92,29 @@ pub fn format_races(races: [Race]) -> Text {
   text
 }
 
+spec fn finding_line(finding: Finding) -> [u8] {
+  (subject, difference) = match finding {
+    :contest(each) => ("contest".bytes, each)
+    :candidate(contest, each) => ("candidate " + contest.bytes, each)
+  }
+
+  match difference {
+    :missing(code, at) => "missing " + subject + " {code} expected {at + 1}\n"
+    :extra(code, at) => "extra " + subject + " {code} found {at + 1}\n"
+    :misplaced(code, at, found_at) =>
+      "misplaced " + subject + " {code} expected {at + 1} found {found_at + 1}\n"
+  }
+}
+
 // Writes the verdict, and then a line for each finding.
 pub fn format_findings(findings: [Finding]) -> Text {
+  claim result
+    == if findings.is_empty() {
+      "matches\n"
+    } else {
+      "differs\n" + findings.flat_map(finding => finding_line(finding))
+    }
+
   var text: Text = if findings.is_empty() { "matches\n" } else { "differs\n" }
   for finding in findings {
     text.add(match finding {
@@ -111,8 +136,14 @@ fn format_difference(subject: Str, difference: Difference) -> Text {
   }
 }
 
+pub spec fn portion_line(label: Str, portion: Portion) -> [u8] {
+  "{label} precinct {portion.precinct} portion {portion.code}\n".bytes
+}
+
 // Writes a line for each portion, which begins with the label.
 pub fn format_portions(label: Str, portions: [Portion], positions: [Size]) -> Text {
+  claim result == positions.flat_map(at => portion_line(label, portions[at]))
+
   var text = ""
   for at in positions {
     text.add("{label} precinct {portions[at].precinct} portion {portions[at].code}\n")
@@ -122,7 +153,26 @@ pub fn format_portions(label: Str, portions: [Portion], positions: [Size]) -> Te
 }
 
 pub fn format_listings(listings: [Listing]) -> Text {
+  claim result
+    == listings.flat_map(each => "{each.portion} {each.language} {each.portion_count}\n".bytes)
+
   listings.map(each => "{each.portion} {each.language} {each.portion_count}\n").join("")
+}
+
+// After its header, a page has the report's bytes from the offset on, up to the end of the report
+// or of the room. There's always space for some, so a station that keeps asking gets them all.
+pub spec fn is_page_of(
+  page: [u8],
+  request: Request,
+  edition: Edition,
+  report: [u8],
+  room: Int,
+) -> Bool {
+  header = "REPORT {request.id} {edition} {request.offset} {report.size}\n".bytes
+  end = min(report.size, request.offset + room - header.size)
+  header.size < room
+    and request.offset <= report.size
+    and page == header + report[request.offset..end]
 }
 
 // Writes a header, and as much of the report from the request's offset on as fits in `room` bytes.
@@ -131,6 +181,7 @@ pub fn format_page(request: Request, edition: Edition, report: [u8], room: Size)
   require room >= min_request_size
   claim fails == (request.offset > report.size)
   claim if succeeds { result.size <= room }
+  claim if succeeds { is_page_of(result, request, edition, report, room) }
 
   if request.offset > report.size { fail :bad_offset }
   var page = "REPORT {request.id} {edition} {request.offset} {report.size}\n".into_bytes()
