@@ -75,8 +75,13 @@ pub spec fn Catalog.gets(self, at: Int, language: Code, races: [Race]) -> Bool {
     and ballot.races_for(@portions[at], @contests) == races
 }
 
+pub spec fn Catalog.all_that_get(self, language: Code, races: [Race]) -> [Int] {
+  range_list(0, @portions.size).filter(at => @gets(at, language, races))
+}
+
 // Returns the positions of the portions that get exactly this version, in order.
 pub fn Catalog.portions_with(self, version: Version) -> List<Size> {
+  claim result == @all_that_get(version.language, version.races)
   claim every at in result { at < @portions.size }
   claim every at, portion in @portions {
     result.has(at)

@@ -136,13 +136,19 @@ fn format_difference(subject: Str, difference: Difference) -> Text {
   }
 }
 
-pub spec fn portion_line(label: Str, portion: Portion) -> [u8] {
-  "{label} precinct {portion.precinct} portion {portion.code}\n".bytes
+pub spec fn portion_lines(label: Str, portions: [Portion], positions: [Int]) -> [u8] {
+  positions.flat_map(at => {
+    if portions.get(at) is some(portion) {
+      "{label} precinct {portion.precinct} portion {portion.code}\n".bytes
+    } else {
+      []
+    }
+  })
 }
 
 // Writes a line for each portion, which begins with the label.
 pub fn format_portions(label: Str, portions: [Portion], positions: [Size]) -> Text {
-  claim result == positions.flat_map(at => portion_line(label, portions[at]))
+  claim result == portion_lines(label, portions, positions)
 
   var text = ""
   for at in positions {

@@ -2,6 +2,7 @@
 import codec
 import json
 import sha256
+import ./ballot { Race }
 import ./catalog { Catalog, Version }
 import ./compare
 import ./election { Code, Election }
@@ -10,8 +11,14 @@ import ./validate
 
 // The list of versions can run to many pages, so it's written once and not for each of them.
 pub type Service { catalog: Catalog, edition: Edition, version_list: Text }
+  claim @version_list == protocol.format_listings(@catalog.listings())
 
 pub fn Service.new(election: Election) -> Service fails validate.Mistake {
+  claim if succeeds {
+    result.catalog.portions == election.portions
+      and result.catalog.contests.map(planned => planned.contest) == election.contests
+  }
+
   edition = codec.hex(sha256.sha256(json.encode(election))[..8])
   ballots = Catalog(election)
   check_proof_sizes(ballots)
@@ -61,18 +68,69 @@ fn Service.report(self, question: Question) -> Text fails Refusal {
   }
 }
 
+// Whether a portion with this code is printed in the language.
+spec fn Service.prints(self, code: Code, language: Code) -> Bool {
+  any portion in @catalog.portions { portion.code == code and portion.languages.has(language) }
+}
+
 fn Service.expected_version(self, code: Code, language: Code) -> Version fails Refusal {
+  claim succeeds == @prints(code, language)
+  claim if succeeds {
+    result.language == language and every portion in @catalog.portions {
+      portion.code != code or result.races == ballot.races_for(portion, @catalog.contests)
+    }
+  }
+
   at = @catalog.portions.find_where(portion => portion.code == code) else fail :unknown_portion
   @catalog.version_for(at, language) else fail :language_not_printed
 }
 
+// The other portions that get the expected version, and then those whose ballot a wrong proof is.
+spec fn Service.sharing_lines(self, code: Code, expected: [Race], proof: Version) -> [u8] {
+  portions = @catalog.portions
+  shared = @catalog.all_that_get(proof.language, expected).filter(at => portions[at].code != code)
+  fits = if proof.races == expected {
+    []
+  } else {
+    @catalog.all_that_get(proof.language, proof.races)
+  }
+
+  protocol.portion_lines("shared", portions, shared)
+    + protocol.portion_lines("fits", portions, fits)
+}
+
 fn Service.check(self, code: Code, proof: Version) -> Text fails Refusal {
+  claim succeeds == @prints(code, proof.language)
+
+  // A station is told "matches" for this portion's own ballot, and for nothing else.
+  claim if succeeds {
+    every portion in @catalog.portions {
+      portion.code != code
+        or result.starts_with("matches\n")
+          == (proof.races == ballot.races_for(portion, @catalog.contests))
+    }
+  }
+
+  // It's told every finding against that ballot, and everyone who shares it.
+  claim if succeeds {
+    every portion in @catalog.portions {
+      if portion.code == code and ballot.races_for(portion, @catalog.contests) returns races {
+        result
+          == protocol.format_findings(compare.findings(races, proof.races))
+            + @sharing_lines(code, races, proof)
+      }
+    }
+  }
+
   expected = @expected_version(code, proof.language)
   findings = compare.findings(expected.races, proof.races)
   var text = protocol.format_findings(findings)
 
   portions = @catalog.portions
-  others = @catalog.portions_with(expected).filter(at => portions[at].code != code)
+  alike = @catalog.portions_with(expected)
+  prove alike == @catalog.all_that_get(proof.language, expected.races)
+  others = alike.filter(at => portions[at].code != code)
+  prove others == alike.filter(at => portions[at].code != code)
   text.add(protocol.format_portions("shared", portions, others))
 
   // A wrong proof is often the right one for somewhere else.
