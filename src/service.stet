@@ -45,6 +45,22 @@ pub fn Service.reply_to(self, datagram: [u8]) -> List<u8>? {
     result is not none
   }
 
+  // A padded request that can be read gets its own page of its own report, unless it's refused.
+  claim if protocol.is_request(datagram) and datagram.size >= min_request_size {
+    if protocol.parse_request(datagram) returns request {
+      if @report(request.question) returns report {
+        request.offset > report.size
+          or (result is some(page)
+            and protocol.is_page_of(page, request, @edition, report, datagram.size))
+      }
+    }
+  }
+
+  // Two servers can't be set to answering each other.
+  claim if result is some(reply) {
+    protocol.is_request(datagram) and not protocol.is_request(reply)
+  }
+
   if not protocol.is_request(datagram) or datagram.size < ask_for_padding.size { return none }
   if datagram.size < min_request_size { return copy ask_for_padding.bytes }
   @answer(datagram) catch refusal {
@@ -61,6 +77,19 @@ fn Service.answer(self, datagram: [u8]) -> List<u8> fails Refusal {
 }
 
 fn Service.report(self, question: Question) -> Text fails Refusal {
+  claim match question {
+    :ballot(code, language) => succeeds == @prints(code, language)
+      and if succeeds {
+        every portion in @catalog.portions {
+          portion.code != code
+            or result == protocol.format_races(ballot.races_for(portion, @catalog.contests))
+        }
+      }
+    :check(code, language, proof) => succeeds == @prints(code, language)
+      and if succeeds { result == @check(code, Version { language, races: proof }) }
+    :versions => succeeds and result == protocol.format_listings(@catalog.listings())
+  }
+
   match question {
     :ballot(code, language) => protocol.format_races(@expected_version(code, language).races)
     :check(code, language, proof) => @check(code, Version { language, races: proof })
