@@ -15,6 +15,9 @@ const max_udp_size = 65_535
 // Requests take turns on one core, so more tasks would only hold more memory.
 const max_requests_at_once = 64
 
+// Only `handle_datagram` sends anything.
+claim never uses Udp except [Udp.listen, Udp.receive, Udp.close, handle_datagram]
+
 data Datagram { sender: net.Peer, bytes: List<u8> }
 
 fn next_datagram(socket: net.Socket) -> tasks.Next<Datagram> {
@@ -27,6 +30,21 @@ fn next_datagram(socket: net.Socket) -> tasks.Next<Datagram> {
 }
 
 fn handle_datagram(socket: net.Socket, service: Service, datagram: Datagram) {
+  // A forged request gets its victim one datagram at most, which is no longer than the request.
+  claim before Udp.reply(_, to, bytes) {
+    to == datagram.sender and bytes.size <= datagram.bytes.size
+  }
+
+  claim Udp.reply.calls.size <= 1
+  claim never uses Udp except [Udp.reply]
+
+  // What's sent is the service's reply, and it's sent whenever there is one.
+  claim before Udp.reply(_, _, bytes) {
+    service.reply_to(datagram.bytes) is some(reply) and bytes == reply
+  }
+
+  claim if service.reply_to(datagram.bytes) is not none { Udp.reply called }
+
   reply = service.reply_to(datagram.bytes) else return
 
   // A reply that can't be sent is like one that's lost on the way, and the station asks again.
@@ -39,7 +57,11 @@ fn answer_requests(socket: net.Socket, service: Service) -> Bool {
     max_tasks: max_requests_at_once,
     limits: tasks.request_limits,
     () => next_datagram(socket),
-    datagram => handle_datagram(socket, service, datagram),
+    datagram => {
+      claim Udp.reply.calls.size <= 1
+
+      handle_datagram(socket, service, datagram)
+    },
   )
   tasks.is_canceled()
 }
