@@ -135,12 +135,7 @@ pub fn align(expected: [Code], found: [Code]) -> Alignment {
     }
   }
 
-  spec are_all_anchored = differences.is_empty()
   for found_at, code in found {
-    invariant if differences.is_empty() {
-      are_all_anchored and every at in 0..found_at { is_paired[at] }
-    }
-
     invariant every at in 0..found_at { is_paired[at] or differences.has(:extra(found[at], at)) }
 
     if not is_paired[found_at] { differences.push(:extra(code, found_at)) }
@@ -173,6 +168,9 @@ fn Chain.beats(self, other: Chain) -> Bool { (@length, @unmoved) > (other.length
 type BestChains { nodes: List<Chain> }
 
 fn BestChains.before(self, position: Size) -> Chain {
+  require position <= @nodes.size
+  claim result == Chain {} or @nodes.has(result)
+
   var best = Chain {}, node = position
   while node > 0 {
     if @nodes[node - 1].beats(best) { best = @nodes[node - 1] }
@@ -183,6 +181,9 @@ fn BestChains.before(self, position: Size) -> Chain {
 }
 
 fn BestChains.offer(edit self, position: Size, chain: Chain) {
+  claim @nodes.size == (old @nodes).size
+  claim every at, each in @nodes { each == chain or each == (old @nodes)[at] }
+
   var node = position
   while node < @nodes.size {
     if chain.beats(@nodes[node]) { @nodes[node] = chain }
@@ -190,13 +191,27 @@ fn BestChains.offer(edit self, position: Size, chain: Chain) {
   }
 }
 
+// A link leads back to an earlier code on the proof, and to one that was expected.
+spec fn leads_back(link: Size?, end: Int, expected: [Code], found: [Code]) -> Bool {
+  if link is some(at) { at < end and at < found.size and expected.has(found[at]) }
+}
+
 // Finds the best chain. Returns where it has each expected code, or none for one that it leaves
 // out.
 fn find_anchors(expected: [Code], found: [Code]) -> List<Size?> {
+  claim result.size == expected.size
+  claim every link in result { leads_back(link, found.size, expected, found) }
+
   expected_positions = first_positions(expected)
   var chains = BestChains { nodes: List.filled(expected.size, Chain {}) }
   var previous: List<Size?> = List.filled(found.size, none)
   for found_at, code in found {
+    invariant every at, before in previous { leads_back(before, at, expected, found) }
+    invariant every chain in chains.nodes {
+      0 <= chain.unmoved <= chain.length <= found_at
+        and leads_back(chain.last, found_at, expected, found)
+    }
+
     expected_at = expected_positions.get(code) else continue
     start = chains.before(expected_at)
     previous[found_at] = start.last
@@ -207,6 +222,9 @@ fn find_anchors(expected: [Code], found: [Code]) -> List<Size?> {
   var anchors: List<Size?> = List.filled(expected.size, none)
   var link = chains.before(expected.size).last
   while link is some(found_at) {
+    invariant leads_back(link, found.size, expected, found)
+    decreases if link is some(at) { at + 1 } else { 0 }
+
     anchors[expected_positions[found[found_at]]] = found_at
     link = previous[found_at]
   }

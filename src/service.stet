@@ -39,6 +39,10 @@ fn check_proof_sizes(ballots: Catalog) fails validate.Mistake {
 }
 
 pub fn Service.reply_to(self, datagram: [u8]) -> List<u8>? {
+  // No datagram, however damaged, makes this crash or loop.
+  claim never panics
+  claim terminates
+
   // Whoever is named as the sender gets no more bytes than were sent in their name.
   claim if result is some(reply) { reply.size <= datagram.size }
   claim if protocol.is_request(datagram) and datagram.size >= min_request_size {
