@@ -33,7 +33,11 @@ pub fn is_request(datagram: [u8]) -> Bool {
   ["CHECK ", "BALLOT ", "VERSIONS "].any(start => datagram.starts_with(start))
 }
 
-fn parse_code(word: [u8]) -> Code? { Code.of(try word.utf8()) }
+fn parse_code(word: [u8]) -> Code? {
+  claim if result is some(code) { code.bytes == word }
+
+  Code.of(try word.utf8())
+}
 
 // Returns the id that a reply should carry, even if the rest of the request can't be read.
 pub fn request_id(datagram: [u8]) -> Code? {
@@ -42,6 +46,19 @@ pub fn request_id(datagram: [u8]) -> Code? {
 }
 
 pub fn parse_request(datagram: [u8]) -> Request fails Refusal {
+  claim if succeeds {
+    (first_line, rest) = datagram.cut('\n')
+    words = first_line.word_list()
+    words.size >= 3 and words[1] == result.id.bytes and match result.question {
+      :ballot(portion, language) =>
+        words[0] == "BALLOT" and words[3..] == [portion.bytes, language.bytes]
+      :check(portion, language, proof) => words[0] == "CHECK"
+        and words[3..] == [portion.bytes, language.bytes]
+        and is_read_from(proof, (rest else []).trim())
+      :versions => words[0] == "VERSIONS"
+    }
+  }
+
   (first_line, rest) = datagram.cut('\n')
   body = (rest else []).trim()
   words = parse_codes(first_line) else fail :bad_request
@@ -61,12 +78,27 @@ pub fn parse_request(datagram: [u8]) -> Request fails Refusal {
 fn parse_offset(digits: Str) -> Size? { Size.of(try digits.parse_digits(10)) }
 
 fn parse_codes(line: [u8]) -> List<Code>? {
+  claim if result is some(codes) { codes.map(code => code.bytes) == line.word_list() }
+
   var codes = List<Code>()
   for word in line.words() { codes.push(try parse_code(word)) }
   codes
 }
 
+spec fn words_of(race: Race) -> [[u8]] {
+  [race.contest.bytes] + race.candidates.map(code => code.bytes)
+}
+
+// The races have every word of the text, line by line and in order, and nothing else. A reader that
+// tidied a proof could make a wrong one pass.
+pub spec fn is_read_from(races: [Race], text: [u8]) -> Bool {
+  races.map(race => words_of(race))
+    == text.parts('\n').map(line => line.word_list()).filter(words => words.size > 0)
+}
+
 fn parse_races(text: [u8]) -> List<Race>? {
+  claim if result is some(races) { is_read_from(races, text) }
+
   var races = List<Race>()
   for line in text.split('\n') {
     codes = try parse_codes(line)
