@@ -25,6 +25,12 @@ pub fn races_for(portion: Portion, contests: [PlannedContest]) -> List<Race> {
     is_complete(result, portion, contests)
   }
 
+  // The contests stay in their printed order.
+  claim result.map(race => race.contest)
+    == contests
+      .filter(planned => portion.is_entitled_to(planned.contest))
+      .map(planned => planned.contest.code)
+
   // A `filter` here would copy each contest's whole plan, for every portion.
   var races = List<Race>()
   for at, planned in contests {

@@ -67,6 +67,11 @@ fn balanced(precincts: [Code], voters: Map<Code, Int>, candidate_count: Size) ->
 pub fn PlannedContest.order_for(self, portion: Portion) -> List<Code> {
   claim is_permutation(result, @contest.candidates)
 
+  // Names only move from the top to the bottom, and are never shuffled.
+  claim any top in 0..=result.size {
+    result == @contest.candidates[top..] + @contest.candidates[..top]
+  }
+
   turns = @turns_for(portion) else panic("the plan covers every portion that votes in its contest")
   rotate(@contest.candidates, turns)
 }
