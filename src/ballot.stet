@@ -31,6 +31,14 @@ pub fn races_for(portion: Portion, contests: [PlannedContest]) -> List<Race> {
       .filter(planned => portion.is_entitled_to(planned.contest))
       .map(planned => planned.contest.code)
 
+  claim every race in result {
+    any planned in contests {
+      race.contest == planned.contest.code
+        and portion.is_entitled_to(planned.contest)
+        and race.candidates == planned.order_for(portion)
+    }
+  }
+
   // A `filter` here would copy each contest's whole plan, for every portion.
   var races = List<Race>()
   for at, planned in contests {

@@ -35,6 +35,12 @@ pub fn Catalog.new(election: Election) -> Catalog fails validate.Mistake {
       and result.contests.map(planned => planned.contest) == election.contests
   }
 
+  claim if succeeds {
+    every at, contest in election.contests {
+      identical(result.contests[at], rotation.plan(election, contest))
+    }
+  }
+
   validate.check_election(election)
   contests = election.contests.map(contest => rotation.plan(election, contest))
   var styles = Set<List<Race>>(), style_of = List<Size>()

@@ -15,12 +15,50 @@ pub fn rotate(names: [Code], turns: Size) -> List<Code> {
 // or for each district if that's what the scheme goes by.
 pub type PlannedContest { pub readonly contest: Contest, scheme: Scheme, turns: Map<Code, Size> }
 
+// The precincts that vote in the contest, in their declared order.
+spec fn voting_precincts(election: Election, contest: Contest) -> [Code] {
+  election.precincts.filter(precinct => any portion in election.portions {
+    portion.precinct == precinct and portion.is_entitled_to(contest)
+  })
+}
+
+// The listed districts that vote in the contest, in their listed order.
+spec fn voting_districts(election: Election, contest: Contest, listed: [Code]) -> [Code] {
+  listed.filter(district => any portion in election.portions {
+    portion.districts.has(district) and portion.is_entitled_to(contest)
+  })
+}
+
+// The first place gets no turns, the second gets one, and so on. No other place has an entry.
+spec fn counts_off(turns: Map<Code, Size>, places: [Code]) -> Bool {
+  (every place in places { turns.has(place) })
+    and every place, count in turns { places.get(count) == place }
+}
+
 // The election has to have passed `validate.check_election`.
 pub fn plan(election: Election, contest: Contest) -> PlannedContest {
   claim result.contest == contest
+  claim result.scheme == (contest.rotation else election.rotation)
+  claim match result.scheme {
+    :by_precinct => counts_off(result.turns, voting_precincts(election, contest))
+    :by_district(listed) => counts_off(result.turns, voting_districts(election, contest, listed))
+    :fixed | :by_voters => true
+  }
 
   var voters = Map<Code, Int>(), districts = Set<Code>()
-  for portion in election.portions {
+  for at, portion in election.portions {
+    invariant every code: Code {
+      voters.has(code) == any each in election.portions[..at] {
+        each.precinct == code and each.is_entitled_to(contest)
+      }
+    }
+
+    invariant every code: Code {
+      districts.has(code) == any each in election.portions[..at] {
+        each.districts.has(code) and each.is_entitled_to(contest)
+      }
+    }
+
     if not portion.is_entitled_to(contest) { continue }
     voters.get_or_insert(portion.precinct, 0) += portion.voters
     districts.extend(portion.districts)
@@ -28,6 +66,11 @@ pub fn plan(election: Election, contest: Contest) -> PlannedContest {
 
   precincts = election.precincts.filter(precinct => voters.has(precinct))
   scheme = election.scheme_for(contest)
+  prove if scheme is :by_district(listed) {
+    listed.filter(district => districts.has(district))
+      == voting_districts(election, contest, listed)
+  }
+
   turns = match scheme {
     :fixed => Map<Code, Size>()
     :by_precinct => in_sequence(precincts)
@@ -39,6 +82,8 @@ pub fn plan(election: Election, contest: Contest) -> PlannedContest {
 }
 
 fn in_sequence(places: [Code]) -> Map<Code, Size> {
+  claim counts_off(result, places)
+
   var turns = Map<Code, Size>()
   for position, place in places { turns[place] = position }
   turns
@@ -70,6 +115,15 @@ pub fn PlannedContest.order_for(self, portion: Portion) -> List<Code> {
   // Names only move from the top to the bottom, and are never shuffled.
   claim any top in 0..=result.size {
     result == @contest.candidates[top..] + @contest.candidates[..top]
+  }
+
+  claim match @scheme {
+    :fixed => result == @contest.candidates
+    :by_precinct | :by_voters =>
+      @turns.get(portion.precinct) is some(count) and result == rotate(@contest.candidates, count)
+    :by_district(_) => any district in portion.districts {
+      @turns.get(district) is some(count) and result == rotate(@contest.candidates, count)
+    }
   }
 
   turns = @turns_for(portion) else panic("the plan covers every portion that votes in its contest")

@@ -19,6 +19,8 @@ pub fn Service.new(election: Election) -> Service fails validate.Mistake {
       and result.catalog.contests.map(planned => planned.contest) == election.contests
   }
 
+  claim if succeeds { identical(result.catalog, Catalog(election)) }
+
   edition = codec.hex(sha256.sha256(json.encode(election))[..8])
   ballots = Catalog(election)
   check_proof_sizes(ballots)
