@@ -1,5 +1,6 @@
 // A slow, plain model of README.md's rules, which calls none of the code's. The service's replies
 // are compared with it, from datagram to datagram.
+import random
 import ./ballot { Race }
 import ./election { Code, Contest, Election, Portion, Scheme }
 import ./invent
@@ -144,7 +145,7 @@ fn scheme(choice: Few) -> Scheme {
 
 fn sketched(rotation: Few, places: [PortionSketch], offices: [ContestSketch]) -> Election {
   portions = List.filled_by(places.size, at => Portion {
-    code: "PORTION-{at}",
+    code: "PORTION-{at * 7 % 10}",  // The codes aren't in order.
     precinct: "P{places[at].precinct}",
     electorate: if places[at].is_federal { "federal" } else { "resident" },
     languages: match places[at].spoken {
@@ -189,4 +190,49 @@ test "it does on the sample, an invented election and an empty one too" {
   expect_agreement(sample.alder())
   expect_agreement(invent.invent(1, 100))
   expect_agreement(sketched(0, [], []))
+}
+
+// One portion in each precinct, and a contest with this many candidates, which rotates by voters.
+fn election_by_voters(sizes: [u32], field: Size) -> Election {
+  place = PortionSketch {
+    precinct: 0,
+    zone: 0,
+    area: 0,
+    is_federal: false,
+    spoken: :english,
+    voters: 0,
+  }
+
+  office = ContestSketch { places: [0, 0], except: none, is_federal: false, field: 0, scheme: 1 }
+  var election = sketched(0, [place], [office])
+  first = copy election.portions[0]
+  election.precincts = List.filled_by(sizes.size, at => Code("P{at}"))
+  election.portions = List.filled_by(sizes.size, at => Portion {
+    ..first,
+    code: "PORTION-{at}",
+    precinct: "P{at}",
+    voters: sizes[at],
+  })
+
+  election.contests[0].candidates = List.filled_by(field, number => Code("N{number}"))
+  election
+}
+
+type Field = Int where 1 <= it <= 12
+
+test "rotating by voters agrees with the model, for precincts of any size" (
+  sizes: [u32; 16],
+  field: Field,
+) {
+  expect_agreement(election_by_voters(sizes, field))
+}
+
+test "it does for hundreds of precincts and candidates too" {
+  var rng = random.new(1)
+  election = election_by_voters(List.filled_by(600, _ => u32(rng.below(1 << 32))), 270)
+  service = Service(election)
+  for at in 0..election.portions.size by 37 {
+    expect ask(service, "BALLOT 1 0 PORTION-{at} en")
+      == ballot_text(election, election.portions[at])
+  }
 }
