@@ -15,11 +15,14 @@ pub type Service { catalog: Catalog, edition: Edition, version_list: Text }
 
 pub fn Service.new(election: Election) -> Service fails validate.Mistake {
   claim if succeeds {
-    result.catalog.portions == election.portions
+    validate.is_valid(election)
+      and result.catalog.portions == election.portions
       and result.catalog.contests.map(planned => planned.contest) == election.contests
   }
 
-  claim if succeeds { identical(result.catalog, Catalog(election)) }
+  claim if Catalog(election) returns derived {
+    succeeds == are_sendable(derived) and if succeeds { identical(result.catalog, derived) }
+  }
 
   edition = codec.hex(sha256.sha256(json.encode(election))[..8])
   ballots = Catalog(election)
@@ -28,8 +31,17 @@ pub fn Service.new(election: Election) -> Service fails validate.Mistake {
   Service { catalog: ballots, edition, version_list }
 }
 
+spec fn are_sendable(ballots: Catalog) -> Bool {
+  every portion in ballots.portions {
+    protocol.format_races(ballot.races_for(portion, ballots.contests)).size
+      <= protocol.max_proof_size
+  }
+}
+
 // No station could check a ballot that's too long to send, so the operator is told at the start.
 fn check_proof_sizes(ballots: Catalog) fails validate.Mistake {
+  claim succeeds == are_sendable(ballots)
+
   for at, portion in ballots.portions {
     size = protocol.format_races(ballots.races_at(at)).size
     if size > protocol.max_proof_size {
