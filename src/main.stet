@@ -21,6 +21,12 @@ claim never uses Udp except [Udp.listen, Udp.receive, Udp.close, handle_datagram
 data Datagram { sender: net.Peer, bytes: List<u8> }
 
 fn next_datagram(socket: net.Socket) -> tasks.Next<Datagram> {
+  // Nothing that a sender can cause stops the server, such as an empty datagram or a closed port.
+  claim (result is :done) == last Udp.receive returned :closed | :canceled | :malformed
+  claim if result is :ok(datagram) {
+    last Udp.receive returned :ok(_, from) and from == datagram.sender
+  }
+
   var bytes = List<u8>()
   match Udp.receive(socket, edit bytes, max_udp_size) {
     :ok(_, sender) => :ok(Datagram { sender, bytes })
