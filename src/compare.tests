@@ -27,8 +27,11 @@ test "of a contest that's printed twice, only the copy that isn't extra is check
 }
 
 fn expect_mended(ballot: [Race], proof: [Race]) {
-  report = protocol.format_findings(findings(ballot, proof))
-  expect printer.mend(proof, report, ballot) == ballot
+  found = findings(ballot, proof)
+  expect printer.mend(proof, protocol.format_findings(found), ballot) == ballot
+
+  // Findings about contests come first.
+  expect found.map(finding => finding is :candidate(_, _)).is_sorted()
 }
 
 test "every proof of up to four contests, right or wrong, is mended by its report" {

@@ -1,6 +1,8 @@
 import ./catalog { Catalog }
 import ./validate
 
+expect PrecinctCount.of(20_000) is not none
+
 type SmallCount = Int where 1 <= it <= 40
 
 test "an invented election has no mistakes" (seed: u64, precinct_count: SmallCount) {

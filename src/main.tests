@@ -237,6 +237,17 @@ test "the server doesn't start on a misspelled field" {
   expect_refused(`"name"`, `"nmae"`, `"bad.json":2: nmae isn't allowed here. Did you mean name?`)
 }
 
+// A list that was taken to be empty would quietly leave a contest or its names off a ballot.
+test "the server doesn't start if a field is left out" {
+  (line, field, value) = each(
+    (14, "districts", `["COUNTY", "EAST", "CITY"],`),
+    (18, "electorate", `"federal-only",`),
+    (24, "open_to", `["resident", "federal-only"],`),
+    (28, "candidates", `["YES", "NO"],`),
+  )
+  expect_refused("\"{field}\": {value}", "", "\"bad.json\":{line}: {field} is needed")
+}
+
 test "an invented election can be served" {
   scenarios.run(main, autostart: false, () => {
     invented = run_command("invent --seed 7 --precincts 12")
@@ -247,5 +258,6 @@ test "an invented election can be served" {
     expect report("BALLOT 1 0 0012-1 en").starts_with("SENATE ")
 
     expect run_command("invent --precincts 0").exit_code == 2
+    expect run_command("invent --precincts 20001").exit_code == 2
   })
 }

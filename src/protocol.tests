@@ -18,3 +18,15 @@ test "a code has up to 32 characters, all of them plain" {
   expect parse_races("A {each("n".repeat(33), "MUÑOZ", "B?", "B\0")}") is none
   expect parse_races([u8('A'), ' ', 0xff]) is none
 }
+
+test "a code may have every letter, digit, dot, dash and underscore, and no other byte" {
+  allowed = "ABCDEFGHIJKLMNOPQRSTUVWXYZabcdefghijklmnopqrstuvwxyz0123456789.-_"
+  for number in 0..256 {
+    byte = u8(number)
+    expect (parse_code([u8('A'), byte]) is not none) == allowed.bytes.has(byte)
+  }
+}
+
+test "only a check has lines after its first" {
+  expect parse_request("{each("VERSIONS 1 0", "BALLOT 1 0 P en")}\nSENATE") fails :bad_request
+}
