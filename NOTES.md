@@ -26,9 +26,12 @@
 - The server won't start if a code is repeated or undeclared, a field is unknown, a portion has no
   language, a contest is on nobody's ballot, or a ballot is over 65,000 bytes and so can't be sent.
 - A portion may have no contests, and a contest no candidates. Declared codes may go unused.
+- If its port is in use, the server says so and exits with 1.
 - The election is read once, so a changed file needs a restart.
 - Under `by_voters`, precincts of equal size go in their declared order. Among candidates who lead for
   equally many voters, the one with fewer precincts goes first, and then the one filed earlier.
+- Findings about contests come before those about candidates. Versions are listed in the order of
+  their first portions.
 - A missing or extra contest is one finding, and its candidates aren't listed. A misplaced contest has
   its candidates checked. Of a contest that's printed twice, only the copy that isn't extra does.
 - "Misplaced" is about order among the other entries, so its two positions can be the same number.

@@ -84,26 +84,49 @@ If no reply comes, send the request again. Datagrams that aren't requests are ig
 
 ## How sure it is
 **Proved,** for any election that the server accepts:
-- A derived ballot has each contest that its portion is entitled to exactly once, and no other.
-- Each contest on it has just the candidates who were filed, however they were rotated.
-- The portions found for a version are exactly those that are printed in its language and have the
-  same contests and candidate orders.
-- Comparing a proof with a ballot finds nothing if they're equal, and something if they aren't.
-- When two lists of codes are lined up, a code is called missing just when it's absent, and every code
-  that doesn't belong is called extra.
-- No reply is longer than its request.
+- *Ballots.* A ballot has each contest that its portion is entitled to exactly once, in printed order,
+  and no other. Each contest has just the candidates who were filed, moved only by whole turns.
+  `fixed`, `by_precinct` and `by_district` give the turns in the table above.
+- *The verdict.* A check says `matches` if the proof is exactly the named portion's ballot, and never
+  otherwise. The proof is read word for word, with nothing dropped or tidied.
+- *The findings.* Every finding is true of the proof. Whatever is absent is called missing, whatever
+  doesn't belong and every further copy is called extra, and the entries that no finding names are in
+  the right order. That goes for the contests, and for the candidates of each contest that was found.
+- *Sharing.* `shared` lists just the other portions that get the same language, contests and candidate
+  orders. `fits` lists just those whose ballot a wrong proof is.
+- *Versions.* Every version that's printed is listed once, with its first portion and its count, and
+  nothing else is.
+- *Replies.* Those reports are what a station is sent. If a padded request can be read, and names a
+  portion, a language and an offset that exist, it gets the page that it asked for.
+- *Bad datagrams.* Working out a reply changes nothing, and never panics or loops, whatever the
+  datagram holds. That assumes that memory and time don't run out.
+- *Floods.* A datagram gets one reply at most, which goes to its sender, is no longer than it and isn't
+  itself a request.
+
+It's also proved that an election is refused just when it has a repeated or undeclared code, a portion
+with no language, a contest on nobody's ballot, a portion that isn't in exactly one of the districts
+that its contest rotates by, or a ballot that's too long to send. That proof begins after the JSON has
+been read.
 
 **Only tested:**
-- How many turns each scheme gives, looking up the portion that a request names, and the list of
-  versions. These are compared with a plain model, on generated elections.
-- That the findings are enough to mend a proof, and that as few as possible are called misplaced.
-- Reading requests, wording reports, paging, and which election files are refused.
-- That lost, repeated, damaged and simultaneous requests change no answer. A script checks every
-  version of a 5,000-precinct election over real sockets.
+- How many turns `by_voters` gives, and the order of the list of versions. These are compared with a
+  plain model, on generated elections.
+- That as few entries as possible are called misplaced, and which one is named in a tie. These are
+  compared with the textbook's method.
+- That findings about contests come first, and that no finding is repeated. A test also mends whole
+  ballots by doing just what their reports say.
+- That a well-formed request is recognized and can be read, reading its offset, and which `ERROR` or
+  `PAD` a bad one gets.
+- Reading the election's JSON, which characters a code may have, and the wording of mistakes.
+- That the edition changes with each field of the election. It's 64 bits of a hash, so two elections
+  could share one by chance.
+- That the bytes which are answered are those that the socket received, and that lost, repeated, damaged
+  and simultaneous requests change no answer. A script checks every version of a 5,000-precinct election
+  over real sockets.
+- `invent`, and the station in examples/.
 
-**Checked at run time:** indexes and arithmetic that the compiler couldn't prove safe, and that a
-contest's rotation covers each portion that votes in it. A failure there stops the start, or ends just
-that request.
+**Checked at run time,** as the server starts: indexes and arithmetic that the compiler couldn't prove
+safe, and that a contest's rotation covers each portion that votes in it. A failure there stops the start.
 
 An invented election of 5,000 precincts starts in 0.1 s and takes 20 MB, and a check takes about 0.1 ms.
 One of 20,000 precincts, with nearly 70 contests on each ballot and few ballots alike, starts in 4 s and
