@@ -237,6 +237,17 @@ test "the server doesn't start on a misspelled field" {
   expect_refused(`"name"`, `"nmae"`, `"bad.json":2: nmae isn't allowed here. Did you mean name?`)
 }
 
+// Other Stet programs take this variable as leave to skip unknown fields. Skipping this one would
+// put the road levy on the city's ballots.
+test "no environment variable lets a misspelled field through" {
+  scenarios.run(main, autostart: false, () => {
+    write_file("bad.json", sample.alder_json().replace(`"except"`, `"excepts"`))
+    command = "serve --listen 127.0.0.1:8090 --election bad.json"
+    server = scenarios.start_command("STET_UNKNOWN_KEYS=warn {command}")
+    expect server.wait_for_exit(5s) == 2
+  })
+}
+
 // A list that was taken to be empty would quietly leave a contest or its names off a ballot.
 test "the server doesn't start if a field is left out" {
   (line, field, value) = each(
