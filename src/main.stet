@@ -3,8 +3,8 @@ import cli
 import io
 import json
 import net
+import scan
 import serving
-import settings
 import tasks
 import ./invent { PrecinctCount }
 import ./service { Service }
@@ -73,7 +73,14 @@ fn answer_requests(socket: net.Socket, service: Service) -> Bool {
 }
 
 fn serve(address: net.Address, file: Path) -> u8 {
-  election = settings.json_file<Election>(file) catch e { return io.report(2, "ballots: {e}") }
+  source = io.read(file) catch e { return io.report(2, "ballots: {e}") }
+
+  // `settings.json_file` would let an environment variable skip a misspelled field.
+  election = json.decode_strict<Election>(source) catch e {
+    at = e.offset else return io.report(2, "ballots: {file}: {e}")
+    return io.report(2, "ballots: {file}:{scan.position(source.utf8_lossy(), at).line}: {e}")
+  }
+
   service = Service(election) catch e { return io.report(2, "ballots: {e}") }
 
   _serving = serving.begin()

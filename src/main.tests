@@ -230,11 +230,15 @@ test "the server doesn't start on an election with a mistake" {
 
 test "the server doesn't start on a code that isn't one word" {
   reason = "must be 1 to 32 letters, digits, dots, dashes or underscores"
-  expect_refused(`"es"`, `"es MX"`, "\"bad.json\":3: languages: {reason}")
+  expect_refused(`"es"`, `"es MX"`, "bad.json:3: \"languages[1]\": {reason}")
 }
 
 test "the server doesn't start on a misspelled field" {
-  expect_refused(`"name"`, `"nmae"`, `"bad.json":2: nmae isn't allowed here. Did you mean name?`)
+  expect_refused(
+    `"name"`,
+    `"nmae"`,
+    `bad.json:2: line 2: nmae isn't allowed here. Did you mean name?`,
+  )
 }
 
 // Other Stet programs take this variable as leave to skip unknown fields. Skipping this one would
@@ -250,13 +254,24 @@ test "no environment variable lets a misspelled field through" {
 
 // A list that was taken to be empty would quietly leave a contest or its names off a ballot.
 test "the server doesn't start if a field is left out" {
-  (line, field, value) = each(
-    (14, "districts", `["COUNTY", "EAST", "CITY"],`),
-    (18, "electorate", `"federal-only",`),
-    (24, "open_to", `["resident", "federal-only"],`),
-    (28, "candidates", `["YES", "NO"],`),
+  (line, owner, field, value) = each(
+    (13, "portions[2]", "districts", `["COUNTY", "EAST", "CITY"],`),
+    (17, "portions[4]", "electorate", `"federal-only",`),
+    (23, "contests[0]", "open_to", `["resident", "federal-only"],`),
+    (27, "contests[2]", "candidates", `["YES", "NO"],`),
   )
-  expect_refused("\"{field}\": {value}", "", "\"bad.json\":{line}: {field} is needed")
+  expect_refused("\"{field}\": {value}", "", "bad.json:{line}: \"{owner}.{field}\": is needed")
+}
+
+test "the server doesn't start on a file that's absent, cut short or ambiguous" {
+  expect_refused("\n}", "", "bad.json:32: must be JSON, but ends too soon")
+  twice = `"except": [], "except"`
+  expect_refused(`"except"`, twice, `bad.json:29: "contests[3].except": appears twice`)
+  scenarios.run(main, autostart: false, () => {
+    outcome = run_command("serve --listen 127.0.0.1:8090 --election absent.json")
+    expect outcome.exit_code == 2
+    expect outcome.stderr == "ballots: \"absent.json\": no such file or folder\n"
+  })
 }
 
 test "an invented election can be served" {
