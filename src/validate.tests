@@ -57,3 +57,16 @@ test "each portion has to be in just one of the districts that its contests rota
   expect mistake_after(e => e.rotation = :by_district(["EAST", "WSET"]))
     == "the rotation of contest SENATE names district WSET, which isn't declared"
 }
+
+test "the jurisdiction's rotation is checked even if every contest has its own" {
+  for (district, mistake) in [
+    ("WEST", "nothing"),
+    ("WSET", "the election's rotation names district WSET, which isn't declared"),
+    ("EAST", "the election's rotation lists district EAST twice"),
+  ] {
+    expect mistake == mistake_after(e => {
+      for edit contest in e.contests { contest.rotation = :fixed }
+      e.rotation = :by_district(["EAST", Code(district)])
+    })
+  }
+}
