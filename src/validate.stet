@@ -50,6 +50,7 @@ pub spec fn is_valid(election: Election) -> Bool {
     and election.precincts.all_distinct(code => code)
     and election.portions.all_distinct(portion => portion.code)
     and election.contests.all_distinct(contest => contest.code)
+    and (if election.rotation is :by_district(listed) { are_among(listed, election.districts) })
     and (every portion in election.portions { is_valid_portion(portion, election) })
     and every contest in election.contests { is_valid_contest(contest, election) }
 }

@@ -1,3 +1,5 @@
+import json
+import ./election { Scheme }
 import ./sample
 
 // Makes a change to the sample election, and returns what's then wrong with it.
@@ -68,5 +70,35 @@ test "the jurisdiction's rotation is checked even if every contest has its own" 
       for edit contest in e.contests { contest.rotation = :fixed }
       e.rotation = :by_district(["EAST", Code(district)])
     })
+  }
+}
+
+fn is_accepted(text: Str) -> Bool {
+  check_election(json.decode_strict<Election>(text)) catch Mistake { .. } { return false }
+  true
+}
+
+// This goes by the file's text, and so knows nothing of which fields are checked. The sample uses
+// each code that it declares.
+test "a declared code can't be misspelled or repeated, anywhere in the file" {
+  var election = sample.alder()
+  schemes: List<Scheme> = [:fixed, :by_district(["EAST", "WEST"])]
+  election.rotation = schemes[each(0, 1)]
+  own = schemes.get(each(0, 1, 2))
+  for edit contest in election.contests { contest.rotation = own }
+  text = json.encode(election)
+  expect is_accepted(text)
+
+  declared = election.languages + election.electorates + election.districts + election.precincts
+  for code in declared {
+    quoted = "\"{code}\""
+    for at in 0..text.size {
+      rest = text[at..].strip_prefix(quoted) else continue
+      expect not is_accepted("{text[..at]}\"TYPO\"{rest}")
+      is_in_list = not text[..at].ends_with(":")
+      if is_in_list {
+        expect not is_accepted("{text[..at]}{quoted},{quoted}{rest}")
+      }
+    }
   }
 }
