@@ -91,6 +91,9 @@ pub fn check_election(election: Election) fails Mistake {
   precincts = Declared("precinct", election.precincts)
   check_distinct("the election", "portion", election.portions.map(portion => portion.code))
   check_distinct("the election", "contest", election.contests.map(contest => contest.code))
+  if election.rotation is :by_district(listed) {
+    districts.check("the election's rotation", listed)
+  }
 
   for portion in election.portions {
     owner = "portion {portion.code}"

@@ -57,6 +57,8 @@ test "each portion has to be in just one of the districts that its contests rota
   expect mistake_after(e => e.rotation = :by_district(["EAST", "WEST", "CITY"]))
     == "portion 101-A is in 2 of the districts that SENATE rotates by"
   expect mistake_after(e => e.rotation = :by_district(["EAST", "WSET"]))
+    == "the election's rotation names district WSET, which isn't declared"
+  expect mistake_after(e => e.contests[0].rotation = :by_district(["EAST", "WSET"]))
     == "the rotation of contest SENATE names district WSET, which isn't declared"
 }
 
