@@ -61,6 +61,13 @@ def check_station_exit_codes(port):
         assert outcome.returncode == code, outcome
 
 
+def check_mistyped_address(port):
+    """The proof is right, so a 1 would have it rejected for the operator's slip."""
+    command = [sys.executable, EXAMPLES / "station.py", f"127.0..1:{port}", "check", "103-F", "en"]
+    outcome = subprocess.run(command, input=BALLOT, capture_output=True, text=True, timeout=60)
+    assert outcome.returncode == 2, outcome
+
+
 class Redirected(Station):
     """Asks another server for every page after the first, as if the first had been restarted."""
 
@@ -96,6 +103,7 @@ def main():
         check_bad_senders(port)
         check_port_in_use(port)
         check_station_exit_codes(port)
+        check_mistyped_address(port)
         check_change_between_pages(port)
 
 
