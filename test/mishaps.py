@@ -61,11 +61,21 @@ def check_station_exit_codes(port):
         assert outcome.returncode == code, outcome
 
 
-def check_mistyped_address(port):
-    """The proof is right, so a 1 would have it rejected for the operator's slip."""
-    command = [sys.executable, EXAMPLES / "station.py", f"127.0..1:{port}", "check", "103-F", "en"]
-    outcome = subprocess.run(command, input=BALLOT, capture_output=True, text=True, timeout=60)
-    assert outcome.returncode == 2, outcome
+def check_no_verdict(port):
+    """Whatever keeps the station from giving a report, it exits with 2 and not with a verdict."""
+    right = [f"{HOST}:{port}", "check", "103-F", "en"]
+    slips = [(0, f"127.0..1:{port}"), (0, f"{HOST}:{port + 65536}"), (0, f"{HOST}:")]
+    slips += [(at, right[at] + junk) for at in range(4) for junk in [" x", "\u00b2", "\udcff"]]
+    runs = [(right[:at] + [word] + right[at + 1:], "") for at, word in slips]
+    runs += [(right, redirection) for redirection in ["<&-", ">/dev/full"]]
+    wrong = []
+    for args, redirection in runs:
+        command = ["sh", "-c", f'"$@" {redirection}', "sh", sys.executable, "-u",
+                   EXAMPLES / "station.py", *args]
+        outcome = subprocess.run(command, input=BALLOT.encode(), capture_output=True, timeout=60)
+        if (outcome.returncode, outcome.stdout) != (2, b""):
+            wrong.append((args, redirection, outcome.returncode))
+    assert not wrong, wrong
 
 
 class Redirected(Station):
@@ -103,7 +113,7 @@ def main():
         check_bad_senders(port)
         check_port_in_use(port)
         check_station_exit_codes(port)
-        check_mistyped_address(port)
+        check_no_verdict(port)
         check_change_between_pages(port)
 
 
