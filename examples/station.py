@@ -20,6 +20,8 @@ class NoReport(Exception):
 
 class Station:
     def __init__(self, host, port, timeout=0.5):
+        if not 0 < port <= 65535:  # getaddrinfo would wrap it around to another port.
+            raise ValueError(f"{port} isn't a port")
         family, kind, _, _, address = socket.getaddrinfo(host, port, type=socket.SOCK_DGRAM)[0]
         self.socket = socket.socket(family, kind)
         self.socket.connect(address)
@@ -63,13 +65,14 @@ def main(args):
         print(__doc__, file=sys.stderr)
         return 2
     is_check = args[1] == "check"
-    proof = sys.stdin.buffer.read() if is_check else b""
     try:
+        proof = sys.stdin.buffer.read() if is_check else b""
         report = Station(host.strip("[]"), int(port)).ask(args[1].upper(), args[2:], proof)
-    except (NoReport, OSError) as error:
+        with sys.stdout:  # Closing it here catches a write that fails.
+            print(report, end="")
+    except Exception as error:  # Python would exit with 1, which means that the proof differs.
         print(f"station: {error}", file=sys.stderr)
         return 2
-    print(report, end="")
     return 1 if is_check and not report.startswith("matches\n") else 0
 
 
