@@ -26,6 +26,10 @@ expect differences("ABC", "ABCA") == [:extra("A", 3)]
 expect differences("ABCDEF", "ABCDEFF") == [:extra("F", 6)]
 expect differences("ABCDEF", "BCDEFF") == [:missing("A", 0), :extra("F", 4)]
 
+// If every copy is out of order, the first is the misplaced one.
+expect differences("ABC", "BCAA") == [:misplaced("A", 0, 2), :extra("A", 3)]
+expect differences("ABC", "CCAB") == [:misplaced("C", 2, 0), :extra("C", 1)]
+
 // The most codes that both lists have in the same order, by the textbook's table, and the most of
 // those that can be at the same position in both.
 fn most_in_common(left: [Code], right: [Code]) -> (Int, Int) {

@@ -196,6 +196,15 @@ test "SIGTERM stops the server at once" {
   })
 }
 
+// A supervisor would take a 0 to mean that the server was told to stop, and wouldn't restart it.
+test "the server exits with 1 if its socket fails" {
+  scenarios.run(main, autostart: false, files: [("alder.json", sample.alder_json())], () => {
+    Udp.receive.answer_next(each(:closed, :malformed))
+    outcome = run_command("serve --listen 127.0.0.1:8090 --election alder.json")
+    expect outcome.exit_code == 1 and outcome.stderr == "ballots: the socket failed\n"
+  })
+}
+
 // Restarts the server on this election, and returns the edition that a station is then told.
 fn edition_serving(election: Str) -> Text {
   send_sigterm()
