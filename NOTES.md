@@ -11,6 +11,12 @@
   some other portion's ballot, the report says that too.
 - **Who may ask?** Anyone who can reach the port. Ballots are public, and no request changes anything.
   Replies aren't signed, so the stations and the server belong on a network that the printer trusts.
+- **Should a precinct with no portion, or a portion with no contests, stop the start?** Both are accepted,
+  though either could be a slip in the file. Such a precinct has no version to proof and takes no turn,
+  which shifts the rotation of those after it. For such a portion, a blank proof matches.
+- **Which copy of a doubled contest should be kept?** The choice goes by position and not by candidates.
+  So the right copy can be called extra, and the wrong one mended. That still gives the right ballot,
+  but keeping the closer copy would take fewer findings.
 
 ## Rules that must always hold
 1. My ballot has every contest that I'm entitled to vote in, exactly once, and no other.
@@ -26,7 +32,7 @@
 - The server won't start if a code is repeated or undeclared, a field is unknown, a portion has no
   language, a contest is on nobody's ballot, or a ballot is over 65,000 bytes and so can't be sent.
 - A portion may have no contests, and a contest no candidates. Declared codes may go unused.
-- If its port is in use, the server says so and exits with 1.
+- If its port is in use or its socket fails, the server says so and exits with 1.
 - The election is read once, so a changed file needs a restart.
 - Under `by_voters`, precincts of equal size go in their declared order. Among candidates who lead for
   equally many voters, the one with fewer precincts goes first, and then the one filed earlier.
@@ -36,5 +42,6 @@
   its candidates checked. Of a contest that's printed twice, only the copy that isn't extra does.
 - "Misplaced" is about order among the other entries, so its two positions can be the same number.
   Where there's a choice, an entry that's at its expected position isn't the one named.
+  If every copy of a code is out of order, the first is misplaced and the rest are extra.
 - `shared` lists other portions of the same precinct too, but never the one that was asked about.
 - `invent` makes from 1 to 20,000 precincts.

@@ -89,9 +89,10 @@ If no reply comes, send the request again. Datagrams that aren't requests are ig
   `fixed`, `by_precinct` and `by_district` give the turns in the table above.
 - *The verdict.* A check says `matches` if the proof is exactly the named portion's ballot, and never
   otherwise. The proof is read word for word, with nothing dropped or tidied.
-- *The findings.* Every finding is true of the proof. Whatever is absent is called missing, whatever
-  doesn't belong and every further copy is called extra, and the entries that no finding names are in
-  the right order. That goes for the contests, and for the candidates of each contest that was found.
+- *The findings.* Each finding gives its entry's true positions. Just what's absent is called missing,
+  just what doesn't belong and every further copy is called extra, and the entries that no finding names
+  are in the right order. That goes for the contests, and for the candidates of each contest that was
+  found.
 - *Sharing.* `shared` lists just the other portions that get the same language, contests and candidate
   orders. `fits` lists just those whose ballot a wrong proof is.
 - *Versions.* Every version that's printed is listed once, with its first portion and its count, and
@@ -111,8 +112,8 @@ been read.
 **Only tested:**
 - How many turns `by_voters` gives, and the order of the list of versions. These are compared with a
   plain model, on generated elections.
-- That as few entries as possible are called misplaced, and which one is named in a tie. These are
-  compared with the textbook's method.
+- That an entry that's called misplaced really is out of order, that as few as possible are named, and
+  which one is named in a tie. These are compared with the textbook's method.
 - That findings about contests come first, and that no finding is repeated. A test also mends whole
   ballots by doing just what their reports say.
 - That a well-formed request is recognized and can be read, reading its offset, and which `ERROR` or
@@ -120,9 +121,9 @@ been read.
 - Reading the election's JSON, which characters a code may have, and the wording of mistakes.
 - That the edition changes with each field of the election. It's 64 bits of a hash, so two elections
   could share one by chance.
-- That the bytes which are answered are those that the socket received, and that lost, repeated, damaged
-  and simultaneous requests change no answer. A script checks every version of a 5,000-precinct election
-  over real sockets.
+- That each datagram that arrives is passed on, unchanged, to be answered, and that lost, repeated,
+  damaged and simultaneous requests change no answer. A script checks every version of a 5,000-precinct
+  election over real sockets.
 - `invent`, and the station in examples/.
 
 **Checked at run time,** as the server starts: indexes and arithmetic that the compiler couldn't prove
@@ -130,4 +131,5 @@ safe, and that a contest's rotation covers each portion that votes in it. A fail
 
 An invented election of 5,000 precincts starts in 0.1 s and takes 20 MB, and a check takes about 0.1 ms.
 One of 20,000 precincts, with nearly 70 contests on each ballot and few ballots alike, starts in 4 s and
-takes 840 MB.
+takes 840 MB. Starting tries every contest against every portion, so a primary with 10,000 contests in
+5,000 precincts starts in 8 s.
