@@ -103,6 +103,60 @@ test "a contest that's printed twice is extra once" {
   })
 }
 
+const senate: Str = "SENATE ADAMS BAKER CHEN"
+const bond: Str = "LIBRARY-BOND YES NO"
+const shared_with_104: Str = "shared precinct 104 portion 104-A"
+
+fn expect_differs(portion: Str, proof: [Str], lines: [Str]) {
+  expect report("CHECK 1 0 {portion} en\n{proof.join("\n")}") == "differs\n{lines.join("\n")}\n"
+}
+
+test "the right copy of a doubled contest is kept, wherever it stands" {
+  with_server(() => {
+    expect_differs(
+      "101-A",
+      [senate, "MAYOR DIAZ", "MAYOR DIAZ EVANS", bond],
+      ["extra contest MAYOR found 2", shared_with_104],
+    )
+    expect_differs(
+      "101-A",
+      [senate, "MAYOR EVANS DIAZ", bond, "MAYOR DIAZ EVANS"],
+      [
+        "misplaced contest MAYOR expected 2 found 4",
+        "extra contest MAYOR found 2",
+        shared_with_104,
+      ],
+    )
+
+    // The first copy has the order in which the names were filed, which isn't this portion's.
+    expect_differs(
+      "102-A",
+      [senate, "SENATE BAKER CHEN ADAMS", "MAYOR EVANS DIAZ", bond],
+      ["extra contest SENATE found 1"],
+    )
+  })
+}
+
+test "if both copies of a contest are right, or neither is, the choice goes by position" {
+  with_server(() => {
+    expect_differs(
+      "101-A",
+      [senate, "MAYOR DIAZ EVANS", "MAYOR DIAZ EVANS", bond],
+      ["extra contest MAYOR found 3", shared_with_104],
+    )
+    expect_differs(
+      "101-A",
+      ["SENATE CHEN", "SENATE ADAMS BAKER", "MAYOR DIAZ EVANS", bond],
+      [
+        "extra contest SENATE found 2",
+        "missing candidate SENATE ADAMS expected 1",
+        "missing candidate SENATE BAKER expected 2",
+        shared_with_104,
+      ],
+    )
+  })
+}
+
 test "each version is listed once, with how many portions get it" {
   with_server(() => {
     expect report("VERSIONS 1 0") == """
