@@ -5,6 +5,12 @@ import ./election { Code }
 
 pub type Finding = contest(Difference) | candidate(contest: Code, Difference)
 
+// This copy of a contest isn't as the ballot has it, and another copy on the proof is.
+spec fn is_wrong_copy(race: Race, expected: [Race], found: [Race]) -> Bool {
+  not expected.has(race)
+    and any right in found { right.contest == race.contest and expected.has(right) }
+}
+
 // Findings about contests come first. A contest that's missing or extra is a single finding, and
 // one that's misplaced still has its candidates checked.
 pub fn findings(expected: [Race], found: [Race]) -> List<Finding> {
@@ -16,6 +22,19 @@ pub fn findings(expected: [Race], found: [Race]) -> List<Finding> {
     found.has(race)
       or result.has(:contest(:missing(race.contest, at)))
       or result.any(finding => finding is :candidate(contest, _) and contest == race.contest)
+  }
+
+  // Nobody is told to mend a contest's candidates when the proof has a right copy of that contest.
+  claim if expected.all_distinct(race => race.contest) {
+    every race in expected {
+      not found.has(race)
+        or not result.any(finding => finding is :candidate(contest, _) and contest == race.contest)
+    }
+  }
+
+  // Beside a right copy, every copy that isn't right is extra, wherever it stands.
+  claim every at, race in found {
+    if is_wrong_copy(race, expected, found) { result.has(:contest(:extra(race.contest, at))) }
   }
 
   // The findings are just the differences among the contests, and those among the candidates of

@@ -57,3 +57,39 @@ test "so is a longer one" (fields: [Dozen; 10], proof: List<(Dozen, List<Dozen>)
     proof.map(((contest, candidates)) => race_of(contest, candidates)),
   )
 }
+
+// Beside a right copy, a wrong one counts for no more than a contest that doesn't belong. So this
+// gives it such a contest's code, and lines up the codes by the rules of order and ties.
+fn expect_right_copies_kept(ballot: [Race], proof: [Race]) {
+  right = ballot.filter(race => proof.has(race)).map(race => race.contest)
+  codes = proof.map(race => {
+    if right.has(race.contest) and not ballot.has(race) { Code("INTRUDER") } else { race.contest }
+  })
+
+  about_contests = align.align(ballot.map(race => race.contest), codes).differences.map(each => {
+    Finding.contest(if each is :extra(_, at) { :extra(proof[at].contest, at) } else { each })
+  })
+
+  found = findings(ballot, proof)
+  expect found.filter(finding => finding is :contest(_)) == about_contests
+  expect not found.any(finding => finding is :candidate(contest, _) and right.has(contest))
+}
+
+test "every proof of up to five contests keeps its right copies" {
+  ballot = races("Sab Mcd L")
+  choices = races("Sab Sba Mcd Mc L Lx")
+  for size in 0..=5 {
+    for number in 0..choices.size.pow(size) {
+      proof = List.filled_by(size, at => choices[number / choices.size.pow(at) % choices.size])
+      expect_right_copies_kept(ballot, proof)
+    }
+  }
+}
+
+// Random candidates are seldom right, so a line with none here stands for a right copy.
+test "so does a longer one" (lines: List<(Dozen, List<Dozen>?)>) {
+  ballot = List.filled_by(10, at => race_of(at, [0, 1, 2]))
+  proof = lines.map(((contest, candidates)) => race_of(contest, candidates else [0, 1, 2]))
+  expect_right_copies_kept(ballot, proof)
+  expect_mended(ballot, proof)
+}
