@@ -14,9 +14,6 @@
 - **Should a precinct with no portion, or a portion with no contests, stop the start?** Both are accepted,
   though either could be a slip in the file. Such a precinct has no version to proof and takes no turn,
   which shifts the rotation of those after it. For such a portion, a blank proof matches.
-- **Which copy of a doubled contest should be kept?** The choice goes by position and not by candidates.
-  So the right copy can be called extra, and the wrong one mended. That still gives the right ballot,
-  but keeping the closer copy would take fewer findings.
 
 ## Rules that must always hold
 1. My ballot has every contest that I'm entitled to vote in, exactly once, and no other.
@@ -26,6 +23,7 @@
 4. A proof passes only if it's exactly the expected ballot. If it fails, I'm told what to mend.
 5. A lost, repeated or malformed datagram never changes an answer or stops the server.
 6. Nobody can use the server to flood someone else: a reply is never longer than its request.
+7. I'm never told to mend a contest's candidates when the proof has a right copy of that contest.
 
 ## Other rules that a user would notice
 - Codes are compared exactly, so `en` isn't `EN`. A proof with a word that isn't a code is refused whole.
@@ -43,5 +41,6 @@
 - "Misplaced" is about order among the other entries, so its two positions can be the same number.
   Where there's a choice, an entry that's at its expected position isn't the one named.
   If every copy of a code is out of order, the first is misplaced and the rest are extra.
+  A wrong copy that loses to a right one takes no part in those choices, but it still has a position.
 - `shared` lists other portions of the same precinct too, but never the one that was asked about.
 - `invent` makes from 1 to 20,000 precincts.

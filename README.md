@@ -64,11 +64,17 @@ and OFFSET is 0 at first:
 | A line of a check | Means |
 |-|-|
 | `missing contest C expected N` | It's nowhere on the proof. Positions count from 1 |
-| `extra contest C found N` | It doesn't belong, or it's a second copy |
+| `extra contest C found N` | It doesn't belong, or another copy is kept |
 | `misplaced contest C expected N found M` | It's out of order. As few entries as possible are named |
 | The same with `candidate C NAME` in place of `contest C` | The same, among the candidates of contest C |
 | `shared precinct P portion Q` | That portion gets the expected version too |
 | `fits precinct P portion Q` | The proof is wrong here, but it's exactly that portion's ballot |
+
+A copy of a contest is *right* if it has exactly the candidates, in the order, that the portion's ballot
+has. If any copy is right, every copy that isn't is extra, even if the right one is then misplaced.
+Positions count every line of the proof. **If no copy is right, the choice goes by position alone,** so
+the one that's kept may need more mending than the one that's extra. Position also decides among
+several right copies, and among copies of a candidate.
 
 **A reply is never longer than its request,** so pad each request with spaces, to at least 256 bytes.
 1,200 is a good size. A reply begins with one of these lines:
@@ -90,9 +96,11 @@ If no reply comes, send the request again. Datagrams that aren't requests are ig
 - *The verdict.* A check says `matches` if the proof is exactly the named portion's ballot, and never
   otherwise. The proof is read word for word, with nothing dropped or tidied.
 - *The findings.* Each finding gives its entry's true positions. Just what's absent is called missing,
-  just what doesn't belong and every further copy is called extra, and the entries that no finding names
+  just what doesn't belong and every copy but one is called extra, and the entries that no finding names
   are in the right order. That goes for the contests, and for the candidates of each contest that was
   found.
+- *Doubled contests.* If a proof has a right copy of a contest, every copy that isn't right is called
+  extra, and no finding is about that contest's candidates.
 - *Sharing.* `shared` lists just the other portions that get the same language, contests and candidate
   orders. `fits` lists just those whose ballot a wrong proof is.
 - *Versions.* Every version that's printed is listed once, with its first portion and its count, and
@@ -113,7 +121,8 @@ been read.
 - How many turns `by_voters` gives, and the order of the list of versions. These are compared with a
   plain model, on generated elections.
 - That an entry that's called misplaced really is out of order, that as few as possible are named, and
-  which one is named in a tie. These are compared with the textbook's method.
+  which one is named in a tie. These are compared with the textbook's method. Which copy is kept when
+  position decides is also only tested.
 - That findings about contests come first, and that no finding is repeated. A test also mends whole
   ballots by doing just what their reports say.
 - That a well-formed request is recognized and can be read, reading its offset, and which `ERROR` or

@@ -4,7 +4,7 @@ import ./election { Code }
 
 pub type Difference =
   | missing(code: Code, expected_at: Size)
-  | extra(code: Code, found_at: Size)  // It doesn't belong, or it's a second copy.
+  | extra(code: Code, found_at: Size)  // It doesn't belong, or another copy is kept.
   | misplaced(code: Code, expected_at: Size, found_at: Size)
 
 pub data Alignment {
@@ -30,12 +30,21 @@ pub spec fn is_true(
   }
 }
 
+// Whatever is ruled out is on the proof, and so is another copy of it that isn't.
+pub spec fn leaves_a_copy(ruled_out: Set<Size>, found: [Code]) -> Bool {
+  every at in ruled_out {
+    at < found.size and any other, code in found { code == found[at] and not ruled_out.has(other) }
+  }
+}
+
 // Calls as few codes misplaced as it can, so one that's missing doesn't put the rest out of place.
-// The expected codes are all different.
-pub fn align(expected: [Code], found: [Code]) -> Alignment {
-  claim result.differences.is_empty() == (expected == found)
+// The expected codes are all different. `ruled_out` has the positions of copies that have to be
+// extra, because another copy is better.
+pub fn align(expected: [Code], found: [Code], ruled_out: Set<Size> = Set()) -> Alignment {
+  proved require leaves_a_copy(ruled_out, found)
+  claim result.differences.is_empty() == (expected == found and ruled_out.is_empty())
   claim result.partners.size == expected.size
-  claim if expected == found {
+  claim if result.differences.is_empty() {
     every at in 0..expected.size { result.partners[at] == at }
   }
 
@@ -60,6 +69,8 @@ pub fn align(expected: [Code], found: [Code]) -> Alignment {
     result.partners.has(at) or result.differences.has(:extra(code, at))
   }
 
+  claim every at in ruled_out { not result.partners.has(at) }
+
   // Of two codes that are the wrong way round, at least one is called misplaced.
   claim every first in 0..expected.size {
     every second in first + 1..expected.size {
@@ -75,12 +86,12 @@ pub fn align(expected: [Code], found: [Code]) -> Alignment {
     is_true(difference, expected, found, result.partners)
   }
 
-  if expected == found {
+  if expected == found and ruled_out.is_empty() {
     return Alignment { differences: [], partners: List.filled_by(expected.size, at => some(at)) }
   }
 
-  anchors = find_anchors(expected, found)
-  found_positions = first_positions(found)
+  anchors = find_anchors(expected, found, ruled_out)
+  found_positions = first_positions(found, except: ruled_out)
   var differences = List<Difference>(), partners = List<Size?>()
   var is_paired = List.filled(found.size, false), next = 0
   for expected_at, code in expected {
@@ -97,6 +108,7 @@ pub fn align(expected: [Code], found: [Code]) -> Alignment {
     }
 
     invariant every at in 0..found.size { is_paired[at] == partners.has(at) }
+    invariant every at in ruled_out { not is_paired[at] }
     invariant every at in 0..expected_at {
       match partners[at] {
         some(found_at) => found_at < found.size
@@ -121,7 +133,10 @@ pub fn align(expected: [Code], found: [Code]) -> Alignment {
     }
 
     // The anchors only advise. Checking them here keeps the search out of what has to be trusted.
-    if anchors[expected_at] is some(found_at) and found_at >= next and found[found_at] == code {
+    if anchors[expected_at] is some(found_at)
+        and found_at >= next
+        and found[found_at] == code
+        and not ruled_out.has(found_at) {
       is_paired[found_at] = true
       partners.push(found_at)
       next = found_at + 1
@@ -144,13 +159,13 @@ pub fn align(expected: [Code], found: [Code]) -> Alignment {
   Alignment { differences, partners }
 }
 
-fn first_positions(codes: [Code]) -> Map<Code, Size> {
-  claim every code in codes { result.has(code) }
-  claim every code, at in result { at < codes.size and codes[at] == code }
+fn first_positions(codes: [Code], except: Set<Size> = Set()) -> Map<Code, Size> {
+  claim every at, code in codes { except.has(at) or result.has(code) }
+  claim every code, at in result { at < codes.size and codes[at] == code and not except.has(at) }
 
   var positions = Map<Code, Size>()
   for at, code in codes {
-    if not positions.has(code) { positions[code] = at }
+    if not except.has(at) and not positions.has(code) { positions[code] = at }
   }
 
   positions
@@ -198,7 +213,7 @@ spec fn leads_back(link: Size?, end: Int, expected: [Code], found: [Code]) -> Bo
 
 // Finds the best chain. Returns where it has each expected code, or none for one that it leaves
 // out.
-fn find_anchors(expected: [Code], found: [Code]) -> List<Size?> {
+fn find_anchors(expected: [Code], found: [Code], ruled_out: Set<Size>) -> List<Size?> {
   claim result.size == expected.size
   claim every link in result { leads_back(link, found.size, expected, found) }
 
@@ -212,6 +227,7 @@ fn find_anchors(expected: [Code], found: [Code]) -> List<Size?> {
         and leads_back(chain.last, found_at, expected, found)
     }
 
+    if ruled_out.has(found_at) { continue }
     expected_at = expected_positions.get(code) else continue
     start = chains.before(expected_at)
     previous[found_at] = start.last

@@ -22,7 +22,7 @@ pub spec fn is_complete(races: [Race], portion: Portion, contests: [PlannedConte
 
 pub fn races_for(portion: Portion, contests: [PlannedContest]) -> List<Race> {
   claim if contests.all_distinct(planned => planned.contest.code) {
-    is_complete(result, portion, contests)
+    is_complete(result, portion, contests) and result.all_distinct(race => race.contest)
   }
 
   // The contests stay in their printed order.

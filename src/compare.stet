@@ -39,7 +39,11 @@ pub fn findings(expected: [Race], found: [Race]) -> List<Finding> {
 
   // The findings are just the differences among the contests, and those among the candidates of
   // every contest that was found, wherever it was.
-  claim if align.align(contest_codes(expected), contest_codes(found)) returns contests {
+  claim if align.align(
+    contest_codes(expected),
+    contest_codes(found),
+    wrong_copies(expected, found),
+  ) returns contests {
     every finding: Finding {
       result.has(finding) == match finding {
         :contest(difference) => contests.differences.has(difference)
@@ -52,7 +56,8 @@ pub fn findings(expected: [Race], found: [Race]) -> List<Finding> {
     }
   }
 
-  contests = align.align(contest_codes(expected), contest_codes(found))
+  contests =
+    align.align(contest_codes(expected), contest_codes(found), wrong_copies(expected, found))
   var all = contests.differences.map(difference => Finding.contest(difference))
   for at, race in expected {
     invariant all.is_empty() == (contests.differences.is_empty() and expected[..at] == found[..at])
@@ -63,6 +68,29 @@ pub fn findings(expected: [Race], found: [Race]) -> List<Finding> {
   }
 
   all
+}
+
+// Returns the positions of the copies that lose to a right one.
+fn wrong_copies(expected: [Race], found: [Race]) -> Set<Size> {
+  claim every at: Size {
+    result.has(at) == (at < found.size and is_wrong_copy(found[at], expected, found))
+  }
+
+  // Most proofs have no contest twice, and this saves copying the ballot for them.
+  if Set.of(found.map(race => race.contest[..])).size == found.size { return Set() }
+
+  right = Set.of(expected)
+  has_right_copy = Set.of(found.filter(race => right.has(race)).map(race => race.contest))
+  var positions = Set<Size>()
+  for at, race in found {
+    invariant every each: Size {
+      positions.has(each) == (each < at and is_wrong_copy(found[each], expected, found))
+    }
+
+    if has_right_copy.has(race.contest) and not right.has(race) { positions.add(at) }
+  }
+
+  positions
 }
 
 fn contest_codes(races: [Race]) -> List<Code> {

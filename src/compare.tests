@@ -22,8 +22,20 @@ test "a wrong name is found below a contest that's missing, extra or misplaced" 
 test "of a contest that's printed twice, only the copy that isn't extra is checked" {
   ballot = races("Sab Mcd Lyn")
   expect findings(ballot, races("Lx Sab Mcd Lyn")) == [:contest(:extra("L", 0))]
-  expect findings(ballot, races("Lyn Sab Mcd Ly"))
+  expect findings(ballot, races("Lx Sab Mcd Ly"))
     == [:contest(:extra("L", 0)), :candidate("L", :missing("n", 1))]
+  expect findings(ballot, races("Lyn Sab Mcd Ly"))
+    == [:contest(:misplaced("L", 2, 0)), :contest(:extra("L", 3))]
+}
+
+test "a wrong copy still takes up a position, when a tie is settled" {
+  ballot = races("Sab Mcd Lyn")
+  expect findings(ballot, races("Mc Mcd Sab Lyn"))
+    == [:contest(:misplaced("S", 0, 2)), :contest(:extra("M", 0))]
+  expect findings(ballot, races("Sa Sab Mcd Lyn Mcd Lyn"))
+    == [:contest(:extra("S", 0)), :contest(:extra("M", 4)), :contest(:extra("L", 5))]
+  expect findings(ballot, races("Sab Lx Lyn Mcd"))
+    == [:contest(:misplaced("M", 1, 3)), :contest(:extra("L", 1))]
 }
 
 fn expect_mended(ballot: [Race], proof: [Race]) {
