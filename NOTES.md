@@ -1,19 +1,9 @@
 # Notes
 
 ## Open questions
-- **Which eligibility rules?** A station sends only a portion and a language, so eligibility has to
-  follow from the portion. Each portion has one electorate (residents, federal-only voters, one
-  party), and a contest names the electorates and districts that it's open to, and any districts
-  that it leaves out. Voters of two kinds at the same addresses are two portions.
-- **Which rotation scheme?** SPEC.md names none, so the election file chooses among four. All of them
-  move names from the top to the bottom, and none shuffles. Check yours against the local statute.
-- **Who shares "that exact version"?** It's read as the expected version. If a wrong proof is exactly
-  some other portion's ballot, the report says that too.
-- **Who may ask?** Anyone who can reach the port. Ballots are public, and no request changes anything.
-  Replies aren't signed, so the stations and the server belong on a network that the printer trusts.
-- **Should a precinct with no portion, or a portion with no contests, stop the start?** Both are accepted,
-  though either could be a slip in the file. Such a precinct has no version to proof and takes no turn,
-  which shifts the rotation of those after it. For such a portion, a blank proof matches.
+- **Should the other mistakes lose their quotes?** `ballots: precinct 102 has no portion` and
+  `ballots: portion 103-F has no contests` have none, as their ticket asks. The others are printed as in
+  `ballots: "portion 101-A has no language"`, and a script may rely on that.
 
 ## Rules that must always hold
 1. My ballot has every contest that I'm entitled to vote in, exactly once, and no other.
@@ -24,12 +14,21 @@
 5. A lost, repeated or malformed datagram never changes an answer or stops the server.
 6. Nobody can use the server to flood someone else: a reply is never longer than its request.
 7. I'm never told to mend a contest's candidates when the proof has a right copy of that contest.
+8. If the server starts, every declared precinct has a ballot to proof, and no blank proof passes.
 
 ## Other rules that a user would notice
+- Eligibility follows from the portion alone. Voters of two kinds at the same addresses are two portions.
+- The election file chooses among four rotation schemes, and none of them shuffles names.
+- The version that's shared is the expected one, even if the proof is wrong.
+- Anyone who can reach the port may ask. Ballots are public, and no request changes anything. Replies
+  aren't signed, so the stations and the server belong on a network that the printer trusts.
 - Codes are compared exactly, so `en` isn't `EN`. A proof with a word that isn't a code is refused whole.
 - The server won't start if a code is repeated or undeclared, a field is unknown, a portion has no
   language, a contest is on nobody's ballot, or a ballot is over 65,000 bytes and so can't be sent.
-- A portion may have no contests, and a contest no candidates. Declared codes may go unused.
+- Nor will it start if a precinct has no portion, or a portion has no contests. Any other mistake is
+  reported ahead of those two. A precinct comes before a portion, and the first in its list is named.
+- A portion may have 0 voters, and its precinct still takes its turn. A contest may have no candidates,
+  and still counts as a contest. Declared languages, electorates and districts may go unused.
 - If its port is in use or its socket fails, the server says so and exits with 1.
 - The election is read once, so a changed file needs a restart.
 - Under `by_voters`, precincts of equal size go in their declared order. Among candidates who lead for
