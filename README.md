@@ -49,7 +49,8 @@ To make up a larger election, with 234 versions to proof, and serve that instead
 | `{"by_district": ["EAST", "WEST"]}` | The same, for these districts. Each portion that votes has to lie in exactly one |
 | `"by_voters"` | Precincts are taken from the one with most voters in the contest down. Each is led by the candidate who so far leads for the fewest voters |
 
-If the file has a mistake, the server says what it is and exits with 2.
+If the file has a mistake, the server says what it is and exits with 2. A precinct with no portion is a
+mistake, so leave a precinct that takes no part in an election out of its file.
 
 ## The protocol
 A request is one datagram. Its first line is one of these, where ID is a code that the station chooses
@@ -114,8 +115,8 @@ If no reply comes, send the request again. Datagrams that aren't requests are ig
 
 It's also proved that an election is refused just when it has a repeated or undeclared code, a portion
 with no language, a contest on nobody's ballot, a portion that isn't in exactly one of the districts
-that its contest rotates by, or a ballot that's too long to send. That proof begins after the JSON has
-been read.
+that its contest rotates by, a ballot that's too long to send, or a precinct with no portion. That proof
+begins after the JSON has been read.
 
 **Only tested:**
 - How many turns `by_voters` gives, and the order of the list of versions. These are compared with a

@@ -1,5 +1,5 @@
 import ./catalog { Catalog }
-import ./validate
+import ./service { Service }
 
 expect PrecinctCount.of(20_000) is not none
 
@@ -7,7 +7,7 @@ type SmallCount = Int where 1 <= it <= 40
 
 test "an invented election has no mistakes" (seed: u64, precinct_count: SmallCount) {
   invented = invent(seed, precinct_count)
-  validate.check_election(invented)
+  _ = Service(invented)
   expect invented.precincts.size == precinct_count
 }
 

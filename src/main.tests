@@ -2,6 +2,7 @@
 import server/scenarios {
   checkpoint, run_command, send_sigterm, start, udp_connect_to, write_bytes, write_file,
 }
+import json
 import tasks
 import ./sample
 
@@ -289,6 +290,39 @@ fn expect_refused(before: Str, after: Str, message: Str) {
 
 test "the server doesn't start on an election with a mistake" {
   expect_refused(`"CHEN"`, `"ADAMS"`, `"contest SENATE lists candidate ADAMS twice"`)
+}
+
+fn expect_refused_exactly(election: Election, message: Str) {
+  scenarios.run(main, autostart: false, files: [("bad.json", json.encode(election))], () => {
+    outcome = run_command("serve --listen 127.0.0.1:8090 --election bad.json")
+    expect outcome.exit_code == 2 and outcome.stdout == ""
+    expect outcome.stderr == "ballots: {message}\n"
+  })
+}
+
+test "the server doesn't start if a precinct has no portion, until it's left out too" {
+  var election = sample.alder()
+  election.portions.retain(portion => portion.code != "102-A")
+  expect_refused_exactly(election, "precinct 102 has no portion")
+
+  election.precincts.retain(precinct => precinct != "102")
+  with_server(() => {
+    _ = edition_serving(json.encode(election))
+    expect report("BALLOT 1 0 103-A en") == "SENATE BAKER CHEN ADAMS\nROAD-LEVY YES NO\n"
+  })
+}
+
+test "a portion with no voters is still a portion, and its precinct takes its turn" {
+  var election = sample.alder()
+  election.portions[2].voters = 0
+  requests = election.portions.flat_map(
+    portion => portion.languages.map(language => "BALLOT 1 0 {portion.code} {language}")
+  )
+  with_server(() => {
+    before = requests.map(request => report(request))
+    _ = edition_serving(json.encode(election))
+    expect requests.map(request => report(request)) == before
+  })
 }
 
 test "the server doesn't start on a code that isn't one word" {

@@ -122,6 +122,25 @@ fn expect_agreement(election: Election) {
   expect ask(service, "VERSIONS 1 0") == versions
 }
 
+// Leaves out whatever takes no part in the election, and expects each to be refused in its turn.
+fn trimmed(take election: Election) -> Election {
+  loop {
+    if election.precincts.find_where(
+      code => not election.portions.any(each => each.precinct == code)
+    ) is some(at) {
+      expect refusal(election) == "precinct {election.precincts[at]} has no portion"
+      election.precincts.remove(at)
+    } else {
+      return election
+    }
+  }
+}
+
+fn refusal(election: Election) -> Text {
+  _ = Service(election) catch mistake { return "{mistake}" }
+  "nothing"
+}
+
 // With so few of everything, districts overlap, sizes tie and versions repeat.
 type Few = Int where 0 <= it <= 3
 type Spoken = english | spanish | both
@@ -183,13 +202,13 @@ test "the service agrees with the model" (
   portions: [PortionSketch; 10],
   contests: [ContestSketch; 4],
 ) {
-  expect_agreement(sketched(rotation, portions, contests))
+  expect_agreement(trimmed(sketched(rotation, portions, contests)))
 }
 
 test "it does on the sample, an invented election and an empty one too" {
   expect_agreement(sample.alder())
   expect_agreement(invent.invent(1, 100))
-  expect_agreement(sketched(0, [], []))
+  expect_agreement(trimmed(sketched(0, [], [])))
 }
 
 // One portion in each precinct, and a contest with this many candidates, which rotates by voters.

@@ -13,7 +13,7 @@ import ./validate
 pub type Service { catalog: Catalog, edition: Edition, version_list: Text }
   claim @version_list == protocol.format_listings(@catalog.listings())
 
-pub fn Service.new(election: Election) -> Service fails validate.Mistake {
+pub fn Service.new(election: Election) -> Service fails validate.Mistake | validate.NoBallot {
   claim if succeeds {
     validate.is_valid(election)
       and result.catalog.portions == election.portions
@@ -21,12 +21,25 @@ pub fn Service.new(election: Election) -> Service fails validate.Mistake {
   }
 
   claim if Catalog(election) returns derived {
-    succeeds == are_sendable(derived) and if succeeds { identical(result.catalog, derived) }
+    succeeds == (are_sendable(derived) and covers_everyone(derived, election.precincts))
+      and if succeeds { identical(result.catalog, derived) }
+  }
+
+  // If the server starts, every declared precinct has a ballot to proof.
+  claim if succeeds {
+    every precinct in election.precincts {
+      any portion in election.portions {
+        portion.precinct == precinct
+          and portion.languages.first() is some(language)
+          and result.prints(portion.code, language)
+      }
+    }
   }
 
   edition = codec.hex(sha256.sha256(json.encode(election))[..8])
   ballots = Catalog(election)
   check_proof_sizes(ballots)
+  check_coverage(ballots, election.precincts)
   version_list = protocol.format_listings(ballots.listings())
   Service { catalog: ballots, edition, version_list }
 }
@@ -49,6 +62,22 @@ fn check_proof_sizes(ballots: Catalog) fails validate.Mistake {
         message: "portion {portion.code}'s ballot is {size} bytes, which is too long for a datagram",
       }
     }
+  }
+}
+
+spec fn covers_everyone(ballots: Catalog, precincts: [Code]) -> Bool {
+  every precinct in precincts {
+    any portion in ballots.portions { portion.precinct == precinct }
+  }
+}
+
+// A precinct with no portion would go unproofed, and shift the rotation of those after it.
+fn check_coverage(ballots: Catalog, precincts: [Code]) fails validate.NoBallot {
+  claim succeeds == covers_everyone(ballots, precincts)
+
+  covered = Set.of(ballots.portions.map(portion => portion.precinct))
+  if precincts.first_where(each => not covered.has(each)) is some(precinct) {
+    fail :no_portion(precinct)
   }
 }
 

@@ -1,3 +1,4 @@
+import ./election { Portion }
 import ./sample
 
 fn Service.send(self, request: Str, size: Size = 1200) -> Text {
@@ -35,7 +36,9 @@ test "the edition changes when the election does, and only then" {
 }
 
 fn edition_after(change: fn(edit Election)) -> Text {
+  // With a second portion, precinct 104 can spare its first.
   var election = sample.alder()
+  election.portions.push(Portion { ..election.portions[5], code: "104-B" })
   change(edit election)
   Service(election).edition
 }

@@ -8,6 +8,18 @@ pub Mistake is Shown {
   fn text(self) -> Text { @message }
 }
 
+// A mistake that would leave some voters without a ballot.
+pub type NoBallot = no_portion(precinct: Code)
+
+// Unlike a Mistake's message, this isn't put in quotes.
+pub NoBallot is Shown {
+  fn text(self) -> LogLine {
+    match self {
+      :no_portion(precinct) => "precinct {precinct} has no portion"
+    }
+  }
+}
+
 // Each code is used once, and has been declared.
 spec fn are_among(used: [Code], declared: [Code]) -> Bool {
   used.all_distinct(code => code) and every code in used { declared.has(code) }
