@@ -50,7 +50,8 @@ To make up a larger election, with 234 versions to proof, and serve that instead
 | `"by_voters"` | Precincts are taken from the one with most voters in the contest down. Each is led by the candidate who so far leads for the fewest voters |
 
 If the file has a mistake, the server says what it is and exits with 2. A precinct with no portion is a
-mistake, so leave a precinct that takes no part in an election out of its file.
+mistake, and so is a portion with no contests. A precinct or portion that takes no part in an election is
+left out of its file.
 
 ## The protocol
 A request is one datagram. Its first line is one of these, where ID is a code that the station chooses
@@ -94,6 +95,7 @@ If no reply comes, send the request again. Datagrams that aren't requests are ig
 - *Ballots.* A ballot has each contest that its portion is entitled to exactly once, in printed order,
   and no other. Each contest has just the candidates who were filed, moved only by whole turns.
   `fixed`, `by_precinct` and `by_district` give the turns in the table above.
+- *Coverage.* Every declared precinct has a ballot to proof, and no blank proof passes.
 - *The verdict.* A check says `matches` if the proof is exactly the named portion's ballot, and never
   otherwise. The proof is read word for word, with nothing dropped or tidied.
 - *The findings.* Each finding gives its entry's true positions. Just what's absent is called missing,
@@ -115,8 +117,8 @@ If no reply comes, send the request again. Datagrams that aren't requests are ig
 
 It's also proved that an election is refused just when it has a repeated or undeclared code, a portion
 with no language, a contest on nobody's ballot, a portion that isn't in exactly one of the districts
-that its contest rotates by, a ballot that's too long to send, or a precinct with no portion. That proof
-begins after the JSON has been read.
+that its contest rotates by, a ballot that's too long to send, a precinct with no portion, or a portion
+with no contests. That proof begins after the JSON has been read.
 
 **Only tested:**
 - How many turns `by_voters` gives, and the order of the list of versions. These are compared with a
@@ -128,7 +130,8 @@ begins after the JSON has been read.
   ballots by doing just what their reports say.
 - That a well-formed request is recognized and can be read, reading its offset, and which `ERROR` or
   `PAD` a bad one gets.
-- Reading the election's JSON, which characters a code may have, and the wording of mistakes.
+- Reading the election's JSON, which characters a code may have, the wording of mistakes, and which of
+  several is reported.
 - That the edition changes with each field of the election. It's 64 bits of a hash, so two elections
   could share one by chance.
 - That each datagram that arrives is passed on, unchanged, to be answered, and that lost, repeated,

@@ -312,6 +312,15 @@ test "the server doesn't start if a precinct has no portion, until it's left out
   })
 }
 
+test "the server doesn't start if a portion has no contests, though a precinct is named first" {
+  var election = sample.alder()
+  election.portions[4].districts = ["WEST"]
+  expect_refused_exactly(election, "portion 103-F has no contests")
+
+  election.portions.retain(portion => portion.code != "102-A")
+  expect_refused_exactly(election, "precinct 102 has no portion")
+}
+
 test "a portion with no voters is still a portion, and its precinct takes its turn" {
   var election = sample.alder()
   election.portions[2].voters = 0

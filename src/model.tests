@@ -130,6 +130,10 @@ fn trimmed(take election: Election) -> Election {
     ) is some(at) {
       expect refusal(election) == "precinct {election.precincts[at]} has no portion"
       election.precincts.remove(at)
+    } else if election.portions.find_where(each => ballot_text(election, each).is_empty())
+        is some(at) {
+      expect refusal(election) == "portion {election.portions[at].code} has no contests"
+      election.portions.remove(at)
     } else {
       return election
     }

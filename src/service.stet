@@ -12,6 +12,7 @@ import ./validate
 // The list of versions can run to many pages, so it's written once and not for each of them.
 pub type Service { catalog: Catalog, edition: Edition, version_list: Text }
   claim @version_list == protocol.format_listings(@catalog.listings())
+  claim are_none_blank(@catalog)
 
 pub fn Service.new(election: Election) -> Service fails validate.Mistake | validate.NoBallot {
   claim if succeeds {
@@ -66,18 +67,27 @@ fn check_proof_sizes(ballots: Catalog) fails validate.Mistake {
 }
 
 spec fn covers_everyone(ballots: Catalog, precincts: [Code]) -> Bool {
-  every precinct in precincts {
+  are_none_blank(ballots) and every precinct in precincts {
     any portion in ballots.portions { portion.precinct == precinct }
   }
 }
 
-// A precinct with no portion would go unproofed, and shift the rotation of those after it.
+spec fn are_none_blank(ballots: Catalog) -> Bool {
+  every portion in ballots.portions { ballot.races_for(portion, ballots.contests).size > 0 }
+}
+
+// A precinct with no portion would go unproofed, and shift the rotation of those after it. For a
+// portion with no contests, a blank proof would pass.
 fn check_coverage(ballots: Catalog, precincts: [Code]) fails validate.NoBallot {
   claim succeeds == covers_everyone(ballots, precincts)
 
   covered = Set.of(ballots.portions.map(portion => portion.precinct))
   if precincts.first_where(each => not covered.has(each)) is some(precinct) {
     fail :no_portion(precinct)
+  }
+
+  for at, portion in ballots.portions {
+    if ballots.races_at(at).is_empty() { fail :no_contests(portion.code) }
   }
 }
 
@@ -186,6 +196,9 @@ fn Service.check(self, code: Code, proof: Version) -> Text fails Refusal {
           == (proof.races == ballot.races_for(portion, @catalog.contests))
     }
   }
+
+  // No blank proof passes.
+  claim if succeeds and proof.races.is_empty() { not result.starts_with("matches\n") }
 
   // It's told every finding against that ballot, and everyone who shares it.
   claim if succeeds {

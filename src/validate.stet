@@ -9,13 +9,14 @@ pub Mistake is Shown {
 }
 
 // A mistake that would leave some voters without a ballot.
-pub type NoBallot = no_portion(precinct: Code)
+pub type NoBallot = no_portion(precinct: Code) | no_contests(portion: Code)
 
 // Unlike a Mistake's message, this isn't put in quotes.
 pub NoBallot is Shown {
   fn text(self) -> LogLine {
     match self {
       :no_portion(precinct) => "precinct {precinct} has no portion"
+      :no_contests(portion) => "portion {portion} has no contests"
     }
   }
 }
