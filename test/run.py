@@ -51,6 +51,16 @@ def check_largest_proofs(port):
     assert len(station.socket.recv(65535)) == LARGEST_DATAGRAM
 
 
+def check_most_copies(port):
+    """Fills a datagram with wrong copies of the first contest, and ends it with the right ballot."""
+    station = Station(HOST, port, timeout=5)
+    ballot = station.ask("BALLOT", ["0001-1", "en"]).encode()
+    count = (LARGEST_DATAGRAM - 100 - len(ballot)) // len(b"SENATE\n")
+    report = station.ask("CHECK", ["0001-1", "en"], b"SENATE\n" * count + ballot).splitlines()
+    findings = [line for line in report if not line.startswith("shared ")]
+    assert findings == ["differs"] + [f"extra contest SENATE found {at + 1}" for at in range(count)]
+
+
 class BadNetwork:
     """Wraps a socket. It loses one request in twenty, and repeats every third."""
 
@@ -116,6 +126,7 @@ def main():
         assert unlucky.ask("VERSIONS") == versions
 
         check_largest_proofs(port)
+        check_most_copies(port)
         check_stop_under_flood(server, port)
     finally:
         server.kill()
