@@ -227,5 +227,7 @@ fn Service.check(self, code: Code, proof: Version) -> Text fails Refusal {
     text.add(protocol.format_portions("fits", portions, @catalog.portions_with(proof)))
   }
 
+  // This settles the text first, so the claims only have to match `expected` with the portion.
+  prove text == protocol.format_findings(findings) + @sharing_lines(code, expected.races, proof)
   text
 }
