@@ -1,9 +1,11 @@
 # Notes
 
 ## Open questions
-- **Should the other mistakes lose their quotes?** `ballots: precinct 102 has no portion` and
-  `ballots: portion 103-F has no contests` have none, as their ticket asks. The others are printed as in
-  `ballots: "portion 101-A has no language"`, and a script may rely on that.
+- **Should a field's name lose its quotes too?** No mistake is put in quotes now. But one that's found
+  while the JSON is read still quotes the field that it's about, as in
+  `ballots: bad.json:7: "rotation": must be fixed, by_precinct, by_district or by_voters`.
+- **Should a SIGN that can't be saved get an error of its own?** It may only get what CHECK would, so on
+  a full or failing disk it gets no reply, and the server's log says why.
 
 ## Rules that must always hold
 1. My ballot has every contest that I'm entitled to vote in, exactly once, and no other.
@@ -15,13 +17,17 @@
 6. Nobody can use the server to flood someone else: a reply is never longer than its request.
 7. I'm never told to mend a contest's candidates when the proof has a right copy of that contest.
 8. If the server starts, every declared precinct has a ballot to proof, and no blank proof passes.
+9. A ballot is called signed only if someone signed exactly what it is today, for that portion and
+   language.
+10. A sign-off that was answered `matches` survives any crash or restart.
+11. TODO leaves out no version with a ballot that isn't signed.
 
 ## Other rules that a user would notice
 - Eligibility follows from the portion alone. Voters of two kinds at the same addresses are two portions.
 - The election file chooses among four rotation schemes, and none of them shuffles names.
 - The version that's shared is the expected one, even if the proof is wrong.
-- Anyone who can reach the port may ask. Ballots are public, and no request changes anything. Replies
-  aren't signed, so the stations and the server belong on a network that the printer trusts.
+- Anyone who can reach the port may ask or sign. Ballots are public, and only SIGN changes anything.
+  Nothing is authenticated, so the stations and the server belong on a network that the printer trusts.
 - Codes are compared exactly, so `en` isn't `EN`. A proof with a word that isn't a code is refused whole.
 - The server won't start if a code is repeated or undeclared, a field is unknown, a portion has no
   language, a contest is on nobody's ballot, or a ballot is over 65,000 bytes and so can't be sent.
@@ -43,3 +49,10 @@
   A wrong copy that loses to a right one takes no part in those choices, but it still has a position.
 - `shared` lists other portions of the same precinct too, but never the one that was asked about.
 - `invent` makes from 1 to 20,000 precincts.
+- Without a record, `no_record` comes after `bad_request` and `bad_proof`, and ahead of other errors.
+- A SIGN of a matching proof signs at any offset that its report has, and not just at 0.
+- A SIGN that got no reply may still have been saved, and may only show as signed after a restart.
+- A record belongs to its election's name from the first start, even if nothing is signed.
+- The election is checked first, then the record, and then the port.
+- A sign-off goes by the codes of its portion and language. A renamed portion is unsigned, and its old
+  code is dropped. Dropped ballots don't affect how `todo` exits.
