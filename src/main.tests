@@ -289,7 +289,8 @@ fn expect_refused(before: Str, after: Str, message: Str) {
 }
 
 test "the server doesn't start on an election with a mistake" {
-  expect_refused(`"CHEN"`, `"ADAMS"`, `"contest SENATE lists candidate ADAMS twice"`)
+  expect_refused(`"CHEN"`, `"ADAMS"`, "contest SENATE lists candidate ADAMS twice\n")
+  expect_refused(`"languages": ["en"]`, `"languages": []`, "portion 102-A has no language\n")
 }
 
 fn expect_refused_exactly(election: Election, message: Str) {

@@ -1,17 +1,17 @@
 // Finds the mistakes in an election's file. A misspelled district would otherwise leave a contest
 // off some ballots, and every proof that lacked it would pass.
+import system
 import ./election { Code, Contest, Election, Portion }
 
 pub data Mistake { message: Text }
 
 pub Mistake is Shown {
-  fn text(self) -> Text { @message }
+  fn text(self) -> LogLine { system.unquoted_line(@message) }
 }
 
 // A mistake that would leave some voters without a ballot.
 pub type NoBallot = no_portion(precinct: Code) | no_contests(portion: Code)
 
-// Unlike a Mistake's message, this isn't put in quotes.
 pub NoBallot is Shown {
   fn text(self) -> LogLine {
     match self {
