@@ -1,0 +1,34 @@
+const filed: List<Race> = [Race { contest: "MAYOR", candidates: ["DIAZ", "EVANS"] }]
+const rotated: List<Race> = [Race { contest: "MAYOR", candidates: ["EVANS", "DIAZ"] }]
+
+fn Record.sign(edit self, signer: Code, races: [Race], portions: [Code]) {
+  @add(SignOff { signer, version: Version { language: "en", races }, portions })
+}
+
+fn Record.describe(self, portion: Code, language: Code, races: [Race], count: Size) -> Text {
+  match @standing(BallotId { portion, language }, races, count) {
+    :unsigned => "unsigned"
+    :signed(latest) => "signed {latest.signer}"
+    :changed(latest) => "changed {latest.signer}"
+  }
+}
+
+test "a sign-off is for its own portions, language and candidate orders" {
+  var record = Record()
+  record.sign("ann", filed, ["A", "B"])
+  expect record.describe(each("A", "B"), "en", filed, 1) == "signed ann"
+  expect record.describe("A", "en", rotated, 1) == "changed ann"
+  expect record.describe("A", "es", filed, 1) == "unsigned"
+  expect record.describe("C", "en", filed, 1) == "unsigned"
+}
+
+test "only a ballot's latest sign-off counts, as of the moment that's asked about" {
+  var record = Record()
+  record.sign("ann", filed, ["A", "B"])
+  record.sign("bob", rotated, ["A"])
+  expect record.describe("A", "en", filed, 2) == "changed bob"
+  expect record.describe("B", "en", filed, 2) == "signed ann"
+  expect record.describe("A", "en", filed, 1) == "signed ann"
+  expect record.describe("A", "en", filed, 0) == "unsigned"
+  expect record.ballots().map(id => id.portion) == ["A", "B"]
+}
