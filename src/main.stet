@@ -8,6 +8,7 @@ import serving
 import tasks
 import ./invent { PrecinctCount }
 import ./service { Service }
+import ./storage
 import ./election { Election }
 
 const max_udp_size = 65_535
@@ -72,7 +73,7 @@ fn answer_requests(socket: net.Socket, service: Service) -> Bool {
   tasks.is_canceled()
 }
 
-fn serve(address: net.Address, file: Path) -> u8 {
+fn serve(address: net.Address, file: Path, record_folder: cli.File?) -> u8 {
   source = io.read(file) catch e { return io.report(2, "ballots: {e}") }
 
   // `settings.json_file` would let an environment variable skip a misspelled field.
@@ -82,6 +83,11 @@ fn serve(address: net.Address, file: Path) -> u8 {
   }
 
   service = Service(election) catch e { return io.report(2, "ballots: {e}") }
+  _opened = if record_folder is some(folder) {
+    some(storage.open(folder.path(), election.name) catch e { return io.report(2, "ballots: {e}") })
+  } else {
+    none
+  }
 
   _serving = serving.begin()
   socket = net.listen_udp(address.host, address.port) catch e {
@@ -98,6 +104,7 @@ fn serve(address: net.Address, file: Path) -> u8 {
 data Serve {
   listen: net.Address,  // where stations send their requests
   election: cli.File,   // the election, in JSON
+  record: cli.File?,    // the folder where sign-offs are kept, which is created if need be
 }
 
 data Invent {
@@ -115,7 +122,7 @@ Command is cli.Cli
 fn main() -> u8 {
   command = cli.read<Command>("ballots") catch e { return cli.report(e) }
   match command {
-    :serve(options) => serve(options.listen, options.election.path())
+    :serve(options) => serve(options.listen, options.election.path(), options.record)
     :invent(options) => {
       Console.print(json.pretty(json.encode(invent.invent(options.seed, options.precincts))))
       0

@@ -394,3 +394,38 @@ test "an invented election can be served" {
     expect run_command("invent --precincts 20001").exit_code == 2
   })
 }
+
+const serve_with_record: Str = "serve --listen 127.0.0.1:8090 --election alder.json --record record"
+
+// Restarts the server on this election, with the record that it had.
+fn restart_on(election: Election) {
+  send_sigterm()
+  write_file("alder.json", json.encode(election))
+  start(serve_with_record.words().map(word => Text(word)))
+}
+
+fn with_record(scene: fn()) {
+  with_server(() => {
+    restart_on(sample.alder())
+    scene()
+  })
+}
+
+fn expect_no_start(message: Str) {
+  outcome = run_command(serve_with_record)
+  expect outcome.exit_code == 2 and outcome.stdout == ""
+  expect outcome.stderr == "ballots: {message}\n"
+}
+
+test "the server doesn't start on a record that's in use, another election's or unreadable" {
+  with_record(() => {
+    expect_no_start("the record is in use by another server")
+
+    send_sigterm()
+    write_file("alder.json", sample.alder_json().replace("General Election", "Primary"))
+    expect_no_start("the record is for another election")
+
+    write_file("record/election", "")
+    expect_no_start("the record can't be read: record/election is damaged")
+  })
+}

@@ -1,0 +1,97 @@
+// Keeps the record in a folder. One file has the election's name, and each sign-off has a numbered
+// file of its own. A file is saved whole or not at all, so no crash leaves a torn one. Anything
+// that's amiss is therefore damage, which is reported and never repaired by dropping a sign-off.
+import codec
+import io
+import json { Json }
+import sha256
+import system
+import ./record { Record, SignOff }
+
+const title_file: Str = "election"
+const sign_off_prefix: Str = "sign-off-"
+
+data Title { name: Text }
+
+Title is Json { is_saved = true }
+
+pub type Unusable = other_election | in_use | damaged(file: Text) | unreadable(io.Error)
+
+pub Unusable is Shown {
+  fn text(self) -> LogLine {
+    match self {
+      :other_election => "the record is for another election"
+      :in_use => "the record is in use by another server"
+      :damaged(file) => "the record can't be read: {system.unquoted_line(file)} is damaged"
+      :unreadable(e) => "the record can't be read: {e}"
+    }
+  }
+}
+
+// A file's first line is a checksum of the rest and of the file before it, so one that's out of
+// place counts as damaged. `checksum` is the last file's.
+pub type Storage { folder: io.Folder, lock: io.Lock, sign_off_count: Size = 0, checksum: Text = "" }
+
+// Creates the record if there's none. Other servers are kept out until the storage is dropped.
+pub fn open(path: Path, election_name: Str) -> (Storage, Record) fails Unusable {
+  {
+    folder = io.Folder.open_or_create(path)
+    lock = folder.lock(0s) catch io.Error { reason: :busy, .. } { fail Unusable.in_use }
+    var storage = Storage { folder, lock }
+    record = storage.load(election_name)
+    (storage, record)
+  } catch io.Error(e) {
+    fail :unreadable(e)
+  }
+}
+
+fn Storage.load(edit self, election_name: Str) -> Record fails Unusable | io.Error {
+  names = @folder.list_names()
+  last = names.filter_map(name => sign_off_number(name)).max()
+  if last is none and not names.has(title_file) {
+    @write(title_file, json.encode(Title { name: election_name }))
+    return Record()
+  }
+
+  if @read<Title>(title_file).name != election_name { fail Unusable.other_election }
+  var record = Record()
+  while @sign_off_count < (last else 0) {
+    record.add(@read<SignOff>(@next_file()))
+    @sign_off_count += 1
+  }
+
+  // The last server may have been killed partway through a save. Its file now counts, so it has to
+  // outlast a power cut.
+  @folder.sync()
+  record
+}
+
+// If this fails, the file may be there or not. The next sign-off then takes its place.
+pub fn Storage.save(edit self, sign_off: SignOff) fails io.Error {
+  @write(@next_file(), json.encode(sign_off))
+  @sign_off_count += 1
+}
+
+fn Storage.next_file(self) -> Text { "{sign_off_prefix}{@sign_off_count + 1}" }
+
+fn sign_off_number(file: Str) -> Int? { (try file.strip_prefix(sign_off_prefix)).to_int() }
+
+fn Storage.next_checksum(self, body: [u8]) -> Text {
+  codec.hex(sha256.sha256(concat([@checksum, body])))
+}
+
+fn Storage.write(edit self, file: Str, contents: Str) fails io.Error {
+  body = "{contents}\n"
+  checksum = @next_checksum(body)
+  @folder.save(file, "{checksum}\n{body}")
+  @checksum = checksum
+}
+
+fn Storage.read<T: Json + Owned>(edit self, file: Str) -> T fails Unusable | io.Error {
+  contents = @folder.read(file)
+  (checksum, rest) = contents.cut('\n')
+  body = rest else []
+  @checksum = @next_checksum(body)
+  if checksum != @checksum.bytes { fail Unusable.damaged(@folder.name_of(file)) }
+  json.decode_strict<T>(body) catch _ { fail Unusable.damaged(@folder.name_of(file)) }
+}

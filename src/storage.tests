@@ -1,0 +1,73 @@
+import system { FakeDisk }
+import ./ballot { Race }
+import ./catalog { Version }
+import ./election { Code }
+
+with Fs, Disk, FileInfo, FileControl = FakeDisk.new()
+
+const races: List<Race> = [Race { contest: "MAYOR", candidates: ["DIAZ", "EVANS"] }]
+
+fn sign_off_by(signer: Code) -> SignOff {
+  SignOff { signer, version: Version { language: "en", races }, portions: ["A", "B"] }
+}
+
+fn save_all(signers: [Code]) {
+  var storage = open("county/record", "General").0
+  for signer in signers { storage.save(sign_off_by(signer)) }
+}
+
+// Returns why the record can't be opened, and checks that trying left it alone.
+fn refusal(election_name: Str = "General") -> Text {
+  before = copy Fs.files
+  _ = open("county/record", election_name) catch why {
+    expect Fs.files == before
+    return "{why}"
+  }
+
+  "nothing"
+}
+
+test "sign-offs are read back in the order that they were saved, over several runs" {
+  signers = List.filled_by(12, number => Code("signer-{number}"))
+  save_all(signers[..3])
+  save_all(signers[3..])
+  Fs.files["county/record/sign-off-12.bak"] = []
+  expect open("county/record", "General").1.sign_offs == signers.map(name => sign_off_by(name))
+}
+
+test "a record belongs to its election, even before anything is signed" {
+  save_all(if each(true, false) { ["ann"] } else { [] })
+  expect refusal(each("Primary", "general", "General ", "")) == "the record is for another election"
+  expect refusal() == "nothing"
+}
+
+test "only one server has the record at a time" {
+  first = open("county/record", "General")
+  expect refusal() == "the record is in use by another server"
+  _ = take first
+  expect refusal() == "nothing"
+}
+
+test "a file that's changed or cut anywhere is damaged, even the last" {
+  save_all(["ann", "bob"])
+  path = "county/record/{each("election", "sign-off-1", "sign-off-2")}"
+  whole = copy Fs.files[path]
+  for at in 0..whole.size {
+    Fs.files[path] = copy whole
+    Fs.files[path][at] ^= 1
+    expect refusal() == "the record can't be read: {path} is damaged"
+
+    Fs.files[path] = copy whole[..at]
+    expect refusal() == "the record can't be read: {path} is damaged"
+  }
+}
+
+test "a file can't be lost from before the last, or take another's place" {
+  save_all(["ann", "bob"])
+  path = "county/record/{each("election", "sign-off-1")}"
+  Fs.files[path] = copy Fs.files["county/record/sign-off-2"]
+  expect refusal() == "the record can't be read: {path} is damaged"
+
+  Fs.files.swap_remove(path)
+  expect refusal() == "the record can't be read: \"{path}\": no such file or folder"
+}
