@@ -3,12 +3,14 @@ import cli
 import io
 import json
 import net
+import queue
 import scan
 import serving
 import tasks
 import ./invent { PrecinctCount }
+import ./record { SignOff }
 import ./service { Service }
-import ./storage
+import ./storage { Storage }
 import ./election { Election }
 
 const max_udp_size = 65_535
@@ -16,8 +18,30 @@ const max_udp_size = 65_535
 // Requests take turns on one core, so more tasks would only hold more memory.
 const max_requests_at_once = 64
 
+// While this many SIGNs are waiting for the disk, another is dropped, and its station asks again.
+const max_waiting_signs = 1024
+
 // Only `handle_datagram` sends anything.
 claim never uses Udp except [Udp.listen, Udp.receive, Udp.close, handle_datagram]
+
+// The service, as the tasks share it.
+port Desk {
+  reply_to(datagram: [u8]) readonly -> List<u8>?
+    claim if result is some(reply) { reply.size <= datagram.size }
+
+  unsaved_in(datagram: [u8]) readonly -> SignOff?
+  add(sign_off: SignOff)
+}
+
+shared type SharedService { service: Service }
+
+SharedService is Desk {
+  fn reply_to(self, datagram: [u8]) -> List<u8>? { @service.reply_to(datagram) }
+
+  fn unsaved_in(self, datagram: [u8]) -> SignOff? { @service.unsaved_in(datagram) }
+
+  fn add(edit self, sign_off: SignOff) { @service.add(sign_off) }
+}
 
 data Datagram { sender: net.Peer, bytes: List<u8> }
 
@@ -36,7 +60,7 @@ fn next_datagram(socket: net.Socket) -> tasks.Next<Datagram> {
   }
 }
 
-fn handle_datagram(socket: net.Socket, service: Service, datagram: Datagram) {
+fn handle_datagram(socket: net.Socket, datagram: Datagram) {
   // A forged request gets its victim one datagram at most, which is no longer than the request.
   claim before Udp.reply(_, to, bytes) {
     to == datagram.sender and bytes.size <= datagram.bytes.size
@@ -47,28 +71,57 @@ fn handle_datagram(socket: net.Socket, service: Service, datagram: Datagram) {
 
   // What's sent is the service's reply, and it's sent whenever there is one.
   claim before Udp.reply(_, _, bytes) {
-    service.reply_to(datagram.bytes) is some(reply) and bytes == reply
+    last Desk.reply_to(asked) returned some(reply) and asked == datagram.bytes and bytes == reply
   }
 
-  claim if service.reply_to(datagram.bytes) is not none { Udp.reply called }
+  claim last Desk.reply_to(asked) returned reply
+    and asked == datagram.bytes
+    and (reply is none or Udp.reply called)
 
-  reply = service.reply_to(datagram.bytes) else return
+  reply = Desk.reply_to(datagram.bytes) else return
 
   // A reply that can't be sent is like one that's lost on the way, and the station asks again.
   _ = Udp.reply(socket, datagram.sender, reply)
 }
 
-// Returns true if it was canceled, and false if the socket failed.
-fn answer_requests(socket: net.Socket, service: Service) -> Bool {
-  tasks.workers<Datagram>(
-    max_tasks: max_requests_at_once,
-    limits: tasks.request_limits,
-    () => next_datagram(socket),
-    datagram => {
-      claim Udp.reply.calls.size <= 1
+fn save_and_handle(socket: net.Socket, edit files: Storage, datagram: Datagram) {
+  // Another station may have signed the same version while this one was waiting.
+  if Desk.unsaved_in(datagram.bytes) is some(sign_off) {
+    files.save(sign_off) catch e {
+      Log.line("ballots: a sign-off wasn't saved: {e}")
+      return
+    }
 
-      handle_datagram(socket, service, datagram)
-    },
+    Desk.add(sign_off)
+  }
+
+  handle_datagram(socket, datagram)
+}
+
+// Returns true if it was canceled, and false if the socket failed. One task saves the sign-offs, in
+// turn, so that no other request waits for the disk.
+fn answer_requests(socket: net.Socket, edit files: Storage?) -> Bool {
+  queue.Queue<Datagram>.new(max_waiting_signs).with_handle(
+    signs => tasks.cancel_when(
+      () => while queue.pop(signs) is :ok(datagram) {
+        edit open = files else panic("without a record, nothing is unsaved")
+        save_and_handle(socket, edit open, datagram)
+      },
+      () => tasks.workers<Datagram>(
+        max_tasks: max_requests_at_once,
+        limits: tasks.request_limits,
+        () => next_datagram(socket),
+        datagram => {
+          claim Udp.reply.calls.size <= 1
+
+          if Desk.unsaved_in(datagram.bytes) is none {
+            handle_datagram(socket, datagram)
+          } else {
+            _ = queue.try_put(signs, datagram)
+          }
+        },
+      ),
+    )
   )
   tasks.is_canceled()
 }
@@ -82,11 +135,15 @@ fn serve(address: net.Address, file: Path, record_folder: cli.File?) -> u8 {
     return io.report(2, "ballots: {file}:{scan.position(source.utf8_lossy(), at).line}: {e}")
   }
 
-  service = Service(election) catch e { return io.report(2, "ballots: {e}") }
-  _opened = if record_folder is some(folder) {
-    some(storage.open(folder.path(), election.name) catch e { return io.report(2, "ballots: {e}") })
-  } else {
-    none
+  var service = Service(election) catch e { return io.report(2, "ballots: {e}") }
+  var files: Storage? = none
+  if record_folder is some(folder) {
+    (opened, saved) = storage.open(folder.path(), election.name) catch e {
+      return io.report(2, "ballots: {e}")
+    }
+
+    files = opened
+    service.keep(saved)
   }
 
   _serving = serving.begin()
@@ -96,8 +153,13 @@ fn serve(address: net.Address, file: Path, record_folder: cli.File?) -> u8 {
 
   port = LocalPort.of_socket(socket) else panic("a UDP socket that's open has a port")
   Console.line("listening on {address.line_with_port(port)}")
-  was_told_to_stop =
-    tasks.cancel_when(() => answer_requests(socket, service), () => { _ = Signal.wait_for_term() })
+  was_told_to_stop = with Desk = SharedService { service } {
+    tasks.cancel_when(
+      () => answer_requests(socket, edit files),
+      () => { _ = Signal.wait_for_term() },
+    )
+  }
+
   if was_told_to_stop { 0 } else { io.report(1, "ballots: the socket failed") }
 }
 

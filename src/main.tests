@@ -1,6 +1,7 @@
 // These tests run the real main on a simulated network and clock.
 import server/scenarios {
-  checkpoint, run_command, send_sigterm, start, udp_connect_to, write_bytes, write_file,
+  checkpoint, read_file, run_command, send_sigterm, set_disk_fault, start, udp_connect_to,
+  write_bytes, write_file,
 }
 import json
 import tasks
@@ -427,5 +428,57 @@ test "the server doesn't start on a record that's in use, another election's or 
 
     write_file("record/election", "")
     expect_no_start("the record can't be read: record/election is damaged")
+  })
+}
+
+const city_proof: Str = "{senate}\nMAYOR DIAZ EVANS\n{bond}"
+
+test "a SIGN gets just what a CHECK would" {
+  with_record(() => {
+    for (target, proof) in [
+      ("0 101-A en", "{senate}\n{bond}"),
+      ("0 102-A en", city_proof),
+      ("0 999-A en", city_proof),
+      ("0 104-A es", city_proof),
+      ("0 101-A en", "SENATE AD@MS"),
+      ("999 101-A en", city_proof),
+    ] {
+      expect send("SIGN 1 {target} ann\n{proof}") == send("CHECK 1 {target}\n{proof}")
+    }
+
+    expect send("SIGN 1 0 101-A en ann\n{city_proof}", size: 255) == "PAD 256\n"
+    for name in ["", "ann lee", "a?n"] {
+      expect send("SIGN 1 0 101-A en {name}\n{city_proof}") == "ERROR 1 bad_request\n"
+    }
+
+    checked = send("CHECK 1 0 101-A en\n{city_proof}")
+    expect read_file("record/sign-off-1") is none
+
+    for _ in 0..2 {
+      expect send("SIGN 1 0 101-A en ann\n{city_proof}") == checked
+    }
+
+    expect read_file("record/sign-off-1") is not none and read_file("record/sign-off-2") is none
+  })
+}
+
+test "a SIGN that can't be saved isn't answered until it can be, and holds up no CHECK" {
+  with_record(() => {
+    since = checkpoint()
+    set_disk_fault(each(:full, :error))
+    expect send("SIGN 1 0 101-A en ann\n{city_proof}") == ""
+    expect since.was_logged("a sign-off wasn't saved")
+    expect report("CHECK 2 0 101-A en\n{city_proof}").starts_with("matches\n")
+
+    set_disk_fault(:ok)
+    expect report("SIGN 1 0 101-A en ann\n{city_proof}").starts_with("matches\n")
+  })
+}
+
+test "without a record, only a well-formed request is told so" {
+  with_server(() => {
+    expect send("SIGN 1 0 {each("101-A", "999-A")} en ann\n{city_proof}") == "ERROR 1 no_record\n"
+    expect send("SIGN 1 0 101-A en\n{city_proof}") == "ERROR 1 bad_request\n"
+    expect send("SIGN 1 0 101-A en ann\nSENATE AD@MS") == "ERROR 1 bad_proof\n"
   })
 }

@@ -22,15 +22,22 @@ pub type Question =
   | ballot(portion: Code, language: Code)
   | check(portion: Code, language: Code, proof: List<Race>)
   | versions
+  | sign(portion: Code, language: Code, signer: Code, proof: List<Race>)
 
 // `offset` is how many bytes of the report the station already has.
 pub data Request { id: Code, offset: Size, question: Question }
 
-pub type Refusal = bad_request | bad_proof | unknown_portion | language_not_printed | bad_offset
+pub type Refusal =
+  | bad_request
+  | bad_proof
+  | no_record
+  | unknown_portion
+  | language_not_printed
+  | bad_offset
 
 // Nothing else gets a reply. Two servers that answered each other's errors would never stop.
 pub fn is_request(datagram: [u8]) -> Bool {
-  ["CHECK ", "BALLOT ", "VERSIONS "].any(start => datagram.starts_with(start))
+  ["CHECK ", "BALLOT ", "VERSIONS ", "SIGN "].any(start => datagram.starts_with(start))
 }
 
 fn parse_code(word: [u8]) -> Code? {
@@ -56,6 +63,9 @@ pub fn parse_request(datagram: [u8]) -> Request fails Refusal {
         and words[3..] == [portion.bytes, language.bytes]
         and is_read_from(proof, (rest else []).trim())
       :versions => words[0] == "VERSIONS"
+      :sign(portion, language, signer, proof) => words[0] == "SIGN"
+        and words[3..] == [portion.bytes, language.bytes, signer.bytes]
+        and is_read_from(proof, (rest else []).trim())
     }
   }
 
@@ -69,6 +79,8 @@ pub fn parse_request(datagram: [u8]) -> Request fails Refusal {
     [portion, language] if verb == "CHECK" =>
       :check(portion, language, parse_races(body) else fail :bad_proof)
     [] if verb == "VERSIONS" and body.is_empty() => :versions
+    [portion, language, signer] if verb == "SIGN" =>
+      :sign(portion, language, signer, parse_races(body) else fail :bad_proof)
     else => fail :bad_request
   }
 

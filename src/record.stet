@@ -43,6 +43,10 @@ pub fn Record.standing(self, id: BallotId, races: [Race], count: Size) -> Standi
   if latest.version.races == races { :signed(latest) } else { :changed(latest) }
 }
 
+pub fn Record.is_signed(self, id: BallotId, races: [Race]) -> Bool {
+  @standing(id, races, @sign_offs.size) is :signed(_)
+}
+
 fn Record.find_latest(self, id: BallotId, count: Size) -> Size? {
   require count <= @sign_offs.size
 

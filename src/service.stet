@@ -1,4 +1,5 @@
-// Turns a request into its reply. No request changes anything, so a station can always ask again.
+// Turns a request into its reply. Only a SIGN changes anything, and a second one changes nothing
+// more, so a station can always ask again.
 import codec
 import json
 import sha256
@@ -7,10 +8,11 @@ import ./catalog { Catalog, Version }
 import ./compare
 import ./election { Code, Election }
 import ./protocol { Edition, Question, Refusal, ask_for_padding, min_request_size }
+import ./record { BallotId, Record, SignOff }
 import ./validate
 
 // The list of versions can run to many pages, so it's written once and not for each of them.
-pub type Service { catalog: Catalog, edition: Edition, version_list: Text }
+pub type Service { catalog: Catalog, edition: Edition, version_list: Text, record: Record? = none }
   claim @version_list == protocol.format_listings(@catalog.listings())
   claim are_none_blank(@catalog)
 
@@ -91,6 +93,29 @@ fn check_coverage(ballots: Catalog, precincts: [Code]) fails validate.NoBallot {
   }
 }
 
+pub fn Service.keep(edit self, take saved: Record) { @record = saved }
+
+// Returns what has to be saved, and then added, before this datagram can be answered.
+pub fn Service.unsaved_in(self, datagram: [u8]) -> SignOff? {
+  if not datagram.starts_with("SIGN ") or datagram.size < min_request_size { return none }
+  request = protocol.parse_request(datagram) catch _ { return none }
+  :sign(_, language, signer, proof) = request.question else return none
+  report = @report(request.question) catch _ { return none }
+  if not report.starts_with("matches\n") or request.offset > report.size { return none }
+
+  saved = try @record
+  version = Version { language, races: proof }
+  portions = @catalog.portions_with(version)
+    .map(at => @catalog.portions[at].code)
+    .filter(portion => not saved.is_signed(BallotId { portion, language }, proof))
+  if portions.is_empty() { none } else { SignOff { signer, version, portions } }
+}
+
+pub fn Service.add(edit self, take sign_off: SignOff) {
+  edit saved = @record else panic("without a record, nothing is unsaved")
+  saved.add(sign_off)
+}
+
 pub fn Service.reply_to(self, datagram: [u8]) -> List<u8>? {
   // No datagram, however damaged, makes this crash or loop.
   claim never panics
@@ -99,7 +124,7 @@ pub fn Service.reply_to(self, datagram: [u8]) -> List<u8>? {
   // Whoever is named as the sender gets no more bytes than were sent in their name.
   claim if result is some(reply) { reply.size <= datagram.size }
   claim if protocol.is_request(datagram) and datagram.size >= min_request_size {
-    result is not none
+    (result is none) == (@unsaved_in(datagram) is not none)
   }
 
   // A padded request that can be read gets its own page of its own report, unless it's refused.
@@ -107,6 +132,7 @@ pub fn Service.reply_to(self, datagram: [u8]) -> List<u8>? {
     if protocol.parse_request(datagram) returns request {
       if @report(request.question) returns report {
         request.offset > report.size
+          or @unsaved_in(datagram) is not none
           or (result is some(page)
             and protocol.is_page_of(page, request, @edition, report, datagram.size))
       }
@@ -120,6 +146,7 @@ pub fn Service.reply_to(self, datagram: [u8]) -> List<u8>? {
 
   if not protocol.is_request(datagram) or datagram.size < ask_for_padding.size { return none }
   if datagram.size < min_request_size { return copy ask_for_padding.bytes }
+  if @unsaved_in(datagram) is not none { return none }
   @answer(datagram) catch refusal {
     protocol.format_refusal(protocol.request_id(datagram), refusal)
   }
@@ -145,12 +172,18 @@ fn Service.report(self, question: Question) -> Text fails Refusal {
     :check(code, language, proof) => succeeds == @prints(code, language)
       and if succeeds { result == @check(code, Version { language, races: proof }) }
     :versions => succeeds and result == protocol.format_listings(@catalog.listings())
+    :sign(code, language, _, proof) => succeeds == (@record is not none and @prints(code, language))
+      and if succeeds { result == @check(code, Version { language, races: proof }) }
   }
 
   match question {
     :ballot(code, language) => protocol.format_races(@expected_version(code, language).races)
     :check(code, language, proof) => @check(code, Version { language, races: proof })
     :versions => @version_list
+    :sign(code, language, _, proof) => {
+      if @record is none { fail :no_record }
+      @check(code, Version { language, races: proof })
+    }
   }
 }
 
