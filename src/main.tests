@@ -1,7 +1,7 @@
 // These tests run the real main on a simulated network and clock.
 import server/scenarios {
-  checkpoint, read_file, run_command, send_sigterm, set_disk_fault, start, udp_connect_to,
-  write_bytes, write_file,
+  checkpoint, kill, power_loss, read_file, run_command, send_sigterm, set_disk_fault, start,
+  udp_connect_to, write_bytes, write_file,
 }
 import json
 import tasks
@@ -433,6 +433,15 @@ test "the server doesn't start on a record that's in use, another election's or 
 
 const city_proof: Str = "{senate}\nMAYOR DIAZ EVANS\n{bond}"
 
+// Returns a report as the ticket writes it, with a slash between lines.
+fn slashed(request: Str) -> Text { report(request).lines().join(" / ") }
+
+fn status(ballot: Str) -> Text { slashed("STATUS 1 0 {ballot}") }
+
+fn sign(ballot: Str, signer: Str) -> Text {
+  slashed("SIGN 1 0 {ballot} {signer}\n{report("BALLOT 1 0 {ballot}")}")
+}
+
 test "a SIGN gets just what a CHECK would" {
   with_record(() => {
     for (target, proof) in [
@@ -469,6 +478,7 @@ test "a SIGN that can't be saved isn't answered until it can be, and holds up no
     expect send("SIGN 1 0 101-A en ann\n{city_proof}") == ""
     expect since.was_logged("a sign-off wasn't saved")
     expect report("CHECK 2 0 101-A en\n{city_proof}").starts_with("matches\n")
+    expect status("101-A en") == "unsigned"
 
     set_disk_fault(:ok)
     expect report("SIGN 1 0 101-A en ann\n{city_proof}").starts_with("matches\n")
@@ -478,7 +488,93 @@ test "a SIGN that can't be saved isn't answered until it can be, and holds up no
 test "without a record, only a well-formed request is told so" {
   with_server(() => {
     expect send("SIGN 1 0 {each("101-A", "999-A")} en ann\n{city_proof}") == "ERROR 1 no_record\n"
+    expect send("STATUS 1 0 {each("101-A", "999-A")} en") == "ERROR 1 no_record\n"
+    expect send("STATUS 1 0 101-A") == "ERROR 1 bad_request\n"
     expect send("SIGN 1 0 101-A en\n{city_proof}") == "ERROR 1 bad_request\n"
     expect send("SIGN 1 0 101-A en ann\nSENATE AD@MS") == "ERROR 1 bad_proof\n"
+  })
+}
+
+test "a STATUS has BALLOT's errors" {
+  with_record(() => {
+    for rest in ["0 999-A en", "0 102-A es", "0 101-A", "0 101-A en\nSENATE", "999 101-A en"] {
+      expect send("STATUS 1 {rest}") == send("BALLOT 1 {rest}")
+    }
+  })
+}
+
+test "a sign-off covers the shared ballots, keeps its signer and outlasts the server" {
+  with_record(() => {
+    expect sign("101-A en", "ann") == "matches / shared precinct 104 portion 104-A"
+    expect sign("104-A en", "bob") == "matches / shared precinct 101 portion 101-A"
+    if each(true, false) { kill() } else { power_loss() }
+    start([])
+    expect status("101-A en") == "signed by ann" and status("104-A en") == "signed by ann"
+    expect status("101-A es") == "unsigned" and status("102-A en") == "unsigned"
+  })
+}
+
+test "a ballot whose candidates have only been rotated has changed" {
+  with_record(() => {
+    _ = sign("103-F en", "ann")
+    restart_on(Election { ..sample.alder(), rotation: :fixed })
+    expect status("103-F en")
+      == "changed since ann signed / misplaced candidate SENATE CHEN expected 3 found 1"
+  })
+}
+
+// The first two stations sign one version, through different portions.
+const signs: List<(Text, Text, Text)> = [
+  ("101-A en", "ann", "{city_proof}"),
+  ("104-A en", "bob", "{city_proof}"),
+  ("103-F en", "cy", "SENATE CHEN ADAMS BAKER"),
+]
+
+fn try_signing(at: Int) -> Bool {
+  (ballot, signer, proof) = signs[at]
+  ask_patiently("s{at}", "SIGN 1 0 {ballot} {signer}\n{proof}").contains("\nmatches\n")
+}
+
+test "stations that sign at once are all answered, and a version gets one signer" {
+  with_record(() => {
+    expect simulate(only: [], () => tasks.map_index(3, try_signing)) == [true, true, true]
+    signer = status("101-A en")
+    expect signer == "signed by ann" or signer == "signed by bob"
+
+    start([])
+    expect status("101-A en") == signer and status("104-A en") == signer
+    expect status("103-F en") == "signed by cy"
+  })
+}
+
+test "whatever fails, a sign-off that was answered survives, and none is half saved" {
+  with_record(() => {
+    were_answered = simulate(() => tasks.map_index(3, try_signing))
+    before = signs.map(each => status(each.0))
+    for at, was_answered in were_answered {
+      if was_answered { expect before[at].starts_with("signed by ") }
+    }
+
+    expect before[0] == before[1]
+
+    // What a failed save left behind mustn't pass for saved, or spoil the next one.
+    ballot = each("101-A en", "103-F en", "102-A en")
+    expect sign(ballot, "di").starts_with("matches")
+    signer = status(ballot)
+    power_loss()
+    start([])
+    expect signer.starts_with("signed by ") and status(ballot) == signer
+    for at, was_answered in were_answered {
+      if was_answered { expect status(signs[at].0) == before[at] }
+    }
+  })
+}
+
+test "a first start that's cut short leaves a record that can be used" {
+  with_server(() => {
+    send_sigterm()
+    simulate(() => start(serve_with_record.words().map(word => Text(word))))
+    start([])
+    expect sign("102-A en", "ann") == "matches"
   })
 }

@@ -4,6 +4,7 @@ import ./ballot { Race }
 import ./catalog { Listing }
 import ./compare { Finding }
 import ./election { Code, Portion }
+import ./record { Standing }
 
 // A sender's address can be forged, so a reply is never longer than its request, which a station
 // pads with spaces. This much leaves room for any refusal, or for a header and part of a report.
@@ -23,6 +24,7 @@ pub type Question =
   | check(portion: Code, language: Code, proof: List<Race>)
   | versions
   | sign(portion: Code, language: Code, signer: Code, proof: List<Race>)
+  | status(portion: Code, language: Code)
 
 // `offset` is how many bytes of the report the station already has.
 pub data Request { id: Code, offset: Size, question: Question }
@@ -37,7 +39,7 @@ pub type Refusal =
 
 // Nothing else gets a reply. Two servers that answered each other's errors would never stop.
 pub fn is_request(datagram: [u8]) -> Bool {
-  ["CHECK ", "BALLOT ", "VERSIONS ", "SIGN "].any(start => datagram.starts_with(start))
+  ["CHECK ", "BALLOT ", "VERSIONS ", "SIGN ", "STATUS "].any(start => datagram.starts_with(start))
 }
 
 fn parse_code(word: [u8]) -> Code? {
@@ -66,6 +68,8 @@ pub fn parse_request(datagram: [u8]) -> Request fails Refusal {
       :sign(portion, language, signer, proof) => words[0] == "SIGN"
         and words[3..] == [portion.bytes, language.bytes, signer.bytes]
         and is_read_from(proof, (rest else []).trim())
+      :status(portion, language) =>
+        words[0] == "STATUS" and words[3..] == [portion.bytes, language.bytes]
     }
   }
 
@@ -81,6 +85,7 @@ pub fn parse_request(datagram: [u8]) -> Request fails Refusal {
     [] if verb == "VERSIONS" and body.is_empty() => :versions
     [portion, language, signer] if verb == "SIGN" =>
       :sign(portion, language, signer, parse_races(body) else fail :bad_proof)
+    [portion, language] if verb == "STATUS" and body.is_empty() => :status(portion, language)
     else => fail :bad_request
   }
 
@@ -159,7 +164,23 @@ pub fn format_findings(findings: [Finding]) -> Text {
       "differs\n" + findings.flat_map(finding => finding_line(finding))
     }
 
-  var text: Text = if findings.is_empty() { "matches\n" } else { "differs\n" }
+  if findings.is_empty() { "matches\n" } else { "differs\n{format_finding_lines(findings)}" }
+}
+
+// Writes how a ballot with these races stands.
+pub fn format_standing(standing: Standing, races: [Race]) -> Text {
+  match standing {
+    :unsigned => "unsigned\n"
+    :signed(latest) => "signed by {latest.signer}\n"
+    :changed(latest) => "changed since {latest.signer} signed\n"
+      + format_finding_lines(compare.findings(races, latest.version.races))
+  }
+}
+
+fn format_finding_lines(findings: [Finding]) -> Text {
+  claim result == findings.flat_map(finding => finding_line(finding))
+
+  var text = ""
   for finding in findings {
     text.add(match finding {
       :contest(difference) => format_difference("contest", difference)

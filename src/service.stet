@@ -174,6 +174,7 @@ fn Service.report(self, question: Question) -> Text fails Refusal {
     :versions => succeeds and result == protocol.format_listings(@catalog.listings())
     :sign(code, language, _, proof) => succeeds == (@record is not none and @prints(code, language))
       and if succeeds { result == @check(code, Version { language, races: proof }) }
+    :status(code, language) => succeeds == (@record is not none and @prints(code, language))
   }
 
   match question {
@@ -183,6 +184,12 @@ fn Service.report(self, question: Question) -> Text fails Refusal {
     :sign(code, language, _, proof) => {
       if @record is none { fail :no_record }
       @check(code, Version { language, races: proof })
+    }
+    :status(code, language) => {
+      saved = @record else fail :no_record
+      races = @expected_version(code, language).races
+      id = BallotId { portion: code, language }
+      protocol.format_standing(saved.standing(id, races, saved.size()), races)
     }
   }
 }
