@@ -15,7 +15,7 @@ pub type Catalog {
   pub readonly portions: List<Portion>,
   pub readonly contests: List<PlannedContest>,
   styles: Set<List<Race>>,
-  style_of: List<Size>,
+  pub readonly style_of: List<Size>,
 }
   claim @contests.all_distinct(planned => planned.contest.code)
   claim @portions.all_distinct(portion => portion.code)

@@ -487,8 +487,11 @@ test "a SIGN that can't be saved isn't answered until it can be, and holds up no
 
 test "without a record, only a well-formed request is told so" {
   with_server(() => {
-    expect send("SIGN 1 0 {each("101-A", "999-A")} en ann\n{city_proof}") == "ERROR 1 no_record\n"
-    expect send("STATUS 1 0 {each("101-A", "999-A")} en") == "ERROR 1 no_record\n"
+    portion = each("101-A", "999-A")
+    expect send("SIGN 1 0 {portion} en ann\n{city_proof}") == "ERROR 1 no_record\n"
+    expect send("STATUS 1 0 {portion} en") == "ERROR 1 no_record\n"
+    expect send("TODO 1 0") == "ERROR 1 no_record\n"
+    expect send(each("TODO 1 0 en", "TODO 1 0\nSENATE")) == "ERROR 1 bad_request\n"
     expect send("STATUS 1 0 101-A") == "ERROR 1 bad_request\n"
     expect send("SIGN 1 0 101-A en\n{city_proof}") == "ERROR 1 bad_request\n"
     expect send("SIGN 1 0 101-A en ann\nSENATE AD@MS") == "ERROR 1 bad_proof\n"
@@ -576,5 +579,124 @@ test "a first start that's cut short leaves a record that can be used" {
     simulate(() => start(serve_with_record.words().map(word => Text(word))))
     start([])
     expect sign("102-A en", "ann") == "matches"
+  })
+}
+
+fn whats_left() -> Text { slashed("TODO 1 0") }
+
+fn alder_after(change: fn(edit Election)) -> Election {
+  var election = sample.alder()
+  change(edit election)
+  election
+}
+
+fn expect_nothing_signed_by_mistake() {
+  expect slashed("CHECK 1 0 101-A en\n{city_proof}") == "matches / {shared_with_104}"
+  expect slashed("SIGN 2 0 101-A en ann\n{senate}\n{bond}")
+    == "differs / missing contest MAYOR expected 2 / {shared_with_104}"
+  expect send("SIGN 3 999 101-A en ann\n{city_proof}") == "ERROR 3 bad_offset\n"
+  expect status("101-A en") == "unsigned"
+  expect report("TODO 4 0") == """
+    signed 0 of 8 versions
+    101-A en 2 unsigned
+    101-A es 1 unsigned
+    101-B en 1 unsigned
+    101-B es 1 unsigned
+    102-A en 1 unsigned
+    103-A en 1 unsigned
+    103-A es 1 unsigned
+    103-F en 1 unsigned
+
+    """
+}
+
+fn sign_everything() {
+  reply = send("SIGN 1 0 101-A en ann\n{city_proof}")
+  expect reply.ends_with("\nmatches\n{shared_with_104}\n")
+  expect send("SIGN 1 0 101-A en ann\n{city_proof}") == reply
+  expect sign("104-A en", "bob") == "matches / shared precinct 101 portion 101-A"
+  kill()
+  start([])
+  expect status("104-A en") == "signed by ann" and status("101-A es") == "unsigned"
+  expect whats_left().starts_with("signed 1 of 8 versions / 101-A es 1 unsigned / ")
+  for ballot in [
+    "101-A es", "101-B en", "101-B es", "102-A en", "103-A en", "103-A es", "103-F en",
+  ] {
+    expect sign(ballot, "bob") == "matches"
+  }
+
+  expect whats_left() == "signed 8 of 8 versions"
+}
+
+fn withdraw_a_candidate() {
+  restart_on(alder_after(e => e.contests[1].candidates = ["DIAZ"]))
+  expect whats_left()
+    == "signed 5 of 8 versions / 101-A en 2 changed / 101-A es 1 changed / 102-A en 1 changed"
+  expect status("102-A en") == "changed since bob signed / extra candidate MAYOR EVANS found 1"
+  expect status("103-A en") == "signed by bob"
+
+  restart_on(sample.alder())
+  expect whats_left() == "signed 8 of 8 versions"
+}
+
+fn move_onto_a_signed_version() {
+  restart_on(alder_after(e => e.portions[5].districts.retain(district => district != "CITY")))
+  expect whats_left() == "signed 7 of 8 versions / 104-A en 1 changed"
+  expect status("104-A en")
+    == "changed since ann signed / missing contest ROAD-LEVY expected 3 / extra contest MAYOR found 2"
+  expect slashed("SIGN 1 0 101-B en cy\n{senate}\n{bond}\nROAD-LEVY YES NO")
+    == "matches / {shared_with_104}"
+  expect status("104-A en") == "signed by cy" and status("101-B en") == "signed by bob"
+  expect whats_left() == "signed 8 of 8 versions"
+}
+
+fn move_back() {
+  restart_on(sample.alder())
+  expect whats_left() == "signed 7 of 8 versions / 104-A en 1 changed"
+  expect status("104-A en")
+    == "changed since cy signed / missing contest MAYOR expected 2 / extra contest ROAD-LEVY found 3"
+  expect status("101-A en") == "signed by ann"
+}
+
+fn drop_two_ballots() {
+  restart_on(alder_after(e => {
+    e.portions[1].languages = ["en"]
+    e.portions[5].languages = ["en", "es"]
+    e.portions.remove(4)
+  }))
+
+  expect report("TODO 1 0") == """
+    signed 4 of 6 versions
+    104-A en 1 changed
+    104-A es 1 unsigned
+    dropped 101-B es
+    dropped 103-F en
+
+    """
+  expect send("STATUS 2 0 103-F en") == "ERROR 2 unknown_portion\n"
+  expect send("STATUS 3 0 101-B es") == "ERROR 3 language_not_printed\n"
+}
+
+fn start_without_the_record() {
+  send_sigterm()
+  write_file("alder.json", json.encode(alder_after(e => e.name = "Alder County Primary")))
+  expect_no_start("the record is for another election")
+
+  write_file("alder.json", sample.alder_json())
+  start(["serve", "--listen", "127.0.0.1:8090", "--election", "alder.json"])
+  expect send("TODO 1 0") == "ERROR 1 no_record\n"
+}
+
+test "one record follows an election through its late changes" {
+  with_record(() => {
+    expect_nothing_signed_by_mistake()
+    sign_everything()
+    withdraw_a_candidate()
+    move_onto_a_signed_version()
+    move_back()
+    drop_two_ballots()
+    start_without_the_record()
+    move_back()
+    expect status("103-F en") == "signed by bob"
   })
 }

@@ -1,10 +1,13 @@
 // Reads and writes datagrams. README.md describes them.
+import codec
+import sha256
 import ./align { Difference }
 import ./ballot { Race }
 import ./catalog { Listing }
 import ./compare { Finding }
 import ./election { Code, Portion }
-import ./record { Standing }
+import ./progress { Outstanding }
+import ./record { BallotId, Standing }
 
 // A sender's address can be forged, so a reply is never longer than its request, which a station
 // pads with spaces. This much leaves room for any refusal, or for a header and part of a report.
@@ -15,16 +18,20 @@ pub const max_proof_size = 65_000
 
 pub const ask_for_padding: Str = "PAD {min_request_size}\n"
 
-// Identifies the election's data, so that a station can't join pages from before and after a
-// change.
+// Identifies the data that a report is made from, so that a station can't join pages from before
+// and after a change.
 pub type Edition = Text where it.size == 16
 
+pub fn edition_of(data: [u8]) -> Edition { codec.hex(sha256.sha256(data)[..8]) }
+
+// A station names an edition to get more of a report that sign-offs may since have changed.
 pub type Question =
   | ballot(portion: Code, language: Code)
   | check(portion: Code, language: Code, proof: List<Race>)
   | versions
   | sign(portion: Code, language: Code, signer: Code, proof: List<Race>)
-  | status(portion: Code, language: Code)
+  | status(portion: Code, language: Code, edition: Edition?)
+  | todo(edition: Edition?)
 
 // `offset` is how many bytes of the report the station already has.
 pub data Request { id: Code, offset: Size, question: Question }
@@ -33,13 +40,16 @@ pub type Refusal =
   | bad_request
   | bad_proof
   | no_record
+  | unknown_edition
   | unknown_portion
   | language_not_printed
   | bad_offset
 
 // Nothing else gets a reply. Two servers that answered each other's errors would never stop.
 pub fn is_request(datagram: [u8]) -> Bool {
-  ["CHECK ", "BALLOT ", "VERSIONS ", "SIGN ", "STATUS "].any(start => datagram.starts_with(start))
+  ["CHECK ", "BALLOT ", "VERSIONS ", "SIGN ", "STATUS ", "TODO "].any(
+    start => datagram.starts_with(start)
+  )
 }
 
 fn parse_code(word: [u8]) -> Code? {
@@ -68,8 +78,9 @@ pub fn parse_request(datagram: [u8]) -> Request fails Refusal {
       :sign(portion, language, signer, proof) => words[0] == "SIGN"
         and words[3..] == [portion.bytes, language.bytes, signer.bytes]
         and is_read_from(proof, (rest else []).trim())
-      :status(portion, language) =>
-        words[0] == "STATUS" and words[3..] == [portion.bytes, language.bytes]
+      :status(portion, language, edition) =>
+        words[0] == "STATUS" and words[3..] == [portion.bytes, language.bytes] + word_for(edition)
+      :todo(edition) => words[0] == "TODO" and words[3..] == word_for(edition)
     }
   }
 
@@ -85,7 +96,9 @@ pub fn parse_request(datagram: [u8]) -> Request fails Refusal {
     [] if verb == "VERSIONS" and body.is_empty() => :versions
     [portion, language, signer] if verb == "SIGN" =>
       :sign(portion, language, signer, parse_races(body) else fail :bad_proof)
-    [portion, language] if verb == "STATUS" and body.is_empty() => :status(portion, language)
+    [portion, language, ..] if verb == "STATUS" and body.is_empty() =>
+      :status(portion, language, parse_edition(words[5..]))
+    _ if verb == "TODO" and body.is_empty() => :todo(parse_edition(words[3..]))
     else => fail :bad_request
   }
 
@@ -93,6 +106,18 @@ pub fn parse_request(datagram: [u8]) -> Request fails Refusal {
 }
 
 fn parse_offset(digits: Str) -> Size? { Size.of(try digits.parse_digits(10)) }
+
+spec fn word_for(edition: Edition?) -> [[u8]] {
+  if edition is some(word) { [word.bytes] } else { [] }
+}
+
+fn parse_edition(last_words: [Code]) -> Edition? fails Refusal {
+  match last_words {
+    [] => none
+    [word] => some(Edition.of(word) else fail :bad_request)
+    else => fail :bad_request
+  }
+}
 
 fn parse_codes(line: [u8]) -> List<Code>? {
   claim if result is some(codes) { codes.map(code => code.bytes) == line.word_list() }
@@ -228,6 +253,17 @@ pub fn format_listings(listings: [Listing]) -> Text {
     == listings.flat_map(each => "{each.portion} {each.language} {each.portion_count}\n".bytes)
 
   listings.map(each => "{each.portion} {each.language} {each.portion_count}\n").join("")
+}
+
+pub fn format_todo(version_count: Size, left: [read Outstanding], dropped: [BallotId]) -> Text {
+  var text = "signed {version_count - left.size} of {version_count} versions\n"
+  for version in left {
+    state = if version.is_changed { "changed" } else { "unsigned" }
+    text.add("{version.portions[0]} {version.language} {version.portions.size} {state}\n")
+  }
+
+  for id in dropped { text.add("dropped {id.portion} {id.language}\n") }
+  text
 }
 
 // After its header, a page has the report's bytes from the offset on, up to the end of the report

@@ -1,18 +1,22 @@
 // Turns a request into its reply. Only a SIGN changes anything, and a second one changes nothing
 // more, so a station can always ask again.
-import codec
 import json
-import sha256
 import ./ballot { Race }
 import ./catalog { Catalog, Version }
 import ./compare
 import ./election { Code, Election }
+import ./progress { Progress }
 import ./protocol { Edition, Question, Refusal, ask_for_padding, min_request_size }
 import ./record { BallotId, Record, SignOff }
 import ./validate
 
 // The list of versions can run to many pages, so it's written once and not for each of them.
-pub type Service { catalog: Catalog, edition: Edition, version_list: Text, record: Record? = none }
+pub type Service {
+  catalog: Catalog,
+  edition: Edition,
+  version_list: Text,
+  progress: Progress? = none,
+}
   claim @version_list == protocol.format_listings(@catalog.listings())
   claim are_none_blank(@catalog)
 
@@ -39,7 +43,7 @@ pub fn Service.new(election: Election) -> Service fails validate.Mistake | valid
     }
   }
 
-  edition = codec.hex(sha256.sha256(json.encode(election))[..8])
+  edition = protocol.edition_of(json.encode(election))
   ballots = Catalog(election)
   check_proof_sizes(ballots)
   check_coverage(ballots, election.precincts)
@@ -93,7 +97,9 @@ fn check_coverage(ballots: Catalog, precincts: [Code]) fails validate.NoBallot {
   }
 }
 
-pub fn Service.keep(edit self, take saved: Record) { @record = saved }
+pub fn Service.keep(edit self, take saved: Record) {
+  @progress = Progress(@catalog, saved, @edition)
+}
 
 // Returns what has to be saved, and then added, before this datagram can be answered.
 pub fn Service.unsaved_in(self, datagram: [u8]) -> SignOff? {
@@ -103,7 +109,7 @@ pub fn Service.unsaved_in(self, datagram: [u8]) -> SignOff? {
   report = @report(request.question) catch _ { return none }
   if not report.starts_with("matches\n") or request.offset > report.size { return none }
 
-  saved = try @record
+  saved = (try @progress).record
   version = Version { language, races: proof }
   portions = @catalog.portions_with(version)
     .map(at => @catalog.portions[at].code)
@@ -112,8 +118,8 @@ pub fn Service.unsaved_in(self, datagram: [u8]) -> SignOff? {
 }
 
 pub fn Service.add(edit self, take sign_off: SignOff) {
-  edit saved = @record else panic("without a record, nothing is unsaved")
-  saved.add(sign_off)
+  edit so_far = @progress else panic("without a record, nothing is unsaved")
+  so_far.add(sign_off)
 }
 
 pub fn Service.reply_to(self, datagram: [u8]) -> List<u8>? {
@@ -134,7 +140,13 @@ pub fn Service.reply_to(self, datagram: [u8]) -> List<u8>? {
         request.offset > report.size
           or @unsaved_in(datagram) is not none
           or (result is some(page)
-            and protocol.is_page_of(page, request, @edition, report, datagram.size))
+            and protocol.is_page_of(
+              page,
+              request,
+              @edition_for(request.question),
+              report,
+              datagram.size,
+            ))
       }
     }
   }
@@ -157,7 +169,16 @@ fn Service.answer(self, datagram: [u8]) -> List<u8> fails Refusal {
   claim if succeeds { result.size <= datagram.size }
 
   request = protocol.parse_request(datagram)
-  protocol.format_page(request, @edition, @report(request.question), datagram.size)
+  report = @report(request.question)
+  protocol.format_page(request, @edition_for(request.question), report, datagram.size)
+}
+
+// Only the reports that sign-offs change have editions of their own.
+fn Service.edition_for(self, question: Question) -> Edition {
+  match question {
+    :status(_, _, named) | :todo(named) => named else @progress?.latest_edition() else @edition
+    :ballot(_, _) | :check(_, _, _) | :versions | :sign(_, _, _, _) => @edition
+  }
 }
 
 fn Service.report(self, question: Question) -> Text fails Refusal {
@@ -172,9 +193,11 @@ fn Service.report(self, question: Question) -> Text fails Refusal {
     :check(code, language, proof) => succeeds == @prints(code, language)
       and if succeeds { result == @check(code, Version { language, races: proof }) }
     :versions => succeeds and result == protocol.format_listings(@catalog.listings())
-    :sign(code, language, _, proof) => succeeds == (@record is not none and @prints(code, language))
+    :sign(code, language, _, proof) => succeeds
+        == (@progress is not none and @prints(code, language))
       and if succeeds { result == @check(code, Version { language, races: proof }) }
-    :status(code, language) => succeeds == (@record is not none and @prints(code, language))
+    :status(code, language, edition) => succeeds == (@knows(edition) and @prints(code, language))
+    :todo(edition) => succeeds == @knows(edition)
   }
 
   match question {
@@ -182,16 +205,29 @@ fn Service.report(self, question: Question) -> Text fails Refusal {
     :check(code, language, proof) => @check(code, Version { language, races: proof })
     :versions => @version_list
     :sign(code, language, _, proof) => {
-      if @record is none { fail :no_record }
+      if @progress is none { fail :no_record }
       @check(code, Version { language, races: proof })
     }
-    :status(code, language) => {
-      saved = @record else fail :no_record
-      races = @expected_version(code, language).races
-      id = BallotId { portion: code, language }
-      protocol.format_standing(saved.standing(id, races, saved.size()), races)
-    }
+    :status(code, language, edition) => @status(BallotId { portion: code, language }, edition)
+    :todo(edition) => @todo(edition)
   }
+}
+
+spec fn Service.knows(self, edition: Edition?) -> Bool {
+  @progress is some(so_far) and so_far.count_at(edition) is not none
+}
+
+fn Service.status(self, id: BallotId, edition: Edition?) -> Text fails Refusal {
+  so_far = @progress else fail :no_record
+  count = so_far.count_at(edition) else fail :unknown_edition
+  races = @expected_version(id.portion, id.language).races
+  protocol.format_standing(so_far.record.standing(id, races, count), races)
+}
+
+fn Service.todo(self, edition: Edition?) -> Text fails Refusal {
+  so_far = @progress else fail :no_record
+  count = so_far.count_at(edition) else fail :unknown_edition
+  protocol.format_todo(so_far.version_count, so_far.left_after(count), so_far.dropped)
 }
 
 // Whether a portion with this code is printed in the language.

@@ -137,3 +137,67 @@ test "a damaged request gets a report, a refusal or nothing" (damage: List<(u8, 
   expect reply.starts_with("REPORT ") or reply.starts_with("ERROR ")
   expect reply.is_ascii() and not protocol.is_request(reply)
 }
+
+fn with_record(election: Election, saved: Record = Record()) -> Service {
+  var service = Service(election)
+  service.keep(saved)
+  service
+}
+
+fn Service.sign(edit self, portion: Code, language: Code) {
+  request = "SIGN 1 0 {portion} {language} ann\n{@report(:ballot(portion, language))}"
+  if @unsaved_in(request.pad_end(1200)) is some(sign_off) { @add(sign_off) }
+  expect @send(request).contains("\nmatches\n")
+}
+
+fn Service.saved(self) -> Record { (@progress else panic("there's no record")).record }
+
+fn edition_in(page: Str) -> Text { page.words().get(2) else panic("there's no header") }
+
+test "an edition gives the report as it stood, whatever has been signed since" {
+  var before_change = with_record(sample.alder())
+  before_change.sign("101-A", "en")
+  var service = with_record(crowded_alder(), before_change.saved())
+  request = each("TODO 1 0", "TODO 1 20", "STATUS 1 0 104-A en", "STATUS 1 3 103-F en")
+
+  var pages: List<Text> = [service.send(request)]
+  for listing in service.catalog.listings() {
+    service.sign(listing.portion, listing.language)
+    pages.push(service.send(request))
+  }
+
+  expect Set.of(pages.map(page => edition_in(page))).size == pages.size
+  for page in pages { expect service.send("{request} {edition_in(page)}") == page }
+}
+
+test "an edition from before a restart is only known if nothing has changed since" {
+  var service = with_record(sample.alder())
+  service.sign("101-A", "en")
+  request = each("TODO 1 0", "STATUS 1 0 101-A en")
+  page = service.send(request)
+  again = "{request} {edition_in(page)}"
+  expect with_record(sample.alder(), service.saved()).send(again) == page
+  expect with_record(crowded_alder(), service.saved()).send(again) == "ERROR 1 unknown_edition\n"
+
+  var other = with_record(sample.alder())
+  other.sign("103-F", "en")
+  expect other.send(again) == "ERROR 1 unknown_edition\n"
+
+  service.sign("103-F", "en")
+  expect with_record(sample.alder(), service.saved()).send(again) == "ERROR 1 unknown_edition\n"
+  expect service.send("{again} {edition_in(page)}") == "ERROR 1 bad_request\n"
+  expect service.send("{again}0") == "ERROR 1 bad_request\n"
+}
+
+test "signing changes no reply to the old requests, or to a SIGN" {
+  var service = with_record(sample.alder())
+  service.sign("103-F", "en")
+  service.sign("101-A", "en")
+  plain = Service(sample.alder())
+  check = "CHECK 1 0 103-F en\nSENATE CHEN ADAMS BAKER"
+  for request in ["VERSIONS 1 0", "BALLOT 1 0 101-A en", check] {
+    expect service.send(request) == plain.send(request)
+  }
+
+  expect service.send("SIGN 1 0 103-F en bob\nSENATE CHEN ADAMS BAKER") == plain.send(check)
+}

@@ -1,0 +1,108 @@
+// The record, as it bears on today's election: what's left to proof, and what's no longer printed.
+import json
+import ./catalog { Catalog }
+import ./election { Code }
+import ./protocol { Edition }
+import ./record { BallotId, Record, SignOff }
+
+// A version that wasn't all signed when the server started.
+pub data Outstanding {
+  language: Code,
+  portions: List<Code> = [],  // those that weren't signed, in order
+  is_changed: Bool = false,
+  signed_at: Size? = none,  // the position in the record of the sign-off that has since finished it
+}
+
+fn Outstanding.is_left_after(self, count: Size) -> Bool {
+  not (@signed_at is some(at) and at < count)
+}
+
+// The election doesn't change while the server runs, and a sign-off finishes its whole version. So
+// what's left is worked out once, and from then on versions are only ticked off. That lets a report
+// be made as it stood at any moment since the start, with nothing kept for the station that's
+// fetching it. A moment is a count of sign-offs, and each has an edition, from `count_at_start` on.
+pub type Progress {
+  pub readonly record: Record,
+  pub readonly version_count: Size,
+  pub readonly dropped: List<BallotId>,
+  outstanding: List<Outstanding>,
+  count_at_start: Size,
+  editions: List<Edition>,
+}
+
+pub fn Progress.new(ballots: Catalog, take saved: Record, election: Edition) -> Progress {
+  var edition = copy election
+  for sign_off in saved.sign_offs { edition = edition_after(edition, sign_off) }
+  Progress {
+    version_count: ballots.listings().size,
+    dropped: dropped_from(ballots, saved),
+    outstanding: outstanding_in(ballots, saved),
+    count_at_start: saved.size(),
+    editions: [edition],
+    record: saved,
+  }
+}
+
+fn edition_after(before: Edition, sign_off: SignOff) -> Edition {
+  protocol.edition_of("{before}{json.encode(sign_off)}")
+}
+
+fn outstanding_in(ballots: Catalog, saved: Record) -> List<Outstanding> {
+  // Signed ballots make an entry too, since a version's place goes by its first portion.
+  var versions = Map<(Size, Code), Outstanding>()
+  for at, portion in ballots.portions {
+    for language in portion.languages {
+      edit version =
+        versions.get_or_insert((ballots.style_of[at], language), Outstanding { language })
+      id = BallotId { portion: portion.code, language }
+      standing = saved.standing(id, ballots.races_at(at), saved.size())
+      if standing is not :signed(_) { version.portions.push(portion.code) }
+      if standing is :changed(_) { version.is_changed = true }
+    }
+  }
+
+  versions.values().filter(version => not version.portions.is_empty())
+}
+
+fn dropped_from(ballots: Catalog, saved: Record) -> List<BallotId> {
+  printed = Set.of(ballots.portions.flat_map(portion => portion.languages.map(language => BallotId {
+    portion: portion.code,
+    language,
+  })))
+
+  saved.ballots()
+    .filter(id => not printed.has(id))
+    .sorted_by(id => (id.portion[..], id.language[..]))
+}
+
+pub fn Progress.add(edit self, take sign_off: SignOff) {
+  if @outstanding.find_where(
+    version => version.language == sign_off.version.language
+      and version.portions == sign_off.portions
+  ) is some(at) {
+    @outstanding[at].signed_at = @record.size()
+  }
+
+  @editions.push(edition_after(@latest_edition(), sign_off))
+  @record.add(sign_off)
+}
+
+pub fn Progress.latest_edition(self) -> Edition { @editions[@editions.size - 1] }
+
+// Returns how many sign-offs there were at this edition, or how many there are if none is named.
+pub fn Progress.count_at(self, edition: Edition?) -> Size? {
+  named = edition else return @record.size()
+  @count_at_start + (try @editions.find_last_where(each => each == named))
+}
+
+// Returns the versions that were left after the first `count` sign-offs.
+pub fn Progress.left_after(self, count: Size) -> List<read Outstanding> {
+  require count >= @count_at_start
+
+  var left = List<read Outstanding>()
+  for version in @outstanding {
+    if version.is_left_after(count) { left.push(version) }
+  }
+
+  left
+}
