@@ -1,10 +1,15 @@
 #!/usr/bin/env python3
-"""A small checking station. It exits with 1 if a proof differs, and 2 if there's no report.
+"""A small checking station. It exits with 1 if a proof differs or something isn't signed, and with
+2 if there's no report.
 
 usage: station.py HOST:PORT versions
        station.py HOST:PORT ballot PORTION LANGUAGE
        station.py HOST:PORT check PORTION LANGUAGE < PROOF
+       station.py HOST:PORT sign PORTION LANGUAGE NAME < PROOF
+       station.py HOST:PORT status PORTION LANGUAGE
+       station.py HOST:PORT todo
 """
+import re
 import secrets
 import socket
 import sys
@@ -12,6 +17,16 @@ import time
 
 PAGE_SIZE = 1200  # A reply is as long as its request at most. This fits in one packet.
 ATTEMPTS = 8
+
+# Each command, and how its report begins when all is well.
+GOOD_NEWS = {
+    "versions": r"",
+    "ballot": r"",
+    "check": r"matches\n",
+    "sign": r"matches\n",
+    "status": r"signed by ",
+    "todo": r"signed (\d+) of \1 versions\n",
+}
 
 
 class NoReport(Exception):
@@ -50,7 +65,18 @@ class Station:
         raise NoReport("the server didn't answer")
 
     def ask(self, verb, operands=(), proof=b""):
+        for _ in range(ATTEMPTS):
+            try:
+                return self.join_pages(verb, operands, proof)
+            except NoReport as error:
+                if str(error) != "unknown_edition":  # After a restart, a fetch may have to begin again.
+                    raise
+        raise NoReport("unknown_edition")
+
+    def join_pages(self, verb, operands, proof):
         edition, size, report = self.page(verb, 0, operands, proof)
+        if verb in ("STATUS", "TODO"):  # Other stations may sign meanwhile.
+            operands = [*operands, edition.decode()]
         while len(report) < size:
             page_edition, _, body = self.page(verb, len(report), operands, proof)
             if page_edition != edition:
@@ -61,19 +87,18 @@ class Station:
 
 def main(args):
     host, _, port = args[0].rpartition(":") if args else ("", "", "")
-    if len(args) < 2 or args[1] not in ("versions", "ballot", "check") or not port.isdigit():
+    if len(args) < 2 or args[1] not in GOOD_NEWS or not port.isdigit():
         print(__doc__, file=sys.stderr)
         return 2
-    is_check = args[1] == "check"
     try:
-        proof = sys.stdin.buffer.read() if is_check else b""
+        proof = sys.stdin.buffer.read() if args[1] in ("check", "sign") else b""
         report = Station(host.strip("[]"), int(port)).ask(args[1].upper(), args[2:], proof)
         with sys.stdout:  # Closing it here catches a write that fails.
             print(report, end="")
     except Exception as error:  # Python would exit with 1, which means that the proof differs.
         print(f"station: {error}", file=sys.stderr)
         return 2
-    return 1 if is_check and not report.startswith("matches\n") else 0
+    return 0 if re.match(GOOD_NEWS[args[1]], report) else 1
 
 
 if __name__ == "__main__":

@@ -1,0 +1,198 @@
+#!/usr/bin/env python3
+"""Runs the built server with a record, and the example station, on real sockets and a real disk."""
+import concurrent.futures
+import contextlib
+import json
+import os
+import pathlib
+import select
+import subprocess
+import sys
+import threading
+import time
+
+EXAMPLES = pathlib.Path(__file__).resolve().parent.parent / "examples"
+sys.dont_write_bytecode = True
+sys.path.insert(0, str(EXAMPLES))
+from station import Station
+
+PROGRAM = os.environ["PROGRAM"]
+HOST = "127.0.0.1"
+ALDER = EXAMPLES / "alder.json"
+BALLOT = "SENATE CHEN ADAMS BAKER\n"  # of portion 103-F
+
+
+def serve_command(election, record):
+    command = [PROGRAM, "serve", "--listen", f"{HOST}:0", "--election", election]
+    return command + ["--record", record] if record else command
+
+
+@contextlib.contextmanager
+def serving(election, record):
+    """Yields the server's port, and ends it with SIGKILL."""
+    server = subprocess.Popen(serve_command(election, record), stdout=subprocess.PIPE, text=True)
+    try:
+        assert select.select([server.stdout], [], [], 40)[0], "it should start in seconds"
+        yield int(server.stdout.readline().rpartition(":")[2])
+        assert server.poll() is None
+    finally:
+        server.kill()
+        server.wait()
+
+
+def run_station(port, words, proof=""):
+    command = [sys.executable, EXAMPLES / "station.py", f"{HOST}:{port}", *words.split()]
+    outcome = subprocess.run(command, input=proof, capture_output=True, text=True, timeout=60)
+    return outcome.returncode, outcome.stdout
+
+
+def sign(station, ballot, signer):
+    proof = station.ask("BALLOT", ballot).encode()
+    assert station.ask("SIGN", [*ballot, signer], proof).startswith("matches\n")
+
+
+def first_ballots(port):
+    return [line.split()[:2] for line in Station(HOST, port, timeout=5).ask("VERSIONS").splitlines()]
+
+
+def write_election(name, election):
+    pathlib.Path(name).write_text(json.dumps(election))
+    return name
+
+
+def check_exit_codes():
+    with serving(ALDER, None) as port:
+        for words in ["sign 103-F en ann", "status 103-F en", "todo"]:
+            assert run_station(port, words, BALLOT) == (2, "")
+
+    with serving(ALDER, "records/alder") as port:
+        assert run_station(port, "sign 103-F en ann", "SENATE")[0] == 1
+        for words in ["sign 103-F en", "sign 103-F es ann", "status 103-F", "status 999 en", "todo x"]:
+            assert run_station(port, words, BALLOT) == (2, ""), words
+        assert run_station(port, "status 103-F en") == (1, "unsigned\n")
+        assert run_station(port, "sign 103-F en ann", BALLOT) == (0, "matches\n")
+        assert run_station(port, "status 103-F en") == (0, "signed by ann\n")
+        assert run_station(port, "todo")[0] == 1
+        for ballot in first_ballots(port):
+            sign(Station(HOST, port, timeout=5), ballot, "bob")
+        assert run_station(port, "todo") == (0, "signed 8 of 8 versions\n")
+
+    election = json.loads(ALDER.read_text())
+    del election["portions"][4]
+    with serving(write_election("fewer.json", election), "records/alder") as port:
+        assert run_station(port, "todo") == (0, "signed 7 of 7 versions\ndropped 103-F en\n")
+
+    election["contests"][1]["candidates"].pop()
+    with serving(write_election("withdrawn.json", election), "records/alder") as port:
+        assert run_station(port, "status 102-A en") == (
+            1, "changed since bob signed\nextra candidate MAYOR EVANS found 1\n")
+
+
+def check_refused(election, record, message):
+    def contents():
+        return {path: (path.stat().st_mtime_ns, path.is_file() and path.read_bytes())
+                for path in [pathlib.Path(record), *pathlib.Path(record).glob("*")]}
+
+    before = contents()
+    outcome = subprocess.run(serve_command(election, record), capture_output=True, text=True, timeout=20)
+    assert (outcome.returncode, outcome.stdout, outcome.stderr) == (2, "", f"ballots: {message}\n"), outcome
+    assert contents() == before
+
+
+def check_unusable_records():
+    with serving(ALDER, "kept") as port:
+        sign(Station(HOST, port, timeout=5), ["103-F", "en"], "ann")
+        check_refused(ALDER, "kept", "the record is in use by another server")
+
+    primary = write_election("primary.json", json.loads(ALDER.read_text()) | {"name": "Primary"})
+    check_refused(primary, "kept", "the record is for another election")
+    check_refused(ALDER, primary, 'the record can\'t be read: "primary.json": it isn\'t a folder')
+
+    file = pathlib.Path("kept/sign-off-1")
+    file.write_text(file.read_text().replace("ann", "bob"))
+    check_refused(ALDER, "kept", "the record can't be read: kept/sign-off-1 is damaged")
+
+
+class Interrupted(Station):
+    """Calls `interrupt` before it asks for a second page."""
+
+    def __init__(self, port, interrupt):
+        super().__init__(HOST, port, timeout=5)
+        self.interrupts = [interrupt]
+
+    def page(self, verb, offset, operands, proof):
+        if offset > 0 and self.interrupts:
+            self.interrupts.pop()(self)
+        return super().page(verb, offset, operands, proof)
+
+
+def check_long_status():
+    """A STATUS of many pages arrives whole, though its ballot is signed or the server restarts."""
+    with serving(ALDER, "crowded") as port:
+        sign(Station(HOST, port, timeout=5), ["103-F", "en"], "ann")
+
+    election = json.loads(ALDER.read_text())
+    election["contests"][0]["candidates"] += [f"HOPEFUL-{number}" for number in range(200)]
+    with serving(write_election("crowded.json", election), "crowded") as port:
+        whole = Station(HOST, port, timeout=5).ask("STATUS", ["103-F", "en"])
+        assert whole.count("missing candidate") == 200
+
+        with serving(ALDER, "restarted") as later_port:
+            moved = Interrupted(port, lambda station: station.socket.connect((HOST, later_port)))
+            assert moved.ask("STATUS", ["103-F", "en"]) == "unsigned\n"
+
+        other = Station(HOST, port, timeout=5)
+        overtaken = Interrupted(port, lambda _: sign(other, ["103-F", "en"], "bob"))
+        assert overtaken.ask("STATUS", ["103-F", "en"]) == whole
+        assert overtaken.ask("STATUS", ["103-F", "en"]) == "signed by bob\n"
+
+
+def check_todo_while_signing():
+    """The largest invented election, with a station that signs its versions in order, without a pause."""
+    invented = subprocess.check_output([PROGRAM, "invent", "--seed", "7", "--precincts", "20000"])
+    pathlib.Path("invented.json").write_bytes(invented)
+    signed, has_begun, should_stop = [], threading.Event(), threading.Event()
+
+    def keep_signing(port, ballots):
+        station = Station(HOST, port, timeout=5)
+        for ballot in ballots:
+            if should_stop.is_set():
+                break
+            sign(station, ballot, "ann")
+            signed.append(ballot)
+            if len(signed) == 20:
+                has_begun.set()
+
+    def signed_count(report, ballots):
+        first, *lines = report.splitlines()
+        count = len(ballots) - len(lines)
+        assert first == f"signed {count} of 12250 versions"
+        assert [line.split()[:2] for line in lines] == ballots[count:]
+        return count
+
+    with serving("invented.json", "invented") as port, concurrent.futures.ThreadPoolExecutor() as pool:
+        ballots = first_ballots(port)
+        assert len(ballots) == 12250
+        signing = pool.submit(keep_signing, port, ballots)
+        try:
+            assert has_begun.wait(30)
+            signed_before, began = len(signed), time.monotonic()
+            code, report = run_station(port, "todo")
+            assert code == 1 and time.monotonic() - began < 10
+            assert signed_before <= signed_count(report, ballots) <= len(signed) + 1
+        finally:
+            should_stop.set()
+        signing.result()
+
+    with serving("invented.json", "invented") as port:
+        assert signed_count(run_station(port, "todo")[1], ballots) == len(signed)
+
+
+def main():
+    check_exit_codes()
+    check_unusable_records()
+    check_long_status()
+    check_todo_while_signing()
+
+
+main()
