@@ -5,6 +5,7 @@ import ./ballot { Race }
 import ./election { Code, Contest, Election, Portion, Scheme }
 import ./invent
 import ./printer
+import ./record { Record, SignOff }
 import ./sample
 import ./service { Service }
 
@@ -88,8 +89,7 @@ fn ask(service: Service, request: Str) -> Text {
   reply.utf8_lossy().cut('\n').1 else panic("there's no header")
 }
 
-fn expect_agreement(election: Election) {
-  service = Service(election)
+fn all_printed(election: Election) -> List<Printed> {
   var printed = List<Printed>()
   for portion in election.portions {
     text = ballot_text(election, portion)
@@ -98,6 +98,12 @@ fn expect_agreement(election: Election) {
     }
   }
 
+  printed
+}
+
+fn expect_agreement(election: Election) {
+  service = Service(election)
+  printed = all_printed(election)
   var versions = ""
   for at, own in printed {
     expect ask(service, "BALLOT 1 0 {own.portion} {own.language}") == own.text
@@ -258,4 +264,112 @@ test "it does for hundreds of precincts and candidates too" {
     expect ask(service, "BALLOT 1 0 PORTION-{at} en")
       == ballot_text(election, election.portions[at])
   }
+}
+
+// What the printer would tick off by hand: who last signed each ballot, and what it said then.
+type Ledger { printed: List<Printed>, signed: Map<(Code, Code), (Text, Text)> = Map() }
+
+fn Ledger.state(self, own: Printed) -> Str {
+  (_, text) = @signed.get((own.portion, own.language)) else return "unsigned"
+  if text == own.text { "signed" } else { "changed" }
+}
+
+fn Ledger.sign(edit self, own: Printed, signer: Str) {
+  for each in @printed.filter(each => each.is_like(own) and @state(each) != "signed") {
+    @signed[(each.portion, each.language)] = (signer, each.text)
+  }
+}
+
+fn Ledger.status(self, service: Service, own: Printed) -> Text {
+  (signer, text) = @signed.get((own.portion, own.language)) else return "unsigned\n"
+  if text == own.text { return "signed by {signer}\n" }
+  findings = ask(service, "CHECK 1 0 {own.portion} {own.language}\n{text}")
+    .lines()
+    .filter(line => line.contains(" contest ") or line.contains(" candidate "))
+    .join("\n")
+  "changed since {signer} signed\n{findings}\n"
+}
+
+fn Ledger.to_do(self) -> Text {
+  var done = 0, total = 0, text = ""
+  for own in @printed {
+    alike = @printed.filter(each => each.is_like(own))
+    if alike[0] != own { continue }
+    total += 1
+    left = alike.filter(each => @state(each) != "signed")
+    if left.is_empty() {
+      done += 1
+    } else {
+      state = if left.any(each => @state(each) == "changed") { "changed" } else { "unsigned" }
+      text.add("{left[0].portion} {own.language} {left.size} {state}\n")
+    }
+  }
+
+  for (portion, language) in @signed.keys().sorted() {
+    if not @printed.any(each => each.portion == portion and each.language == language) {
+      text.add("dropped {portion} {language}\n")
+    }
+  }
+
+  "signed {done} of {total} versions\n{text}"
+}
+
+fn restarted(election: Election, saved: [SignOff]) -> Service {
+  var service = Service(election), loaded = Record()
+  for sign_off in saved { loaded.add(sign_off) }
+  service.keep(loaded)
+  service
+}
+
+// A run of the server, on the first election with one portion and one contest redrawn. Each SIGN is
+// the ballot that it names, and whether its proof is the next ballot's by mistake.
+data Run { at: Few, portion: PortionSketch, contest: ContestSketch?, signs: [(u8, Bool); 5] }
+
+test "sign-offs agree with the model, through late changes and at each edition" (
+  rotation: Few,
+  portions: [PortionSketch; 6],
+  contests: [ContestSketch; 4],
+  runs: [Run; 4],
+) {
+  var ledger = Ledger { printed: [] }, saved = List<SignOff>()
+  for run in runs {
+    var places = portions, offices = contests
+    places[run.at] = run.portion
+    if run.contest is some(contest) { offices[run.at] = contest }
+    election = trimmed(sketched(rotation, places, offices))
+    printed = all_printed(election)
+    ledger.printed = printed
+    var service = restarted(election, saved), answers = List<(Text, Text)>()
+    for number, (choice, is_mixed_up) in run.signs {
+      if not printed.is_empty() {
+        own = printed[Int(choice) % printed.size]
+        proof = printed[(Int(choice) + Int(is_mixed_up)) % printed.size].text
+        signer = "signer-{saved.size}-{number}"
+        request = "SIGN 1 0 {own.portion} {own.language} {signer}\n{proof}"
+        if service.unsaved_in(request.pad_end(4000)) is some(sign_off) {
+          saved.push(sign_off)
+          service.add(sign_off)
+        }
+
+        expect ask(service, request)
+          == ask(service, "CHECK 1 0 {own.portion} {own.language}\n{proof}")
+        if proof == own.text { ledger.sign(own, signer) }
+      }
+
+      statuses =
+        printed.map(own => ("STATUS 1 0 {own.portion} {own.language}", ledger.status(service, own)))
+      edition = edition_of_todo(service)
+      for (request, answer) in statuses + [("TODO 1 0", ledger.to_do())] {
+        expect ask(service, request) == answer
+        answers.push(("{request} {edition}", answer))
+      }
+    }
+
+    for (request, answer) in answers { expect ask(service, request) == answer }
+  }
+}
+
+fn edition_of_todo(service: Service) -> Text {
+  reply = service.reply_to("TODO 1 0".pad_end(256)) else panic("there's no reply")
+  reply.utf8_lossy().words().get(2) else panic("there's no header")
 }

@@ -201,3 +201,30 @@ test "signing changes no reply to the old requests, or to a SIGN" {
 
   expect service.send("SIGN 1 0 103-F en bob\nSENATE CHEN ADAMS BAKER") == plain.send(check)
 }
+
+test "dropped ballots are sorted by the bytes of the portion, and then of the language" {
+  var saved = Record()
+  for language in ["es", "ZH"] {
+    version = Version { language: Code(language), races: [] }
+    saved.add(SignOff { signer: "ann", version, portions: ["a", "B-1", "9", "B", "10"] })
+  }
+
+  report = with_record(sample.alder(), saved).report(:todo(none))
+  expect report.lines().filter_map(line => line.strip_prefix("dropped ")).join(", ")
+    == "10 ZH, 10 es, 9 ZH, 9 es, B ZH, B es, B-1 ZH, B-1 es, a ZH, a es"
+}
+
+test "a damaged request signs nothing but a right proof" (damage: List<(u8, u8)>, verb: u8) {
+  request = ["SIGN 1 0 103-F en ann\nSENATE CHEN ADAMS BAKER", "STATUS 1 0 103-F en", "TODO 1 0"]
+  var datagram = request[verb % 3].pad_end(256).into_bytes()
+  for (at, byte) in damage { datagram[at % 64] = byte }
+
+  var service = with_record(sample.alder())
+  if service.unsaved_in(datagram) is some(sign_off) {
+    expect datagram.utf8_lossy().words().list()[6..].join(" ") == "SENATE CHEN ADAMS BAKER"
+    expect service.reply_to(datagram) is none
+    service.add(sign_off)
+  }
+
+  expect (service.reply_to(datagram) is not none) == protocol.is_request(datagram)
+}
