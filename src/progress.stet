@@ -29,6 +29,8 @@ pub type Progress {
   count_at_start: Size,
   editions: List<Edition>,
 }
+  claim @editions.size > 0 and @count_at_start + @editions.size == @record.sign_offs.size + 1
+  claim every version in @outstanding { version.portions.size > 0 }
 
 pub fn Progress.new(ballots: Catalog, take saved: Record, election: Edition) -> Progress {
   var edition = copy election
@@ -91,6 +93,9 @@ pub fn Progress.latest_edition(self) -> Edition { @editions[@editions.size - 1] 
 
 // Returns how many sign-offs there were at this edition, or how many there are if none is named.
 pub fn Progress.count_at(self, edition: Edition?) -> Size? {
+  claim if result is some(count) { @count_at_start <= count <= @record.sign_offs.size }
+  claim if edition is none { result == @record.sign_offs.size }
+
   named = edition else return @record.size()
   @count_at_start + (try @editions.find_last_where(each => each == named))
 }
@@ -98,6 +103,7 @@ pub fn Progress.count_at(self, edition: Edition?) -> Size? {
 // Returns the versions that were left after the first `count` sign-offs.
 pub fn Progress.left_after(self, count: Size) -> List<read Outstanding> {
   require count >= @count_at_start
+  claim result == @outstanding.filter(version => version.is_left_after(count))
 
   var left = List<read Outstanding>()
   for version in @outstanding {

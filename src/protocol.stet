@@ -194,6 +194,8 @@ pub fn format_findings(findings: [Finding]) -> Text {
 
 // Writes how a ballot with these races stands.
 pub fn format_standing(standing: Standing, races: [Race]) -> Text {
+  claim result.starts_with("signed") == (standing is :signed(_))
+
   match standing {
     :unsigned => "unsigned\n"
     :signed(latest) => "signed by {latest.signer}\n"

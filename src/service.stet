@@ -197,7 +197,10 @@ fn Service.report(self, question: Question) -> Text fails Refusal {
         == (@progress is not none and @prints(code, language))
       and if succeeds { result == @check(code, Version { language, races: proof }) }
     :status(code, language, edition) => succeeds == (@knows(edition) and @prints(code, language))
-    :todo(edition) => succeeds == @knows(edition)
+      and if succeeds {
+        result == @status(BallotId { portion: code, language }, edition)
+      }
+    :todo(edition) => succeeds == @knows(edition) and if succeeds { result == @todo(edition) }
   }
 
   match question {
@@ -218,6 +221,20 @@ spec fn Service.knows(self, edition: Edition?) -> Bool {
 }
 
 fn Service.status(self, id: BallotId, edition: Edition?) -> Text fails Refusal {
+  claim succeeds == (@knows(edition) and @prints(id.portion, id.language))
+
+  // A ballot is called signed just if its latest sign-off was for exactly what it is today.
+  claim if succeeds and @progress is some(so_far) and so_far.count_at(edition) is some(count) {
+    every portion in @catalog.portions {
+      portion.code != id.portion
+        or result.starts_with("signed") == record.is_signed_in(
+          so_far.record.sign_offs[..count],
+          id,
+          ballot.races_for(portion, @catalog.contests),
+        )
+    }
+  }
+
   so_far = @progress else fail :no_record
   count = so_far.count_at(edition) else fail :unknown_edition
   races = @expected_version(id.portion, id.language).races
