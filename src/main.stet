@@ -24,6 +24,10 @@ const max_waiting_signs = 1024
 // Only `handle_datagram` sends anything.
 claim never uses Udp except [Udp.listen, Udp.receive, Udp.close, handle_datagram]
 
+// Nothing counts as signed until it's saved, and nothing else is written to the record.
+claim never uses Desk.add except [save_and_handle]
+claim never uses files except [files.read, storage.open, save_and_handle]
+
 // The service, as the tasks share it.
 port Desk {
   reply_to(datagram: [u8]) readonly -> List<u8>?
@@ -85,6 +89,16 @@ fn handle_datagram(socket: net.Socket, datagram: Datagram) {
 }
 
 fn save_and_handle(socket: net.Socket, edit files: Storage, datagram: Datagram) {
+  claim before Desk.add(added) { last Storage.save(_, saved) returned _ and saved == added }
+  claim before Storage.save(_, saved) {
+    last Desk.unsaved_in(asked) returned some(unsaved)
+      and asked == datagram.bytes
+      and saved == unsaved
+  }
+
+  claim never uses files except [Storage.save]
+  claim Udp.reply.calls.size <= 1
+
   // Another station may have signed the same version while this one was waiting.
   if Desk.unsaved_in(datagram.bytes) is some(sign_off) {
     files.save(sign_off) catch e {

@@ -1,6 +1,6 @@
 // The record, as it bears on today's election: what's left to proof, and what's no longer printed.
 import json
-import ./catalog { Catalog }
+import ./catalog { Catalog, Version }
 import ./election { Code }
 import ./protocol { Edition }
 import ./record { BallotId, Record, SignOff }
@@ -77,7 +77,31 @@ fn dropped_from(ballots: Catalog, saved: Record) -> List<BallotId> {
     .sorted_by(id => (id.portion[..], id.language[..]))
 }
 
+// Returns the portions that get this version and aren't signed. The others keep their signers.
+pub fn Progress.unsigned_with(self, ballots: Catalog, version: Version) -> List<Code> {
+  claim every at, portion in ballots.portions {
+    result.has(portion.code)
+      == (ballots.gets(at, version.language, version.races)
+        and not record.is_signed_in(
+          @record.sign_offs,
+          BallotId { portion: portion.code, language: version.language },
+          version.races,
+        ))
+  }
+
+  claim every code in result {
+    any portion in ballots.portions { portion.code == code }
+  }
+
+  language = version.language
+  ballots.portions_with(version)
+    .map(at => ballots.portions[at].code)
+    .filter(portion => not @record.is_signed(BallotId { portion, language }, version.races))
+}
+
 pub fn Progress.add(edit self, take sign_off: SignOff) {
+  claim @record.sign_offs == old @record.sign_offs + [old sign_off]
+
   if @outstanding.find_where(
     version => version.language == sign_off.version.language
       and version.portions == sign_off.portions

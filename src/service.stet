@@ -101,23 +101,55 @@ pub fn Service.keep(edit self, take saved: Record) {
   @progress = Progress(@catalog, saved, @edition)
 }
 
+// Every ballot that's this version is signed.
+spec fn Service.has_signed(self, language: Code, races: [Race]) -> Bool {
+  @progress is some(so_far) and every at, portion in @catalog.portions {
+    not @catalog.gets(at, language, races)
+      or record.is_signed_in(
+        so_far.record.sign_offs,
+        BallotId { portion: portion.code, language },
+        races,
+      )
+  }
+}
+
 // Returns what has to be saved, and then added, before this datagram can be answered.
 pub fn Service.unsaved_in(self, datagram: [u8]) -> SignOff? {
+  // Only a SIGN that's to be told "matches" records anything, and it records its own name and
+  // proof.
+  claim if result is some(sign_off) {
+    datagram.size >= min_request_size
+      and protocol.parse_request(datagram) returns request
+      and request.question is :sign(_, language, signer, proof)
+      and @report(request.question) returns report
+      and report.starts_with("matches\n")
+      and request.offset <= report.size
+      and sign_off.signer == signer
+      and sign_off.version == Version { language, races: proof }
+  }
+
+  claim if result is some(sign_off) {
+    @progress is some(so_far)
+      and sign_off.portions == so_far.unsigned_with(@catalog, sign_off.version)
+      and sign_off.portions.size > 0
+  }
+
   if not datagram.starts_with("SIGN ") or datagram.size < min_request_size { return none }
   request = protocol.parse_request(datagram) catch _ { return none }
   :sign(_, language, signer, proof) = request.question else return none
   report = @report(request.question) catch _ { return none }
   if not report.starts_with("matches\n") or request.offset > report.size { return none }
 
-  saved = (try @progress).record
   version = Version { language, races: proof }
-  portions = @catalog.portions_with(version)
-    .map(at => @catalog.portions[at].code)
-    .filter(portion => not saved.is_signed(BallotId { portion, language }, proof))
+  portions = (try @progress).unsigned_with(@catalog, version)
   if portions.is_empty() { none } else { SignOff { signer, version, portions } }
 }
 
 pub fn Service.add(edit self, take sign_off: SignOff) {
+  claim (old @progress) is some(before)
+    and @progress is some(after)
+    and after.record.sign_offs == before.record.sign_offs + [old sign_off]
+
   edit so_far = @progress else panic("without a record, nothing is unsaved")
   so_far.add(sign_off)
 }
@@ -147,6 +179,16 @@ pub fn Service.reply_to(self, datagram: [u8]) -> List<u8>? {
               report,
               datagram.size,
             ))
+      }
+    }
+  }
+
+  // A SIGN is only told "matches" once its whole version is signed in the record.
+  claim if result is some(page) and page.starts_with("REPORT ") {
+    if protocol.parse_request(datagram) returns request
+        and request.question is :sign(_, language, _, proof) {
+      if @report(request.question) returns report and report.starts_with("matches\n") {
+        @has_signed(language, proof)
       }
     }
   }

@@ -68,6 +68,10 @@ fn Storage.load(edit self, election_name: Str) -> Record fails Unusable | io.Err
 
 // If this fails, the file may be there or not. The next sign-off then takes its place.
 pub fn Storage.save(edit self, sign_off: SignOff) fails io.Error {
+  claim if succeeds {
+    last io.Folder.save(_, _, _, _, durable) returned _ and durable
+  }
+
   @write(@next_file(), json.encode(sign_off))
   @sign_off_count += 1
 }
