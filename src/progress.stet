@@ -1,9 +1,12 @@
 // The record, as it bears on today's election: what's left to proof, and what's no longer printed.
 import json
+import ./ballot { Race }
 import ./catalog { Catalog, Version }
 import ./election { Code }
 import ./protocol { Edition }
 import ./record { BallotId, Record, SignOff }
+
+part proofs/progress
 
 // A version that wasn't all signed when the server started.
 pub data Outstanding {
@@ -15,6 +18,16 @@ pub data Outstanding {
 
 fn Outstanding.is_left_after(self, count: Size) -> Bool {
   not (@signed_at is some(at) and at < count)
+}
+
+// The line for this names a portion that gets the version, and it counts the ballot.
+pub spec fn Outstanding.accounts_for(self, ballots: Catalog, id: BallotId, races: [Race]) -> Bool {
+  @language == id.language
+    and @portions.has(id.portion)
+    and @portions.first() is some(named)
+    and any at, portion in ballots.portions {
+      portion.code == named and ballots.gets(at, id.language, races)
+    }
 }
 
 // The election doesn't change while the server runs, and a sign-off finishes its whole version. So
@@ -31,8 +44,45 @@ pub type Progress {
 }
   claim @editions.size > 0 and @count_at_start + @editions.size == @record.sign_offs.size + 1
   claim every version in @outstanding { version.portions.size > 0 }
+  claim every version in @outstanding {
+    if version.signed_at is some(at) { at < @record.sign_offs.size }
+  }
+
+// At each moment since the start, each ballot is signed or belongs to a version that's left.
+pub spec fn Progress.misses_nothing(self, ballots: Catalog) -> Bool {
+  every count in @count_at_start..=@record.sign_offs.size {
+    every portion in ballots.portions {
+      every language in portion.languages {
+        @keeps_track_of(
+          ballots,
+          count,
+          BallotId { portion: portion.code, language },
+          ballot.races_for(portion, ballots.contests),
+        )
+      }
+    }
+  }
+}
+
+pub spec fn Progress.keeps_track_of(
+  self,
+  ballots: Catalog,
+  count: Int,
+  id: BallotId,
+  races: [Race],
+) -> Bool {
+  0 <= count <= @record.sign_offs.size
+    and (record.is_signed_in(@record.sign_offs[..count], id, races) or any version in @outstanding {
+      not (version.signed_at is some(at) and at < count)
+        and version.accounts_for(ballots, id, races)
+    })
+}
 
 pub fn Progress.new(ballots: Catalog, take saved: Record, election: Edition) -> Progress {
+  claim result.misses_nothing(ballots)
+  claim result.record.sign_offs == old saved.sign_offs
+  claim result.version_count == ballots.listings().size
+
   var edition = copy election
   for sign_off in saved.sign_offs { edition = edition_after(edition, sign_off) }
   Progress {
@@ -50,10 +100,38 @@ fn edition_after(before: Edition, sign_off: SignOff) -> Edition {
 }
 
 fn outstanding_in(ballots: Catalog, saved: Record) -> List<Outstanding> {
+  claim every version in result { version.signed_at is none and version.portions.size > 0 }
+  claim every portion in ballots.portions {
+    every language in portion.languages {
+      id = BallotId { portion: portion.code, language }
+      races = ballot.races_for(portion, ballots.contests)
+      record.is_signed_in(saved.sign_offs, id, races)
+        or any version in result { version.accounts_for(ballots, id, races) }
+    }
+  }
+
   // Signed ballots make an entry too, since a version's place goes by its first portion.
   var versions = Map<(Size, Code), Outstanding>()
   for at, portion in ballots.portions {
-    for language in portion.languages {
+    invariant are_grouped(versions, ballots)
+    invariant every earlier in 0..at {
+      every each in ballots.portions[earlier].languages {
+        is_placed(versions, ballots, saved, earlier, each)
+      }
+    }
+
+    for done, language in portion.languages {
+      invariant are_grouped(versions, ballots)
+      invariant every earlier in 0..at {
+        every each in ballots.portions[earlier].languages {
+          is_placed(versions, ballots, saved, earlier, each)
+        }
+      }
+
+      invariant every each in portion.languages[..done] {
+        is_placed(versions, ballots, saved, at, each)
+      }
+
       edit version =
         versions.get_or_insert((ballots.style_of[at], language), Outstanding { language })
       id = BallotId { portion: portion.code, language }
@@ -63,7 +141,19 @@ fn outstanding_in(ballots: Catalog, saved: Record) -> List<Outstanding> {
     }
   }
 
-  versions.values().filter(version => not version.portions.is_empty())
+  left = versions.values().filter(version => not version.portions.is_empty())
+  prove every at, portion in ballots.portions {
+    every language in portion.languages {
+      id = BallotId { portion: portion.code, language }
+      races = ballot.races_for(portion, ballots.contests)
+      record.is_signed_in(saved.sign_offs, id, races)
+        or (versions.get((ballots.style_of[at], language)) is some(version)
+          and left.has(version)
+          and version.accounts_for(ballots, id, races))
+    }
+  }
+
+  left
 }
 
 fn dropped_from(ballots: Catalog, saved: Record) -> List<BallotId> {
@@ -99,9 +189,15 @@ pub fn Progress.unsigned_with(self, ballots: Catalog, version: Version) -> List<
     .filter(portion => not @record.is_signed(BallotId { portion, language }, version.races))
 }
 
-pub fn Progress.add(edit self, take sign_off: SignOff) {
+pub fn Progress.add(edit self, ballots: Catalog, take sign_off: SignOff) {
+  require sign_off.portions == @unsigned_with(ballots, sign_off.version)
+  claim if (old self).misses_nothing(ballots) { @misses_nothing(ballots) }
+  claim @version_count == old @version_count
   claim @record.sign_offs == old @record.sign_offs + [old sign_off]
 
+  spec before = self
+  spec added = sign_off
+  edition = edition_after(@latest_edition(), sign_off)
   if @outstanding.find_where(
     version => version.language == sign_off.version.language
       and version.portions == sign_off.portions
@@ -109,8 +205,9 @@ pub fn Progress.add(edit self, take sign_off: SignOff) {
     @outstanding[at].signed_at = @record.size()
   }
 
-  @editions.push(edition_after(@latest_edition(), sign_off))
+  @editions.push(edition)
   @record.add(sign_off)
+  proof still_misses_nothing(before, self, added, ballots)
 }
 
 pub fn Progress.latest_edition(self) -> Edition { @editions[@editions.size - 1] }
@@ -128,6 +225,7 @@ pub fn Progress.count_at(self, edition: Edition?) -> Size? {
 pub fn Progress.left_after(self, count: Size) -> List<read Outstanding> {
   require count >= @count_at_start
   claim result == @outstanding.filter(version => version.is_left_after(count))
+  claim every version in @outstanding { result.has(version) == version.is_left_after(count) }
 
   var left = List<read Outstanding>()
   for version in @outstanding {

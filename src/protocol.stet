@@ -257,7 +257,18 @@ pub fn format_listings(listings: [Listing]) -> Text {
   listings.map(each => "{each.portion} {each.language} {each.portion_count}\n").join("")
 }
 
+spec fn outstanding_line(version: Outstanding) -> [u8] {
+  first = version.portions.first() else return []
+  "{first} {version.language} {version.portions.size} "
+    + if version.is_changed { "changed\n".bytes } else { "unsigned\n".bytes }
+}
+
 pub fn format_todo(version_count: Size, left: [read Outstanding], dropped: [BallotId]) -> Text {
+  claim result
+    == "signed {version_count - left.size} of {version_count} versions\n"
+      + left.flat_map(version => outstanding_line(version))
+      + dropped.flat_map(id => "dropped {id.portion} {id.language}\n".bytes)
+
   var text = "signed {version_count - left.size} of {version_count} versions\n"
   for version in left {
     state = if version.is_changed { "changed" } else { "unsigned" }

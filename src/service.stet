@@ -19,6 +19,9 @@ pub type Service {
 }
   claim @version_list == protocol.format_listings(@catalog.listings())
   claim are_none_blank(@catalog)
+  claim if @progress is some(so_far) {
+    so_far.misses_nothing(@catalog) and so_far.version_count == @catalog.listings().size
+  }
 
 pub fn Service.new(election: Election) -> Service fails validate.Mistake | validate.NoBallot {
   claim if succeeds {
@@ -151,7 +154,7 @@ pub fn Service.add(edit self, take sign_off: SignOff) {
     and after.record.sign_offs == before.record.sign_offs + [old sign_off]
 
   edit so_far = @progress else panic("without a record, nothing is unsaved")
-  so_far.add(sign_off)
+  so_far.add(@catalog, sign_off)
 }
 
 pub fn Service.reply_to(self, datagram: [u8]) -> List<u8>? {
@@ -284,8 +287,37 @@ fn Service.status(self, id: BallotId, edition: Edition?) -> Text fails Refusal {
 }
 
 fn Service.todo(self, edition: Edition?) -> Text fails Refusal {
+  claim succeeds == @knows(edition)
+  claim if succeeds and @progress is some(so_far) and so_far.count_at(edition) is some(count) {
+    result
+      == protocol.format_todo(@catalog.listings().size, so_far.left_after(count), so_far.dropped)
+  }
+
+  // No version with a ballot that isn't signed is left out.
+  claim if @progress is some(so_far) and so_far.count_at(edition) is some(count) {
+    every portion in @catalog.portions {
+      every language in portion.languages {
+        id = BallotId { portion: portion.code, language }
+        races = ballot.races_for(portion, @catalog.contests)
+        record.is_signed_in(so_far.record.sign_offs[..count], id, races)
+          or any version in so_far.left_after(count) { version.accounts_for(@catalog, id, races) }
+      }
+    }
+  }
+
   so_far = @progress else fail :no_record
   count = so_far.count_at(edition) else fail :unknown_edition
+  prove every portion in @catalog.portions {
+    every language in portion.languages {
+      so_far.keeps_track_of(
+        @catalog,
+        count,
+        BallotId { portion: portion.code, language },
+        ballot.races_for(portion, @catalog.contests),
+      )
+    }
+  }
+
   protocol.format_todo(so_far.version_count, so_far.left_after(count), so_far.dropped)
 }
 
