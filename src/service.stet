@@ -381,6 +381,7 @@ fn Service.check(self, code: Code, proof: Version) -> Text fails Refusal {
   expected = @expected_version(code, proof.language)
   findings = compare.findings(expected.races, proof.races)
   var text = protocol.format_findings(findings)
+  prove findings.is_empty() == (proof.races == expected.races)
 
   portions = @catalog.portions
   alike = @catalog.portions_with(expected)
