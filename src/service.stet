@@ -154,6 +154,8 @@ pub fn Service.add(edit self, take sign_off: SignOff) {
     and after.record.sign_offs == before.record.sign_offs + [old sign_off]
 
   edit so_far = @progress else panic("without a record, nothing is unsaved")
+
+  // allow(slow-guard): It was worked out before a wait, and checking costs less than the save did.
   so_far.add(@catalog, sign_off)
 }
 

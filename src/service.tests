@@ -228,3 +228,13 @@ test "a damaged request signs nothing but a right proof" (damage: List<(u8, u8)>
 
   expect (service.reply_to(datagram) is not none) == protocol.is_request(datagram)
 }
+
+test "the longest ballot that's allowed can be signed, under the longest name" {
+  var service = with_record(alder_with_ballot_of(65_000))
+  name = "n".repeat(32)
+  request = "SIGN {"i".repeat(32)} 0 101-A en {name}\n{service.report(:ballot("101-A", "en"))}"
+  expect 65_000 < request.size <= 65_507
+  service.add(service.unsaved_in(request) else panic("there's nothing to save"))
+  expect service.send(request).contains("\nmatches\n")
+  expect service.report(:status("101-A", "en", none)) == "signed by {name}\n"
+}
