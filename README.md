@@ -2,12 +2,13 @@
 
 A UDP server for proofing ballots. A station sends it a precinct portion, a language and the codes
 that it found on a proof. The server derives that portion's ballot, replies with what's missing,
-extra or misplaced, and says which other precincts share the same version.
+extra or misplaced, and says which other precincts share the same version. It can also record
+sign-offs, and say what's left to proof after a late change.
 
 ## Try it
 
     stet build
-    tmp/main serve --listen 127.0.0.1:8683 --election examples/alder.json
+    tmp/main serve --listen 127.0.0.1:8683 --election examples/alder.json --record tmp/record
 
 SIGTERM stops it. In another terminal, use the small station in examples/:
 
@@ -23,6 +24,22 @@ SIGTERM stops it. In another terminal, use the small station in examples/:
     extra contest ROAD-LEVY found 3
     misplaced candidate SENATE ADAMS expected 1 found 3
     shared precinct 104 portion 104-A
+
+    $ printf 'SENATE ADAMS BAKER CHEN\nMAYOR DIAZ EVANS\nLIBRARY-BOND YES NO\n' |
+        examples/station.py 127.0.0.1:8683 sign 101-A en ann
+    matches
+    shared precinct 104 portion 104-A
+
+    $ examples/station.py 127.0.0.1:8683 status 104-A en
+    signed by ann
+
+    $ examples/station.py 127.0.0.1:8683 todo
+    signed 1 of 8 versions
+    101-A es 1 unsigned
+    ...
+
+The station exits with 1 if a proof differs, or if the ballot or some version isn't signed. It exits
+with 2 if there's no report.
 
 To make up a larger election, with 234 versions to proof, and serve that instead:
 
@@ -62,6 +79,9 @@ and OFFSET is 0 at first:
 | `BALLOT ID OFFSET PORTION LANGUAGE` | A line for each contest: its code, and then its candidates from top to bottom |
 | `CHECK ID OFFSET PORTION LANGUAGE`, and then the proof, in lines like those | `matches` or `differs`, and then the lines below |
 | `VERSIONS ID OFFSET` | `PORTION LANGUAGE COUNT` for each version: the first portion that gets it, and how many do |
+| `SIGN ID OFFSET PORTION LANGUAGE NAME`, and then the proof | Just what CHECK would give. If it matches, NAME signs this ballot and each `shared` one |
+| `STATUS ID OFFSET PORTION LANGUAGE` | `unsigned`, `signed by NAME` or `changed since NAME signed`. The last is followed by the findings that the signed proof would get today |
+| `TODO ID OFFSET` | `signed N of M versions`, and then what's left, as under [Sign-offs](#sign-offs) |
 
 | A line of a check | Means |
 |-|-|
@@ -84,11 +104,39 @@ several right copies, and among copies of a candidate.
 - `REPORT ID EDITION OFFSET TOTAL`, and then as much of the report's TOTAL bytes as fits, from OFFSET
   on. For the rest, send the same request with OFFSET set to how many bytes you have. EDITION changes
   when the election does, so only join pages that agree on it.
-- `ERROR ID REASON`, where REASON is `bad_request`, `bad_proof`, `bad_offset`, `unknown_portion` or
-  `language_not_printed`. ID is `-` if it couldn't be read.
+- `ERROR ID REASON`, where REASON is `bad_request`, `bad_proof`, `bad_offset`, `unknown_portion`,
+  `language_not_printed`, `no_record` or `unknown_edition`. ID is `-` if it couldn't be read.
 - `PAD 256`, if the request was too short.
 
+The EDITION of a STATUS or a TODO also changes with each sign-off. So **for their later pages, add the
+first page's EDITION as a last word,** as in `TODO ID OFFSET EDITION`. You then get the report as it
+stood at that page, whatever has been signed since. That works for as long as the server runs. After a
+restart you may get `unknown_edition`, and have to begin again.
+
 If no reply comes, send the request again. Datagrams that aren't requests are ignored.
+
+## Sign-offs
+SIGN, STATUS and TODO need `--record DIR`, and get `no_record` without it. **NAME is a code, and it's taken
+on trust:** anyone who can reach the port can sign under any name.
+
+A *ballot* is one portion in one language, and only its latest sign-off counts. It's *signed* if that had
+exactly today's contests and candidate orders, *changed* if it had others, and *unsigned* if there's none.
+So a portion that moves onto a version that was signed earlier isn't signed. A ballot that's already
+signed keeps its signer, and a version is signed when all of its ballots are.
+
+| A line of TODO | Means |
+|-|-|
+| `PORTION LANGUAGE COUNT STATE` | A version has COUNT ballots that aren't signed, and PORTION is the first. STATE is `changed` if any of them is, and else `unsigned`. These are in the order of VERSIONS |
+| `dropped PORTION LANGUAGE` | The ballot has a sign-off, and is no longer printed. The sign-off is kept, in case it returns. These come last, sorted by bytes |
+
+`matches` is only sent once the sign-off is on disk. If it can't be saved, the server logs why and sends
+nothing. The same silence meets a SIGN while 1,024 others are waiting for the disk.
+
+The server creates DIR if need be. It exits with 2, and leaves the record alone, if that belongs to an
+election with another `name`, is in use by another server, or can't be read. The folder has a file called
+`election`, and a numbered file for each sign-off, each with a checksum. Keep or copy them all together.
+A file that's damaged, or missing from before the last, stops the start. If the last ones are deleted,
+the record just looks older.
 
 ## How sure it is
 **Proved,** for any election that the server accepts:
@@ -108,8 +156,17 @@ If no reply comes, send the request again. Datagrams that aren't requests are ig
   orders. `fits` lists just those whose ballot a wrong proof is.
 - *Versions.* Every version that's printed is listed once, with its first portion and its count, and
   nothing else is.
+- *Signing.* A SIGN has the report that a CHECK would. It only records anything if that's `matches` and
+  the offset exists, and then it records its own name and proof for just the ballots of that version that
+  aren't signed. It's only told `matches` once they all are, and nothing counts as signed until its
+  durable save has succeeded. Reading it back after a restart is only tested.
+- *Status.* A ballot is called signed just if its latest sign-off, for that portion and language, had
+  exactly today's contests and candidate orders.
+- *What's left.* TODO has a line for every version with a ballot that isn't signed. That it has no line
+  for any other is only tested.
 - *Replies.* Those reports are what a station is sent. If a padded request can be read, and names a
-  portion, a language and an offset that exist, it gets the page that it asked for.
+  portion, a language and an offset that exist, it gets the page that it asked for. The new requests also
+  need a record, a named edition has to be known, and a SIGN has to be saved first.
 - *Bad datagrams.* Working out a reply changes nothing, and never panics or loops, whatever the
   datagram holds. That assumes that memory and time don't run out.
 - *Floods.* A datagram gets one reply at most, which goes to its sender, is no longer than it and isn't
@@ -137,12 +194,25 @@ with no contests. That proof begins after the JSON has been read.
 - That each datagram that arrives is passed on, unchanged, to be answered, and that lost, repeated,
   damaged and simultaneous requests change no answer. A script checks every version of a 5,000-precinct
   election over real sockets.
+- That a sign-off survives. Simulations kill the server, cut its power and fail its disk while several
+  stations sign, and a script kills the real one.
+- That a record which can't be used stops the start, and is left alone.
+- The rest of STATUS and TODO: the signer, `changed` or `unsigned`, the findings, the counts, the order and
+  the dropped ballots, and that an edition keeps giving the same report. These are compared with a plain
+  model, through generated late changes. A script fetches a TODO of 12,250 versions while a station signs.
 - `invent`, and the station in examples/.
 
 **Checked at run time,** as the server starts: indexes and arithmetic that the compiler couldn't prove
 safe, and that a contest's rotation covers each portion that votes in it. A failure there stops the start.
+Each sign-off is checked again as it's added, to be for just its version's unsigned ballots. The proof
+about TODO relies on that, and a failure would stop the server.
 
 An invented election of 5,000 precincts starts in 0.1 s and takes 20 MB, and a check takes about 0.1 ms.
 One of 20,000 precincts, with nearly 70 contests on each ballot and few ballots alike, starts in 4 s and
 takes 840 MB. Starting tries every contest against every portion, so a primary with 10,000 contests in
 5,000 precincts starts in 8 s.
+
+With 20,000 invented precincts, the station's `todo` takes under 0.1 s, and a sign-off takes about 1 ms on
+a fast disk. Once all 12,250 versions are signed, the record takes 50 MB of disk, 30 MB of memory and
+0.1 s of the start. Every sign-off is kept in memory with its proof, so 50,000 of them with nearly 70
+contests each take 1 GB.
