@@ -40,7 +40,11 @@ port Desk {
 shared type SharedService { service: Service }
 
 SharedService is Desk {
-  fn reply_to(self, datagram: [u8]) -> List<u8>? { @service.reply_to(datagram) }
+  fn reply_to(self, datagram: [u8]) -> List<u8>? {
+    claim result == @service.reply_to(datagram)
+
+    @service.reply_to(datagram)
+  }
 
   fn unsaved_in(self, datagram: [u8]) -> SignOff? { @service.unsaved_in(datagram) }
 
@@ -112,6 +116,13 @@ fn save_and_handle(socket: net.Socket, edit files: Storage, datagram: Datagram) 
   handle_datagram(socket, datagram)
 }
 
+fn save_later(
+  signs: fn(take queue.Request<Datagram>) -> queue.Response<Datagram>,
+  take datagram: Datagram,
+) {
+  _ = queue.try_put(signs, datagram)
+}
+
 // Returns true if it was canceled, and false if the socket failed. One task saves the sign-offs, in
 // turn, so that no other request waits for the disk.
 fn answer_requests(socket: net.Socket, edit files: Storage?) -> Bool {
@@ -126,12 +137,12 @@ fn answer_requests(socket: net.Socket, edit files: Storage?) -> Bool {
         limits: tasks.request_limits,
         () => next_datagram(socket),
         datagram => {
-          claim Udp.reply.calls.size <= 1
+          claim Udp.reply.calls.size + save_later.calls.size <= 1
 
           if Desk.unsaved_in(datagram.bytes) is none {
             handle_datagram(socket, datagram)
           } else {
-            _ = queue.try_put(signs, datagram)
+            save_later(signs, datagram)
           }
         },
       ),

@@ -222,6 +222,8 @@ fn Service.answer(self, datagram: [u8]) -> List<u8> fails Refusal {
 
 // Only the reports that sign-offs change have editions of their own.
 fn Service.edition_for(self, question: Question) -> Edition {
+  claim question is :status(_, _, _) | :todo(_) or result == @edition
+
   match question {
     :status(_, _, named) | :todo(named) => named else @progress?.latest_edition() else @edition
     :ballot(_, _) | :check(_, _, _) | :versions | :sign(_, _, _, _) => @edition
