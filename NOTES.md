@@ -1,11 +1,10 @@
 # Notes
 
 ## Open questions
-- **Should a field's name lose its quotes too?** No mistake is put in quotes now. But one that's found
-  while the JSON is read still quotes the field that it's about, as in
-  `ballots: bad.json:7: "rotation": must be fixed, by_precinct, by_district or by_voters`.
-- **Should a SIGN that can't be saved get an error of its own?** It may only get what CHECK would, so on
-  a full or failing disk it gets no reply, and the server's log says why.
+- **Is it right that a repeated SIGN or UNSIGN doesn't undo what came after it?** The ticket doesn't say,
+  but rule 5 needs it, since the network or a station's retry can deliver a request again. So a repeat gets
+  its report as before, and leaves the ballots as they are. The price is that a station must use a new ID
+  to sign or unsign again, and that a request with nothing to change is saved too.
 
 ## Rules that must always hold
 1. My ballot has every contest that I'm entitled to vote in, exactly once, and no other.
@@ -19,15 +18,18 @@
 8. If the server starts, every declared precinct has a ballot to proof, and no blank proof passes.
 9. A ballot is called signed only if someone signed exactly what it is today, for that portion and
    language.
-10. A sign-off that was answered `matches` survives any crash or restart.
+10. A sign-off that was answered `matches` survives any crash or restart, until it's taken back.
 11. TODO leaves out no version with a ballot that isn't signed.
+12. An UNSIGN that was answered `unsigned` survives any crash or restart.
+13. Taking back one version leaves every other ballot as it stood.
 
 ## Other rules that a user would notice
 - Eligibility follows from the portion alone. Voters of two kinds at the same addresses are two portions.
 - The election file chooses among four rotation schemes, and none of them shuffles names.
 - The version that's shared is the expected one, even if the proof is wrong.
-- Anyone who can reach the port may ask or sign. Ballots are public, and only SIGN changes anything.
-  Nothing is authenticated, so the stations and the server belong on a network that the printer trusts.
+- Ballots are public, and only SIGN and UNSIGN change anything. Nothing is authenticated, so the stations
+  and the server belong on a network that the printer trusts.
+- A mistake that's found while the JSON is read puts its field's name in quotes.
 - Codes are compared exactly, so `en` isn't `EN`. A proof with a word that isn't a code is refused whole.
 - The server won't start if a code is repeated or undeclared, a field is unknown, a portion has no
   language, a contest is on nobody's ballot, or a ballot is over 65,000 bytes and so can't be sent.
@@ -50,8 +52,10 @@
 - `shared` lists other portions of the same precinct too, but never the one that was asked about.
 - `invent` makes from 1 to 20,000 precincts.
 - Without a record, `no_record` comes after `bad_request` and `bad_proof`, and ahead of other errors.
-- A SIGN of a matching proof signs at any offset that its report has, and not just at 0.
-- A SIGN that got no reply may still have been saved, and may only show as signed after a restart.
+- A SIGN of a matching proof, or an UNSIGN, acts at any offset that its report has, and not just at 0.
+- A SIGN or an UNSIGN that got no reply may still have been saved, and may only show after a restart.
+- An UNSIGN can't name an EDITION. Its reply has the election's, as a SIGN's does.
+- A ballot that's no longer printed can't be taken back, so it stays `dropped`.
 - A record belongs to its election's name from the first start, even if nothing is signed.
 - The election is checked first, then the record, and then the port.
 - A sign-off goes by the codes of its portion and language. A renamed portion is unsigned, and its old
