@@ -8,17 +8,26 @@ import ./record { BallotId, Record, SignOff }
 
 part proofs/progress
 
-// A version that wasn't all signed when the server started.
+// What's left to sign of one version.
 pub data Outstanding {
   language: Code,
-  portions: List<Code> = [],  // those that weren't signed, in order
+  portions: List<Code> = [],  // those that aren't signed, in order
   is_changed: Bool = false,
-  signed_at: Size? = none,  // the position in the record of the sign-off that has since finished it
 }
 
-fn Outstanding.is_left_after(self, count: Size) -> Bool {
-  not (@signed_at is some(at) and at < count)
+// What was left of a version once the record had `count` sign-offs.
+data Stage { count: Size, left: Outstanding }
+
+// What was left of a version when the server started, and after each sign-off of it since.
+data History { at_start: Outstanding, stages: List<Stage> = [] }
+
+fn History.left_after(self, count: Int) -> read Outstanding {
+  at = @stages.find_last_where(stage => stage.count <= count) else return @at_start
+  @stages[at].left
 }
+
+// The position of a style, and a language.
+type VersionKey = (Size, Code)
 
 // The line for this names a portion that gets the version, and it counts the ballot.
 pub spec fn Outstanding.accounts_for(self, ballots: Catalog, id: BallotId, races: [Race]) -> Bool {
@@ -31,35 +40,28 @@ pub spec fn Outstanding.accounts_for(self, ballots: Catalog, id: BallotId, races
 }
 
 // The election doesn't change while the server runs, and a sign-off finishes its whole version. So
-// what's left is worked out once, and from then on versions are only ticked off. That lets a report
-// be made as it stood at any moment since the start, with nothing kept for the station that's
-// fetching it. A moment is a count of sign-offs, and each has an edition, from `count_at_start` on.
+// what's left is worked out once, and from then on each version keeps its history. That lets a
+// report be made as it stood at any moment since the start, with nothing kept for the station
+// that's fetching it. A moment is a count of sign-offs, and each has an edition, from
+// `count_at_start` on.
 pub type Progress {
   pub readonly record: Record,
   pub readonly version_count: Size,
   pub readonly dropped: List<BallotId>,
-  outstanding: List<Outstanding>,
+  versions: Map<VersionKey, History>,
   count_at_start: Size,
   editions: List<Edition>,
 }
   claim @editions.size > 0 and @count_at_start + @editions.size == @record.sign_offs.size + 1
-  claim every version in @outstanding { version.portions.size > 0 }
-  claim every version in @outstanding {
-    if version.signed_at is some(at) { at < @record.sign_offs.size }
+  claim every _, history in @versions {
+    every stage in history.stages { stage.count <= @record.sign_offs.size }
   }
 
-// At each moment since the start, each ballot is signed or belongs to a version that's left.
+// At each moment since the start, each ballot is signed or is in what's left of its version.
 pub spec fn Progress.misses_nothing(self, ballots: Catalog) -> Bool {
   every count in @count_at_start..=@record.sign_offs.size {
-    every portion in ballots.portions {
-      every language in portion.languages {
-        @keeps_track_of(
-          ballots,
-          count,
-          BallotId { portion: portion.code, language },
-          ballot.races_for(portion, ballots.contests),
-        )
-      }
+    every at, portion in ballots.portions {
+      every language in portion.languages { @keeps_track_of(ballots, count, at, language) }
     }
   }
 }
@@ -68,14 +70,16 @@ pub spec fn Progress.keeps_track_of(
   self,
   ballots: Catalog,
   count: Int,
-  id: BallotId,
-  races: [Race],
+  at: Int,
+  language: Code,
 ) -> Bool {
+  portion = ballots.portions.get(at) else return false
+  id = BallotId { portion: portion.code, language }
+  races = ballot.races_for(portion, ballots.contests)
   0 <= count <= @record.sign_offs.size
-    and (record.is_signed_in(@record.sign_offs[..count], id, races) or any version in @outstanding {
-      not (version.signed_at is some(at) and at < count)
-        and version.accounts_for(ballots, id, races)
-    })
+    and (record.is_signed_in(@record.sign_offs[..count], id, races)
+      or (@versions.get((ballots.style_of[at], language)) is some(history)
+        and history.left_after(count).accounts_for(ballots, id, races)))
 }
 
 pub fn Progress.new(ballots: Catalog, take saved: Record, election: Edition) -> Progress {
@@ -88,7 +92,7 @@ pub fn Progress.new(ballots: Catalog, take saved: Record, election: Edition) -> 
   Progress {
     version_count: ballots.listings().size,
     dropped: dropped_from(ballots, saved),
-    outstanding: outstanding_in(ballots, saved),
+    versions: histories_from(ballots, saved),
     count_at_start: saved.size(),
     editions: [edition],
     record: saved,
@@ -99,19 +103,14 @@ fn edition_after(before: Edition, sign_off: SignOff) -> Edition {
   protocol.edition_of("{before}{json.encode(sign_off)}")
 }
 
-fn outstanding_in(ballots: Catalog, saved: Record) -> List<Outstanding> {
-  claim every version in result { version.signed_at is none and version.portions.size > 0 }
-  claim every portion in ballots.portions {
-    every language in portion.languages {
-      id = BallotId { portion: portion.code, language }
-      races = ballot.races_for(portion, ballots.contests)
-      record.is_signed_in(saved.sign_offs, id, races)
-        or any version in result { version.accounts_for(ballots, id, races) }
-    }
+fn histories_from(ballots: Catalog, saved: Record) -> Map<VersionKey, History> {
+  claim are_grouped(result, ballots)
+  claim every at, portion in ballots.portions {
+    every language in portion.languages { is_placed(result, ballots, saved, at, language) }
   }
 
   // Signed ballots make an entry too, since a version's place goes by its first portion.
-  var versions = Map<(Size, Code), Outstanding>()
+  var versions = Map<VersionKey, History>()
   for at, portion in ballots.portions {
     invariant are_grouped(versions, ballots)
     invariant every earlier in 0..at {
@@ -132,8 +131,8 @@ fn outstanding_in(ballots: Catalog, saved: Record) -> List<Outstanding> {
         is_placed(versions, ballots, saved, at, each)
       }
 
-      edit version =
-        versions.get_or_insert((ballots.style_of[at], language), Outstanding { language })
+      empty = History { at_start: Outstanding { language } }
+      edit version = versions.get_or_insert((ballots.style_of[at], language), empty).at_start
       id = BallotId { portion: portion.code, language }
       standing = saved.standing(id, ballots.races_at(at), saved.size())
       if standing is not :signed(_) { version.portions.push(portion.code) }
@@ -141,19 +140,7 @@ fn outstanding_in(ballots: Catalog, saved: Record) -> List<Outstanding> {
     }
   }
 
-  left = versions.values().filter(version => not version.portions.is_empty())
-  prove every at, portion in ballots.portions {
-    every language in portion.languages {
-      id = BallotId { portion: portion.code, language }
-      races = ballot.races_for(portion, ballots.contests)
-      record.is_signed_in(saved.sign_offs, id, races)
-        or (versions.get((ballots.style_of[at], language)) is some(version)
-          and left.has(version)
-          and version.accounts_for(ballots, id, races))
-    }
-  }
-
-  left
+  versions
 }
 
 fn dropped_from(ballots: Catalog, saved: Record) -> List<BallotId> {
@@ -195,19 +182,14 @@ pub fn Progress.add(edit self, ballots: Catalog, take sign_off: SignOff) {
   claim @version_count == old @version_count
   claim @record.sign_offs == old @record.sign_offs + [old sign_off]
 
-  spec before = self
-  spec added = sign_off
   edition = edition_after(@latest_edition(), sign_off)
-  if @outstanding.find_where(
-    version => version.language == sign_off.version.language
-      and version.portions == sign_off.portions
-  ) is some(at) {
-    @outstanding[at].signed_at = @record.size()
-  }
-
+  language = sign_off.version.language
+  at = ballots.portions.find_where(portion => portion.code == sign_off.portions[0])
+    else panic("a sign-off is for portions of this election")
+  edit history = @versions.get((ballots.style_of[at], language)) else panic("each version has one")
+  history.stages.push(Stage { count: @record.size() + 1, left: Outstanding { language } })
   @editions.push(edition)
   @record.add(sign_off)
-  proof still_misses_nothing(before, self, added, ballots)
 }
 
 pub fn Progress.latest_edition(self) -> Edition { @editions[@editions.size - 1] }
@@ -224,12 +206,14 @@ pub fn Progress.count_at(self, edition: Edition?) -> Size? {
 // Returns the versions that were left after the first `count` sign-offs.
 pub fn Progress.left_after(self, count: Size) -> List<read Outstanding> {
   require count >= @count_at_start
-  claim result == @outstanding.filter(version => version.is_left_after(count))
-  claim every version in @outstanding { result.has(version) == version.is_left_after(count) }
+  claim result == @versions.values()
+    .map(history => history.left_after(count))
+    .filter(version => not version.portions.is_empty())
 
   var left = List<read Outstanding>()
-  for version in @outstanding {
-    if version.is_left_after(count) { left.push(version) }
+  for _, history in @versions {
+    version = history.left_after(count)
+    if not version.portions.is_empty() { left.push(version) }
   }
 
   left

@@ -311,15 +311,8 @@ fn Service.todo(self, edition: Edition?) -> Text fails Refusal {
 
   so_far = @progress else fail :no_record
   count = so_far.count_at(edition) else fail :unknown_edition
-  prove every portion in @catalog.portions {
-    every language in portion.languages {
-      so_far.keeps_track_of(
-        @catalog,
-        count,
-        BallotId { portion: portion.code, language },
-        ballot.races_for(portion, @catalog.contests),
-      )
-    }
+  prove every at, portion in @catalog.portions {
+    every language in portion.languages { so_far.keeps_track_of(@catalog, count, at, language) }
   }
 
   protocol.format_todo(so_far.version_count, so_far.left_after(count), so_far.dropped)
