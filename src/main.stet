@@ -8,7 +8,7 @@ import scan
 import serving
 import tasks
 import ./invent { PrecinctCount }
-import ./record { SignOff }
+import ./record { Change }
 import ./service { Service }
 import ./storage { Storage }
 import ./election { Election }
@@ -33,8 +33,8 @@ port Desk {
   reply_to(datagram: [u8]) readonly -> List<u8>?
     claim if result is some(reply) { reply.size <= datagram.size }
 
-  unsaved_in(datagram: [u8]) readonly -> SignOff?
-  add(sign_off: SignOff)
+  unsaved_in(datagram: [u8]) readonly -> Change?
+  add(change: Change)
 }
 
 shared type SharedService { service: Service }
@@ -46,9 +46,9 @@ SharedService is Desk {
     @service.reply_to(datagram)
   }
 
-  fn unsaved_in(self, datagram: [u8]) -> SignOff? { @service.unsaved_in(datagram) }
+  fn unsaved_in(self, datagram: [u8]) -> Change? { @service.unsaved_in(datagram) }
 
-  fn add(edit self, sign_off: SignOff) { @service.add(sign_off) }
+  fn add(edit self, change: Change) { @service.add(change) }
 }
 
 data Datagram { sender: net.Peer, bytes: List<u8> }
@@ -104,13 +104,13 @@ fn save_and_handle(socket: net.Socket, edit files: Storage, datagram: Datagram) 
   claim Udp.reply.calls.size <= 1
 
   // Another station may have signed the same version while this one was waiting.
-  if Desk.unsaved_in(datagram.bytes) is some(sign_off) {
-    files.save(sign_off) catch e {
+  if Desk.unsaved_in(datagram.bytes) is some(change) {
+    files.save(change) catch e {
       Log.line("ballots: a sign-off wasn't saved: {e}")
       return
     }
 
-    Desk.add(sign_off)
+    Desk.add(change)
   }
 
   handle_datagram(socket, datagram)

@@ -5,7 +5,7 @@ import ./ballot { Race }
 import ./election { Code, Contest, Election, Portion, Scheme }
 import ./invent
 import ./printer
-import ./record { Record, SignOff }
+import ./record { Change, Record }
 import ./sample
 import ./service { Service }
 
@@ -314,9 +314,9 @@ fn Ledger.to_do(self) -> Text {
   "signed {done} of {total} versions\n{text}"
 }
 
-fn restarted(election: Election, saved: [SignOff]) -> Service {
+fn restarted(election: Election, saved: [Change]) -> Service {
   var service = Service(election), loaded = Record()
-  for sign_off in saved { loaded.add(sign_off) }
+  for change in saved { loaded.add(change) }
   service.keep(loaded)
   service
 }
@@ -331,7 +331,7 @@ test "sign-offs agree with the model, through late changes and at each edition" 
   contests: [ContestSketch; 4],
   runs: [Run; 4],
 ) {
-  var ledger = Ledger { printed: [] }, saved = List<SignOff>()
+  var ledger = Ledger { printed: [] }, saved = List<Change>()
   for run in runs {
     var places = portions, offices = contests
     places[run.at] = run.portion
@@ -346,9 +346,9 @@ test "sign-offs agree with the model, through late changes and at each edition" 
         proof = printed[(Int(choice) + Int(is_mixed_up)) % printed.size].text
         signer = "signer-{saved.size}-{number}"
         request = "SIGN 1 0 {own.portion} {own.language} {signer}\n{proof}"
-        if service.unsaved_in(request.pad_end(4000)) is some(sign_off) {
-          saved.push(sign_off)
-          service.add(sign_off)
+        if service.unsaved_in(request.pad_end(4000)) is some(change) {
+          saved.push(change)
+          service.add(change)
         }
 
         expect ask(service, request)

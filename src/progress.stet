@@ -4,7 +4,7 @@ import ./ballot { Race }
 import ./catalog { Catalog, Version }
 import ./election { Code }
 import ./protocol { Edition }
-import ./record { BallotId, Record, SignOff }
+import ./record { BallotId, Change, Record }
 
 part proofs/progress
 
@@ -15,10 +15,10 @@ pub data Outstanding {
   is_changed: Bool = false,
 }
 
-// What was left of a version once the record had `count` sign-offs.
+// What was left of a version once the record had `count` changes.
 data Stage { count: Size, left: Outstanding }
 
-// What was left of a version when the server started, and after each sign-off of it since.
+// What was left of a version when the server started, and after each change to it since.
 data History { at_start: Outstanding, stages: List<Stage> = [] }
 
 fn History.left_after(self, count: Int) -> read Outstanding {
@@ -39,10 +39,10 @@ pub spec fn Outstanding.accounts_for(self, ballots: Catalog, id: BallotId, races
     }
 }
 
-// The election doesn't change while the server runs, and a sign-off finishes its whole version. So
-// what's left is worked out once, and from then on each version keeps its history. That lets a
-// report be made as it stood at any moment since the start, with nothing kept for the station
-// that's fetching it. A moment is a count of sign-offs, and each has an edition, from
+// The election doesn't change while the server runs, and a change finishes or reopens its whole
+// version. So what's left is worked out once, and from then on each version keeps its history. That
+// lets a report be made as it stood at any moment since the start, with nothing kept for the
+// station that's fetching it. A moment is a count of changes, and each has an edition, from
 // `count_at_start` on.
 pub type Progress {
   pub readonly record: Record,
@@ -52,14 +52,14 @@ pub type Progress {
   count_at_start: Size,
   editions: List<Edition>,
 }
-  claim @editions.size > 0 and @count_at_start + @editions.size == @record.sign_offs.size + 1
+  claim @editions.size > 0 and @count_at_start + @editions.size == @record.changes.size + 1
   claim every _, history in @versions {
-    every stage in history.stages { stage.count <= @record.sign_offs.size }
+    every stage in history.stages { stage.count <= @record.changes.size }
   }
 
 // At each moment since the start, each ballot is signed or is in what's left of its version.
 pub spec fn Progress.misses_nothing(self, ballots: Catalog) -> Bool {
-  every count in @count_at_start..=@record.sign_offs.size {
+  every count in @count_at_start..=@record.changes.size {
     every at, portion in ballots.portions {
       every language in portion.languages { @keeps_track_of(ballots, count, at, language) }
     }
@@ -76,19 +76,19 @@ pub spec fn Progress.keeps_track_of(
   portion = ballots.portions.get(at) else return false
   id = BallotId { portion: portion.code, language }
   races = ballot.races_for(portion, ballots.contests)
-  0 <= count <= @record.sign_offs.size
-    and (record.is_signed_in(@record.sign_offs[..count], id, races)
+  0 <= count <= @record.changes.size
+    and (record.is_signed_in(@record.changes[..count], id, races)
       or (@versions.get((ballots.style_of[at], language)) is some(history)
         and history.left_after(count).accounts_for(ballots, id, races)))
 }
 
 pub fn Progress.new(ballots: Catalog, take saved: Record, election: Edition) -> Progress {
   claim result.misses_nothing(ballots)
-  claim result.record.sign_offs == old saved.sign_offs
+  claim result.record.changes == old saved.changes
   claim result.version_count == ballots.listings().size
 
   var edition = copy election
-  for sign_off in saved.sign_offs { edition = edition_after(edition, sign_off) }
+  for change in saved.changes { edition = edition_after(edition, change) }
   Progress {
     version_count: ballots.listings().size,
     dropped: dropped_from(ballots, saved),
@@ -99,8 +99,8 @@ pub fn Progress.new(ballots: Catalog, take saved: Record, election: Edition) -> 
   }
 }
 
-fn edition_after(before: Edition, sign_off: SignOff) -> Edition {
-  protocol.edition_of("{before}{json.encode(sign_off)}")
+fn edition_after(before: Edition, change: Change) -> Edition {
+  protocol.edition_of("{before}{json.encode(change)}")
 }
 
 fn histories_from(ballots: Catalog, saved: Record) -> Map<VersionKey, History> {
@@ -160,7 +160,7 @@ pub fn Progress.unsigned_with(self, ballots: Catalog, version: Version) -> List<
     result.has(portion.code)
       == (ballots.gets(at, version.language, version.races)
         and not record.is_signed_in(
-          @record.sign_offs,
+          @record.changes,
           BallotId { portion: portion.code, language: version.language },
           version.races,
         ))
@@ -176,34 +176,53 @@ pub fn Progress.unsigned_with(self, ballots: Catalog, version: Version) -> List<
     .filter(portion => not @record.is_signed(BallotId { portion, language }, version.races))
 }
 
-pub fn Progress.add(edit self, ballots: Catalog, take sign_off: SignOff) {
-  require sign_off.portions == @unsigned_with(ballots, sign_off.version)
+// A sign-off is for just its version's ballots that aren't signed, and a take-back is for them all.
+fn Progress.is_for_a_version(self, ballots: Catalog, change: Change) -> Bool {
+  match change {
+    :sign_off(sign_off) => sign_off.portions == @unsigned_with(ballots, sign_off.version)
+    :take_back(take_back) => ballots.version_for(
+      first_position(ballots, change),
+      take_back.language,
+    ) is some(version)
+      and take_back.portions == ballots.portions_with(version).map(at => ballots.portions[at].code)
+  }
+}
+
+fn first_position(ballots: Catalog, change: Change) -> Size {
+  first = change.portions()[0]
+  ballots.portions.find_where(portion => portion.code == first)
+    else panic("a new change is for portions of this election")
+}
+
+pub fn Progress.add(edit self, ballots: Catalog, take change: Change) {
+  require @is_for_a_version(ballots, change)
   claim if (old self).misses_nothing(ballots) { @misses_nothing(ballots) }
   claim @version_count == old @version_count
-  claim @record.sign_offs == old @record.sign_offs + [old sign_off]
+  claim @record.changes == old @record.changes + [old change]
 
-  edition = edition_after(@latest_edition(), sign_off)
-  language = sign_off.version.language
-  at = ballots.portions.find_where(portion => portion.code == sign_off.portions[0])
-    else panic("a sign-off is for portions of this election")
-  edit history = @versions.get((ballots.style_of[at], language)) else panic("each version has one")
-  history.stages.push(Stage { count: @record.size() + 1, left: Outstanding { language } })
+  edition = edition_after(@latest_edition(), change)
+  var left = Outstanding { language: change.language() }
+  if change is :take_back(take_back) { left.portions = take_back.portions }
+
+  key: VersionKey = (ballots.style_of[first_position(ballots, change)], change.language())
+  edit history = @versions.get(key) else panic("each version has a history")
+  history.stages.push(Stage { count: @record.size() + 1, left })
   @editions.push(edition)
-  @record.add(sign_off)
+  @record.add(change)
 }
 
 pub fn Progress.latest_edition(self) -> Edition { @editions[@editions.size - 1] }
 
-// Returns how many sign-offs there were at this edition, or how many there are if none is named.
+// Returns how many changes there were at this edition, or how many there are if none is named.
 pub fn Progress.count_at(self, edition: Edition?) -> Size? {
-  claim if result is some(count) { @count_at_start <= count <= @record.sign_offs.size }
-  claim if edition is none { result == @record.sign_offs.size }
+  claim if result is some(count) { @count_at_start <= count <= @record.changes.size }
+  claim if edition is none { result == @record.changes.size }
 
   named = edition else return @record.size()
   @count_at_start + (try @editions.find_last_where(each => each == named))
 }
 
-// Returns the versions that were left after the first `count` sign-offs.
+// Returns the versions that were left after the first `count` changes.
 pub fn Progress.left_after(self, count: Size) -> List<read Outstanding> {
   require count >= @count_at_start
   claim result == @versions.values()

@@ -12,78 +12,115 @@ pub data SignOff { signer: Code, version: Version, portions: List<Code> }
 
 pub SignOff is Json { is_saved = true }
 
-pub fn SignOff.covers(self, id: BallotId) -> Bool {
-  @version.language == id.language and @portions.has(id.portion)
+// The portions whose ballots in this language are to be as if they had never been signed.
+pub data TakeBack { language: Code, portions: List<Code> }
+
+pub type Change = sign_off(SignOff) | take_back(TakeBack)
+
+pub Change is Json { is_saved = true }
+
+pub fn Change.language(self) -> read Code {
+  match self {
+    :sign_off(sign_off) => sign_off.version.language
+    :take_back(take_back) => take_back.language
+  }
+}
+
+pub fn Change.portions(self) -> [Code] {
+  match self {
+    :sign_off(sign_off) => sign_off.portions
+    :take_back(take_back) => take_back.portions
+  }
+}
+
+fn Change.covers(self, id: BallotId) -> Bool {
+  @language() == id.language and @portions().has(id.portion)
+}
+
+pub spec fn is_about(change: Change, id: BallotId) -> Bool {
+  match change {
+    :sign_off(each) => each.version.language == id.language and each.portions.has(id.portion)
+    :take_back(each) => each.language == id.language and each.portions.has(id.portion)
+  }
 }
 
 pub type Standing = unsigned | signed(read SignOff) | changed(read SignOff)
 
-// Returns the position of the last sign-off for this portion in this language.
-pub spec fn latest_for(sign_offs: [SignOff], id: BallotId) -> Int? {
-  sign_offs.find_last_where(
-    each => each.version.language == id.language and each.portions.has(id.portion)
-  )
+// Returns the position of the last change to this portion in this language.
+pub spec fn latest_for(changes: [Change], id: BallotId) -> Int? {
+  changes.find_last_where(each => is_about(each, id))
 }
 
-pub spec fn is_signed_in(sign_offs: [SignOff], id: BallotId, races: [Race]) -> Bool {
-  latest_for(sign_offs, id) is some(at) and sign_offs[at].version.races == races
+// Returns the ballot's latest sign-off, unless it has been taken back.
+pub spec fn sign_off_for(changes: [Change], id: BallotId) -> SignOff? {
+  at = latest_for(changes, id) else return none
+  if changes[at] is :sign_off(sign_off) { sign_off } else { none }
 }
 
-// Sign-offs are only ever added, so the first so many are the record as it once stood. `latest` has
+pub spec fn is_signed_in(changes: [Change], id: BallotId, races: [Race]) -> Bool {
+  sign_off_for(changes, id) is some(sign_off) and sign_off.version.races == races
+}
+
+// Changes are only ever added, so the first so many are the record as it once stood. `latest` has
 // the position of each ballot's latest one.
-pub type Record { pub readonly sign_offs: List<SignOff> = [], latest: Map<BallotId, Size> = Map() }
-  claim every id: BallotId { @latest.get(id) == latest_for(@sign_offs, id) }
+pub type Record { pub readonly changes: List<Change> = [], latest: Map<BallotId, Size> = Map() }
+  claim every id: BallotId { @latest.get(id) == latest_for(@changes, id) }
 
 pub fn Record.new() -> Record { Record {} }
 
-pub fn Record.size(self) -> Size { @sign_offs.size }
+pub fn Record.size(self) -> Size { @changes.size }
 
-pub fn Record.add(edit self, take sign_off: SignOff) {
-  claim @sign_offs == old @sign_offs + [old sign_off]
+pub fn Record.add(edit self, take change: Change) {
+  claim @changes == old @changes + [old change]
 
-  for done, portion in sign_off.portions {
+  for done, portion in change.portions() {
     invariant every id: BallotId {
-      if id.language == sign_off.version.language and sign_off.portions[..done].has(id.portion) {
-        @latest.get(id) == @sign_offs.size
+      if id.language == change.language() and change.portions()[..done].has(id.portion) {
+        @latest.get(id) == @changes.size
       } else {
-        @latest.get(id) == latest_for(@sign_offs, id)
+        @latest.get(id) == latest_for(@changes, id)
       }
     }
 
-    @latest[BallotId { portion, language: sign_off.version.language }] = @sign_offs.size
+    @latest[BallotId { portion, language: change.language() }] = @changes.size
   }
 
-  @sign_offs.push(sign_off)
+  @changes.push(change)
 }
 
-// How a ballot that has these races today stood after the first `count` sign-offs.
+// How a ballot that has these races today stood after the first `count` changes.
 pub fn Record.standing(self, id: BallotId, races: [Race], count: Size) -> Standing {
-  require count <= @sign_offs.size
-  claim (result is :signed(_)) == is_signed_in(@sign_offs[..count], id, races)
+  require count <= @changes.size
+  claim (result is :signed(_)) == is_signed_in(@changes[..count], id, races)
   claim match result {
-    :unsigned => latest_for(@sign_offs[..count], id) is none
-    :signed(latest) | :changed(latest) =>
-      latest_for(@sign_offs[..count], id) is some(at) and latest == @sign_offs[at]
+    :unsigned => sign_off_for(@changes[..count], id) is none
+    :signed(latest) | :changed(latest) => sign_off_for(@changes[..count], id) == latest
   }
 
   at = @find_latest(id, count) else return :unsigned
-  latest = @sign_offs[at]
+  :sign_off(latest) = @changes[at] else return :unsigned
   if latest.version.races == races { :signed(latest) } else { :changed(latest) }
 }
 
 pub fn Record.is_signed(self, id: BallotId, races: [Race]) -> Bool {
-  claim result == is_signed_in(@sign_offs, id, races)
+  claim result == is_signed_in(@changes, id, races)
 
-  @standing(id, races, @sign_offs.size) is :signed(_)
+  @standing(id, races, @changes.size) is :signed(_)
+}
+
+pub fn Record.has_sign_off(self, id: BallotId) -> Bool {
+  claim result == (sign_off_for(@changes, id) is not none)
+
+  @latest.get(id) is some(at) and @changes[at] is :sign_off(_)
 }
 
 fn Record.find_latest(self, id: BallotId, count: Size) -> Size? {
-  require count <= @sign_offs.size
-  claim result == latest_for(@sign_offs[..count], id)
+  require count <= @changes.size
+  claim result == latest_for(@changes[..count], id)
 
   at = try @latest.get(id)
-  if at < count { at } else { @sign_offs[..count].find_last_where(each => each.covers(id)) }
+  if at < count { at } else { @changes[..count].find_last_where(each => each.covers(id)) }
 }
 
 // Returns each ballot that has a sign-off, once.
-pub fn Record.ballots(self) -> List<BallotId> { @latest.keys() }
+pub fn Record.ballots(self) -> List<BallotId> { @latest.keys().filter(id => @has_sign_off(id)) }

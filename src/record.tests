@@ -2,7 +2,7 @@ const filed: List<Race> = [Race { contest: "MAYOR", candidates: ["DIAZ", "EVANS"
 const rotated: List<Race> = [Race { contest: "MAYOR", candidates: ["EVANS", "DIAZ"] }]
 
 fn Record.sign(edit self, signer: Code, races: [Race], portions: [Code]) {
-  @add(SignOff { signer, version: Version { language: "en", races }, portions })
+  @add(:sign_off(SignOff { signer, version: Version { language: "en", races }, portions }))
 }
 
 fn Record.describe(self, portion: Code, language: Code, races: [Race], count: Size) -> Text {
@@ -31,4 +31,19 @@ test "only a ballot's latest sign-off counts, as of the moment that's asked abou
   expect record.describe("A", "en", filed, 1) == "signed ann"
   expect record.describe("A", "en", filed, 0) == "unsigned"
   expect record.ballots().map(id => id.portion) == ["A", "B"]
+}
+
+test "a take-back is for its own portions and language, and brings back no earlier sign-off" {
+  var record = Record()
+  record.sign("ann", filed, ["A", "B"])
+  record.sign("bob", rotated, ["A"])
+  record.add(:take_back(TakeBack { language: "es", portions: ["B"] }))
+  record.add(:take_back(TakeBack { language: "en", portions: ["A", "C"] }))
+  expect record.describe(each("A", "C"), "en", each(filed, rotated), 4) == "unsigned"
+  expect record.describe("B", "en", filed, 4) == "signed ann"
+  expect record.ballots().map(id => id.portion) == ["B"]
+
+  record.sign("bob", rotated, ["A"])
+  expect [3, 4, 5].map(count => record.describe("A", "en", rotated, count))
+    == ["signed bob", "unsigned", "signed bob"]
 }

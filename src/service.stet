@@ -7,7 +7,7 @@ import ./compare
 import ./election { Code, Election }
 import ./progress { Progress }
 import ./protocol { Edition, Question, Refusal, ask_for_padding, min_request_size }
-import ./record { BallotId, Record, SignOff }
+import ./record { BallotId, Change, Record, SignOff }
 import ./validate
 
 // The list of versions can run to many pages, so it's written once and not for each of them.
@@ -109,7 +109,7 @@ spec fn Service.has_signed(self, language: Code, races: [Race]) -> Bool {
   @progress is some(so_far) and every at, portion in @catalog.portions {
     not @catalog.gets(at, language, races)
       or record.is_signed_in(
-        so_far.record.sign_offs,
+        so_far.record.changes,
         BallotId { portion: portion.code, language },
         races,
       )
@@ -117,10 +117,10 @@ spec fn Service.has_signed(self, language: Code, races: [Race]) -> Bool {
 }
 
 // Returns what has to be saved, and then added, before this datagram can be answered.
-pub fn Service.unsaved_in(self, datagram: [u8]) -> SignOff? {
+pub fn Service.unsaved_in(self, datagram: [u8]) -> Change? {
   // Only a SIGN that's to be told "matches" records anything, and it records its own name and
   // proof.
-  claim if result is some(sign_off) {
+  claim if result is some(:sign_off(sign_off)) {
     datagram.size >= min_request_size
       and protocol.parse_request(datagram) returns request
       and request.question is :sign(_, language, signer, proof)
@@ -131,7 +131,7 @@ pub fn Service.unsaved_in(self, datagram: [u8]) -> SignOff? {
       and sign_off.version == Version { language, races: proof }
   }
 
-  claim if result is some(sign_off) {
+  claim if result is some(:sign_off(sign_off)) {
     @progress is some(so_far)
       and sign_off.portions == so_far.unsigned_with(@catalog, sign_off.version)
       and sign_off.portions.size > 0
@@ -145,18 +145,18 @@ pub fn Service.unsaved_in(self, datagram: [u8]) -> SignOff? {
 
   version = Version { language, races: proof }
   portions = (try @progress).unsigned_with(@catalog, version)
-  if portions.is_empty() { none } else { SignOff { signer, version, portions } }
+  if portions.is_empty() { none } else { :sign_off(SignOff { signer, version, portions }) }
 }
 
-pub fn Service.add(edit self, take sign_off: SignOff) {
+pub fn Service.add(edit self, take change: Change) {
   claim (old @progress) is some(before)
     and @progress is some(after)
-    and after.record.sign_offs == before.record.sign_offs + [old sign_off]
+    and after.record.changes == before.record.changes + [old change]
 
   edit so_far = @progress else panic("without a record, nothing is unsaved")
 
   // allow(slow-guard): It was worked out before a wait, and checking costs less than the save did.
-  so_far.add(@catalog, sign_off)
+  so_far.add(@catalog, change)
 }
 
 pub fn Service.reply_to(self, datagram: [u8]) -> List<u8>? {
@@ -277,7 +277,7 @@ fn Service.status(self, id: BallotId, edition: Edition?) -> Text fails Refusal {
     every portion in @catalog.portions {
       portion.code != id.portion
         or result.starts_with("signed") == record.is_signed_in(
-          so_far.record.sign_offs[..count],
+          so_far.record.changes[..count],
           id,
           ballot.races_for(portion, @catalog.contests),
         )
@@ -303,7 +303,7 @@ fn Service.todo(self, edition: Edition?) -> Text fails Refusal {
       every language in portion.languages {
         id = BallotId { portion: portion.code, language }
         races = ballot.races_for(portion, @catalog.contests)
-        record.is_signed_in(so_far.record.sign_offs[..count], id, races)
+        record.is_signed_in(so_far.record.changes[..count], id, races)
           or any version in so_far.left_after(count) { version.accounts_for(@catalog, id, races) }
       }
     }

@@ -1,4 +1,5 @@
 import ./election { Portion }
+import ./record { TakeBack }
 import ./sample
 
 fn Service.send(self, request: Str, size: Size = 1200) -> Text {
@@ -170,6 +171,16 @@ test "an edition gives the report as it stood, whatever has been signed since" {
   for page in pages { expect service.send("{request} {edition_in(page)}") == page }
 }
 
+test "a take-back reopens its version in its place, and earlier editions stay as they were" {
+  var service = with_record(sample.alder())
+  nothing_signed = service.report(:todo(none))
+  service.sign("101-A", "en")
+  signed = service.send("TODO 1 0")
+  service.add(:take_back(TakeBack { language: "en", portions: ["101-A", "104-A"] }))
+  expect service.report(:todo(none)) == nothing_signed
+  expect service.send("TODO 1 0 {edition_in(signed)}") == signed
+}
+
 test "an edition from before a restart is only known if nothing has changed since" {
   var service = with_record(sample.alder())
   service.sign("101-A", "en")
@@ -206,7 +217,7 @@ test "dropped ballots are sorted by the bytes of the portion, and then of the la
   var saved = Record()
   for language in ["es", "ZH"] {
     version = Version { language: Code(language), races: [] }
-    saved.add(SignOff { signer: "ann", version, portions: ["a", "B-1", "9", "B", "10"] })
+    saved.add(:sign_off(SignOff { signer: "ann", version, portions: ["a", "B-1", "9", "B", "10"] }))
   }
 
   report = with_record(sample.alder(), saved).report(:todo(none))

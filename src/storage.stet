@@ -1,12 +1,12 @@
-// Keeps the record in a folder. One file has the election's name, and each sign-off has a numbered
+// Keeps the record in a folder. One file has the election's name, and each change has a numbered
 // file of its own. A file is saved whole or not at all, so no crash leaves a torn one. Anything
-// that's amiss is therefore damage, which is reported and never repaired by dropping a sign-off.
+// that's amiss is therefore damage, which is reported and never repaired by dropping a change.
 import codec
 import io
 import json { Json }
 import sha256
 import system
-import ./record { Record, SignOff }
+import ./record { Change, Record, SignOff }
 
 const title_file: Str = "election"
 const sign_off_prefix: Str = "sign-off-"
@@ -30,7 +30,7 @@ pub Unusable is Shown {
 
 // A file's first line is a checksum of the rest and of the file before it, so one that's out of
 // place counts as damaged. `checksum` is the last file's.
-pub type Storage { folder: io.Folder, lock: io.Lock, sign_off_count: Size = 0, checksum: Text = "" }
+pub type Storage { folder: io.Folder, lock: io.Lock, file_count: Size = 0, checksum: Text = "" }
 
 // Creates the record if there's none. Other servers are kept out until the storage is dropped.
 pub fn open(path: Path, election_name: Str) -> (Storage, Record) fails Unusable {
@@ -53,11 +53,12 @@ fn Storage.load(edit self, election_name: Str) -> Record fails Unusable | io.Err
     return Record()
   }
 
-  if @read<Title>(title_file).name != election_name { fail Unusable.other_election }
+  title = @read(title_file, body => json.decode_strict<Title>(body))
+  if title.name != election_name { fail Unusable.other_election }
   var record = Record()
-  while @sign_off_count < (last else 0) {
-    record.add(@read<SignOff>(@next_file()))
-    @sign_off_count += 1
+  while @file_count < (last else 0) {
+    record.add(@read(@next_file(), decode_change))
+    @file_count += 1
   }
 
   // The last server may have been killed partway through a save. Its file now counts, so it has to
@@ -66,17 +67,22 @@ fn Storage.load(edit self, election_name: Str) -> Record fails Unusable | io.Err
   record
 }
 
-// If this fails, the file may be there or not. The next sign-off then takes its place.
-pub fn Storage.save(edit self, sign_off: SignOff) fails io.Error {
+// Files from before there were take-backs hold a bare sign-off.
+fn decode_change(body: [u8]) -> Change fails json.Error {
+  json.decode_strict<Change>(body) catch _ { :sign_off(json.decode_strict<SignOff>(body)) }
+}
+
+// If this fails, the file may be there or not. The next change then takes its place.
+pub fn Storage.save(edit self, change: Change) fails io.Error {
   claim if succeeds {
     last io.Folder.save(_, _, _, _, durable) returned _ and durable
   }
 
-  @write(@next_file(), json.encode(sign_off))
-  @sign_off_count += 1
+  @write(@next_file(), json.encode(change))
+  @file_count += 1
 }
 
-fn Storage.next_file(self) -> Text { "{sign_off_prefix}{@sign_off_count + 1}" }
+fn Storage.next_file(self) -> Text { "{sign_off_prefix}{@file_count + 1}" }
 
 fn sign_off_number(file: Str) -> Int? { (try file.strip_prefix(sign_off_prefix)).to_int() }
 
@@ -91,11 +97,12 @@ fn Storage.write(edit self, file: Str, contents: Str) fails io.Error {
   @checksum = checksum
 }
 
-fn Storage.read<T: Json + Owned>(edit self, file: Str) -> T fails Unusable | io.Error {
+fn Storage.read<T: Owned>(edit self, file: Str, decode: fn([u8]) -> T fails json.Error) -> T
+    fails Unusable | io.Error {
   contents = @folder.read(file)
   (checksum, rest) = contents.cut('\n')
   body = rest else []
   @checksum = @next_checksum(body)
   if checksum != @checksum.bytes { fail Unusable.damaged(@folder.name_of(file)) }
-  json.decode_strict<T>(body) catch _ { fail Unusable.damaged(@folder.name_of(file)) }
+  decode(body) catch _ { fail Unusable.damaged(@folder.name_of(file)) }
 }

@@ -2,13 +2,14 @@ import system { FakeDisk }
 import ./ballot { Race }
 import ./catalog { Version }
 import ./election { Code }
+import ./record { TakeBack }
 
 with Fs, Disk, FileInfo, FileControl = FakeDisk.new()
 
 const races: List<Race> = [Race { contest: "MAYOR", candidates: ["DIAZ", "EVANS"] }]
 
-fn sign_off_by(signer: Code) -> SignOff {
-  SignOff { signer, version: Version { language: "en", races }, portions: ["A", "B"] }
+fn sign_off_by(signer: Code) -> Change {
+  :sign_off(SignOff { signer, version: Version { language: "en", races }, portions: ["A", "B"] })
 }
 
 fn save_all(signers: [Code]) {
@@ -32,7 +33,24 @@ test "sign-offs are read back in the order that they were saved, over several ru
   save_all(signers[..3])
   save_all(signers[3..])
   Fs.files["county/record/sign-off-12.bak"] = []
-  expect open("county/record", "General").1.sign_offs == signers.map(name => sign_off_by(name))
+  expect open("county/record", "General").1.changes == signers.map(name => sign_off_by(name))
+}
+
+test "a take-back is read back in its place, after a sign-off that's in the old format" {
+  take_back = Change.take_back(TakeBack { language: "en", portions: ["A"] })
+  save_all([])
+  var storage = open("county/record", "General").0
+  version = `{"language":"en","races":[{"contest":"MAYOR","candidates":["DIAZ","EVANS"]}]}`
+  storage.write("sign-off-1", `{"signer":"ann","version":` + version + `,"portions":["A","B"]}`)
+  _ = take storage
+
+  storage = open("county/record", "General").0
+  storage.save(take_back)
+  _ = take storage
+
+  save_all(["bob"])
+  expect open("county/record", "General").1.changes
+    == [sign_off_by("ann"), take_back, sign_off_by("bob")]
 }
 
 test "a record belongs to its election, even before anything is signed" {

@@ -23,7 +23,7 @@ spec fn is_placed(
 ) -> Bool {
   portion = ballots.portions.get(at) else return false
   id = BallotId { portion: portion.code, language }
-  record.is_signed_in(saved.sign_offs, id, ballot.races_for(portion, ballots.contests))
+  record.is_signed_in(saved.changes, id, ballot.races_for(portion, ballots.contests))
     or (versions.get((ballots.style_of[at], language)) is some(history)
       and history.at_start.portions.has(portion.code))
 }
