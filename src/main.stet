@@ -18,13 +18,15 @@ const max_udp_size = 65_535
 // Requests take turns on one core, so more tasks would only hold more memory.
 const max_requests_at_once = 64
 
-// While this many SIGNs are waiting for the disk, another is dropped, and its station asks again.
+// While this many SIGNs and UNSIGNs are waiting for the disk, another is dropped, and its station
+// asks again.
 const max_waiting_signs = 1024
 
 // Only `handle_datagram` sends anything.
 claim never uses Udp except [Udp.listen, Udp.receive, Udp.close, handle_datagram]
 
-// Nothing counts as signed until it's saved, and nothing else is written to the record.
+// Nothing counts as signed or taken back until it's saved, and nothing else is written to the
+// record.
 claim never uses Desk.add except [save_and_handle]
 claim never uses files except [files.read, storage.open, save_and_handle]
 
@@ -106,7 +108,12 @@ fn save_and_handle(socket: net.Socket, edit files: Storage, datagram: Datagram) 
   // Another station may have signed the same version while this one was waiting.
   if Desk.unsaved_in(datagram.bytes) is some(change) {
     files.save(change) catch e {
-      Log.line("ballots: a sign-off wasn't saved: {e}")
+      if datagram.bytes.starts_with("UNSIGN ") {
+        Log.line("ballots: a take-back wasn't saved: {e}")
+      } else {
+        Log.line("ballots: a sign-off wasn't saved: {e}")
+      }
+
       return
     }
 
@@ -123,7 +130,7 @@ fn save_later(
   _ = queue.try_put(signs, datagram)
 }
 
-// Returns true if it was canceled, and false if the socket failed. One task saves the sign-offs, in
+// Returns true if it was canceled, and false if the socket failed. One task saves the changes, in
 // turn, so that no other request waits for the disk.
 fn answer_requests(socket: net.Socket, edit files: Storage?) -> Bool {
   queue.Queue<Datagram>.new(max_waiting_signs).with_handle(

@@ -280,6 +280,12 @@ fn Ledger.sign(edit self, own: Printed, signer: Str) {
   }
 }
 
+fn Ledger.unsign(edit self, own: Printed) {
+  for each in @printed.filter(each => each.is_like(own)) {
+    @signed.swap_remove((each.portion, each.language))
+  }
+}
+
 fn Ledger.status(self, service: Service, own: Printed) -> Text {
   (signer, text) = @signed.get((own.portion, own.language)) else return "unsigned\n"
   if text == own.text { return "signed by {signer}\n" }
@@ -321,11 +327,24 @@ fn restarted(election: Election, saved: [Change]) -> Service {
   service
 }
 
-// A run of the server, on the first election with one portion and one contest redrawn. Each SIGN is
-// the ballot that it names, and whether its proof is the next ballot's by mistake.
-data Run { at: Few, portion: PortionSketch, contest: ContestSketch?, signs: [(u8, Bool); 5] }
+// Does what the server does with a request, and returns its report.
+fn carry_out(edit service: Service, edit saved: List<Change>, request: Str) -> Text {
+  if service.unsaved_in(request.pad_end(4000)) is some(change) {
+    saved.push(change)
+    service.add(change)
+  }
 
-test "sign-offs agree with the model, through late changes and at each edition" (
+  ask(service, request)
+}
+
+// A mixed-up SIGN has the next ballot's proof by mistake.
+type Action = sign(is_mixed_up: Bool) | unsign
+
+// A run of the server, on the first election with one portion and one contest redrawn. Each step is
+// a ballot, and what's done to it.
+data Run { at: Few, portion: PortionSketch, contest: ContestSketch?, steps: [(u8, Action); 10] }
+
+test "sign-offs and take-backs agree with the model, through late changes and at each edition" (
   rotation: Few,
   portions: [PortionSketch; 6],
   contests: [ContestSketch; 4],
@@ -340,20 +359,23 @@ test "sign-offs agree with the model, through late changes and at each edition" 
     printed = all_printed(election)
     ledger.printed = printed
     var service = restarted(election, saved), answers = List<(Text, Text)>()
-    for number, (choice, is_mixed_up) in run.signs {
+    for number, (choice, action) in run.steps {
       if not printed.is_empty() {
         own = printed[Int(choice) % printed.size]
-        proof = printed[(Int(choice) + Int(is_mixed_up)) % printed.size].text
-        signer = "signer-{saved.size}-{number}"
-        request = "SIGN 1 0 {own.portion} {own.language} {signer}\n{proof}"
-        if service.unsaved_in(request.pad_end(4000)) is some(change) {
-          saved.push(change)
-          service.add(change)
+        target = "{saved.size}-{number} 0 {own.portion} {own.language}"
+        match action {
+          :sign(is_mixed_up) => {
+            proof = printed[(Int(choice) + Int(is_mixed_up)) % printed.size].text
+            signer = "signer-{saved.size}-{number}"
+            expect carry_out(edit service, edit saved, "SIGN {target} {signer}\n{proof}")
+              == ask(service, "CHECK {target}\n{proof}")
+            if proof == own.text { ledger.sign(own, signer) }
+          }
+          :unsign => {
+            expect carry_out(edit service, edit saved, "UNSIGN {target}") == "unsigned\n"
+            ledger.unsign(own)
+          }
         }
-
-        expect ask(service, request)
-          == ask(service, "CHECK 1 0 {own.portion} {own.language}\n{proof}")
-        if proof == own.text { ledger.sign(own, signer) }
       }
 
       statuses =

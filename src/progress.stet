@@ -4,7 +4,7 @@ import ./ballot { Race }
 import ./catalog { Catalog, Version }
 import ./election { Code }
 import ./protocol { Edition }
-import ./record { BallotId, Change, Record }
+import ./record { BallotId, Change, Record, SignOff, TakeBack }
 
 part proofs/progress
 
@@ -171,9 +171,29 @@ pub fn Progress.unsigned_with(self, ballots: Catalog, version: Version) -> List<
   }
 
   language = version.language
-  ballots.portions_with(version)
-    .map(at => ballots.portions[at].code)
+  codes_with(ballots, version)
     .filter(portion => not @record.is_signed(BallotId { portion, language }, version.races))
+}
+
+// Returns what it takes to sign this version, or none if it's all signed.
+pub fn Progress.to_sign(self, ballots: Catalog, version: Version, signer: Code) -> Change? {
+  portions = @unsigned_with(ballots, version)
+  if portions.is_empty() { none } else { :sign_off(SignOff { signer, version, portions }) }
+}
+
+// Returns what it takes to unsign this version, or none if none of its ballots has a sign-off.
+pub fn Progress.to_unsign(self, ballots: Catalog, version: Version) -> Change? {
+  language = version.language
+  portions = codes_with(ballots, version)
+  if not portions.any(portion => @record.has_sign_off(BallotId { portion, language })) {
+    return none
+  }
+
+  :take_back(TakeBack { language, portions })
+}
+
+fn codes_with(ballots: Catalog, version: Version) -> List<Code> {
+  ballots.portions_with(version).map(at => ballots.portions[at].code)
 }
 
 // A sign-off is for just its version's ballots that aren't signed, and a take-back is for them all.
@@ -183,8 +203,7 @@ fn Progress.is_for_a_version(self, ballots: Catalog, change: Change) -> Bool {
     :take_back(take_back) => ballots.version_for(
       first_position(ballots, change),
       take_back.language,
-    ) is some(version)
-      and take_back.portions == ballots.portions_with(version).map(at => ballots.portions[at].code)
+    ) is some(version) and take_back.portions == codes_with(ballots, version)
   }
 }
 

@@ -30,6 +30,7 @@ pub type Question =
   | check(portion: Code, language: Code, proof: List<Race>)
   | versions
   | sign(portion: Code, language: Code, signer: Code, proof: List<Race>)
+  | unsign(portion: Code, language: Code)
   | status(portion: Code, language: Code, edition: Edition?)
   | todo(edition: Edition?)
 
@@ -47,7 +48,7 @@ pub type Refusal =
 
 // Nothing else gets a reply. Two servers that answered each other's errors would never stop.
 pub fn is_request(datagram: [u8]) -> Bool {
-  ["CHECK ", "BALLOT ", "VERSIONS ", "SIGN ", "STATUS ", "TODO "].any(
+  ["CHECK ", "BALLOT ", "VERSIONS ", "SIGN ", "UNSIGN ", "STATUS ", "TODO "].any(
     start => datagram.starts_with(start)
   )
 }
@@ -78,6 +79,8 @@ pub fn parse_request(datagram: [u8]) -> Request fails Refusal {
       :sign(portion, language, signer, proof) => words[0] == "SIGN"
         and words[3..] == [portion.bytes, language.bytes, signer.bytes]
         and is_read_from(proof, (rest else []).trim())
+      :unsign(portion, language) =>
+        words[0] == "UNSIGN" and words[3..] == [portion.bytes, language.bytes]
       :status(portion, language, edition) =>
         words[0] == "STATUS" and words[3..] == [portion.bytes, language.bytes] + word_for(edition)
       :todo(edition) => words[0] == "TODO" and words[3..] == word_for(edition)
@@ -96,6 +99,7 @@ pub fn parse_request(datagram: [u8]) -> Request fails Refusal {
     [] if verb == "VERSIONS" and body.is_empty() => :versions
     [portion, language, signer] if verb == "SIGN" =>
       :sign(portion, language, signer, parse_races(body) else fail :bad_proof)
+    [portion, language] if verb == "UNSIGN" and body.is_empty() => :unsign(portion, language)
     [portion, language, ..] if verb == "STATUS" and body.is_empty() =>
       :status(portion, language, parse_edition(words[5..]))
     _ if verb == "TODO" and body.is_empty() => :todo(parse_edition(words[3..]))

@@ -1,5 +1,4 @@
-// Turns a request into its reply. Only a SIGN changes anything, and a second one changes nothing
-// more, so a station can always ask again.
+// Turns a request into its reply. Only a SIGN or an UNSIGN changes anything.
 import json
 import ./ballot { Race }
 import ./catalog { Catalog, Version }
@@ -7,7 +6,7 @@ import ./compare
 import ./election { Code, Election }
 import ./progress { Progress }
 import ./protocol { Edition, Question, Refusal, ask_for_padding, min_request_size }
-import ./record { BallotId, Change, Record, SignOff }
+import ./record { BallotId, Change, Record }
 import ./validate
 
 // The list of versions can run to many pages, so it's written once and not for each of them.
@@ -137,15 +136,20 @@ pub fn Service.unsaved_in(self, datagram: [u8]) -> Change? {
       and sign_off.portions.size > 0
   }
 
-  if not datagram.starts_with("SIGN ") or datagram.size < min_request_size { return none }
+  may_change = datagram.starts_with("SIGN ") or datagram.starts_with("UNSIGN ")
+  if not may_change or datagram.size < min_request_size { return none }
+  so_far = try @progress
   request = protocol.parse_request(datagram) catch _ { return none }
-  :sign(_, language, signer, proof) = request.question else return none
   report = @report(request.question) catch _ { return none }
-  if not report.starts_with("matches\n") or request.offset > report.size { return none }
+  if request.offset > report.size { return none }
 
-  version = Version { language, races: proof }
-  portions = (try @progress).unsigned_with(@catalog, version)
-  if portions.is_empty() { none } else { :sign_off(SignOff { signer, version, portions }) }
+  match request.question {
+    :sign(_, language, signer, proof) if report.starts_with("matches\n") =>
+      so_far.to_sign(@catalog, Version { language, races: proof }, signer)
+    :unsign(code, language) =>
+      so_far.to_unsign(@catalog, @expected_version(code, language) catch _ { return none })
+    else => none
+  }
 }
 
 pub fn Service.add(edit self, take change: Change) {
@@ -226,7 +230,7 @@ fn Service.edition_for(self, question: Question) -> Edition {
 
   match question {
     :status(_, _, named) | :todo(named) => named else @progress?.latest_edition() else @edition
-    :ballot(_, _) | :check(_, _, _) | :versions | :sign(_, _, _, _) => @edition
+    :ballot(_, _) | :check(_, _, _) | :versions | :sign(_, _, _, _) | :unsign(_, _) => @edition
   }
 }
 
@@ -245,6 +249,8 @@ fn Service.report(self, question: Question) -> Text fails Refusal {
     :sign(code, language, _, proof) => succeeds
         == (@progress is not none and @prints(code, language))
       and if succeeds { result == @check(code, Version { language, races: proof }) }
+    :unsign(code, language) => succeeds == (@progress is not none and @prints(code, language))
+      and if succeeds { result == "unsigned\n" }
     :status(code, language, edition) => succeeds == (@knows(edition) and @prints(code, language))
       and if succeeds {
         result == @status(BallotId { portion: code, language }, edition)
@@ -259,6 +265,11 @@ fn Service.report(self, question: Question) -> Text fails Refusal {
     :sign(code, language, _, proof) => {
       if @progress is none { fail :no_record }
       @check(code, Version { language, races: proof })
+    }
+    :unsign(code, language) => {
+      if @progress is none { fail :no_record }
+      _ = @expected_version(code, language)
+      "unsigned\n"
     }
     :status(code, language, edition) => @status(BallotId { portion: code, language }, edition)
     :todo(edition) => @todo(edition)

@@ -1,5 +1,5 @@
 import ./election { Portion }
-import ./record { TakeBack }
+import ./record { SignOff, TakeBack }
 import ./sample
 
 fn Service.send(self, request: Str, size: Size = 1200) -> Text {
