@@ -8,7 +8,7 @@ import scan
 import serving
 import tasks
 import ./invent { PrecinctCount }
-import ./record { Change }
+import ./record { Entry }
 import ./service { Service }
 import ./storage { Storage }
 import ./election { Election }
@@ -35,8 +35,8 @@ port Desk {
   reply_to(datagram: [u8]) readonly -> List<u8>?
     claim if result is some(reply) { reply.size <= datagram.size }
 
-  unsaved_in(datagram: [u8]) readonly -> Change?
-  add(change: Change)
+  unsaved_in(datagram: [u8]) readonly -> Entry?
+  add(entry: Entry)
 }
 
 shared type SharedService { service: Service }
@@ -48,9 +48,9 @@ SharedService is Desk {
     @service.reply_to(datagram)
   }
 
-  fn unsaved_in(self, datagram: [u8]) -> Change? { @service.unsaved_in(datagram) }
+  fn unsaved_in(self, datagram: [u8]) -> Entry? { @service.unsaved_in(datagram) }
 
-  fn add(edit self, change: Change) { @service.add(change) }
+  fn add(edit self, entry: Entry) { @service.add(entry) }
 }
 
 data Datagram { sender: net.Peer, bytes: List<u8> }
@@ -105,9 +105,9 @@ fn save_and_handle(socket: net.Socket, edit files: Storage, datagram: Datagram) 
   claim never uses files except [Storage.save]
   claim Udp.reply.calls.size <= 1
 
-  // Another station may have signed the same version while this one was waiting.
-  if Desk.unsaved_in(datagram.bytes) is some(change) {
-    files.save(change) catch e {
+  // Other requests may have changed the record while this one was waiting.
+  if Desk.unsaved_in(datagram.bytes) is some(entry) {
+    files.save(entry) catch e {
       if datagram.bytes.starts_with("UNSIGN ") {
         Log.line("ballots: a take-back wasn't saved: {e}")
       } else {
@@ -117,7 +117,7 @@ fn save_and_handle(socket: net.Socket, edit files: Storage, datagram: Datagram) 
       return
     }
 
-    Desk.add(change)
+    Desk.add(entry)
   }
 
   handle_datagram(socket, datagram)
@@ -130,7 +130,7 @@ fn save_later(
   _ = queue.try_put(signs, datagram)
 }
 
-// Returns true if it was canceled, and false if the socket failed. One task saves the changes, in
+// Returns true if it was canceled, and false if the socket failed. One task saves the entries, in
 // turn, so that no other request waits for the disk.
 fn answer_requests(socket: net.Socket, edit files: Storage?) -> Bool {
   queue.Queue<Datagram>.new(max_waiting_signs).with_handle(

@@ -818,3 +818,61 @@ test "an UNSIGN that can't be saved isn't answered until it can be" {
     expect status("101-A en") == "unsigned"
   })
 }
+
+// Nothing happens, the server crashes, or it restarts after a change to some other ballot.
+fn interrupt(how: Int) {
+  if how == 1 {
+    power_loss()
+    start([])
+  } else if how == 2 {
+    restart_on(alder_after(e => e.contests[3].candidates.reverse()))
+  }
+}
+
+test "a repeated SIGN doesn't undo a take-back, even if it had nothing to sign" {
+  with_record(() => {
+    requests = ["ann", "bob"].map(signer => "SIGN a 0 101-A en {signer}\n{city_proof}")
+    reports = requests.map(request => report(request))
+    how = each(0..3)
+    interrupt(how)
+    unsign("b", "104-A en")
+    interrupt(how)
+    expect requests.map(request => report(request)) == reports
+    expect send("SIGN a 8 101-A en ann\n{city_proof}").ends_with("\n{shared_with_104}\n")
+    expect status("101-A en") == "unsigned" and status("104-A en") == "unsigned"
+  })
+}
+
+test "a repeated UNSIGN doesn't take back a later sign-off, even if it had nothing to take back" {
+  with_record(() => {
+    if each(true, false) { sign_as("a", "101-A en", "ann") }
+    unsign("b", "101-A en")
+    how = each(0..3)
+    interrupt(how)
+    sign_as("c", "101-A en", "ann")
+    interrupt(how)
+    unsign("b", "101-A en")
+    expect status("101-A en") == "signed by ann" and status("104-A en") == "signed by ann"
+  })
+}
+
+test "a request isn't a repeat just because its ID was used before" {
+  with_record(() => {
+    sign_as("1", "101-A en", "ann")
+    unsign("1", "101-A en")
+    sign_as("1", "101-A en", "bob")
+    expect status("101-A en") == "signed by bob"
+
+    unsign("1", "104-A en")
+    expect status("101-A en") == "unsigned"
+
+    restart_on(without_evans())
+    expect sign("101-A en", "ann").starts_with("matches") and status("101-A en") == "signed by ann"
+
+    // This one is the same to the byte, but nothing has been taken back since.
+    restart_on(sample.alder())
+    sign_as("2", "101-A en", "cy")
+    restart_on(without_evans())
+    expect sign("101-A en", "ann").starts_with("matches") and status("101-A en") == "signed by ann"
+  })
+}

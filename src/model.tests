@@ -5,7 +5,7 @@ import ./ballot { Race }
 import ./election { Code, Contest, Election, Portion, Scheme }
 import ./invent
 import ./printer
-import ./record { Change, Record }
+import ./record { Entry, Record }
 import ./sample
 import ./service { Service }
 
@@ -267,22 +267,35 @@ test "it does for hundreds of precincts and candidates too" {
 }
 
 // What the printer would tick off by hand: who last signed each ballot, and what it said then.
-type Ledger { printed: List<Printed>, signed: Map<(Code, Code), (Text, Text)> = Map() }
+// `heard` has each request that was carried out, and the ballots that were taken back after it.
+type Ledger {
+  printed: List<Printed>,
+  signed: Map<(Code, Code), (Text, Text)> = Map(),
+  heard: Map<Text, List<(Code, Code)>> = Map(),
+}
 
 fn Ledger.state(self, own: Printed) -> Str {
   (_, text) = @signed.get((own.portion, own.language)) else return "unsigned"
   if text == own.text { "signed" } else { "changed" }
 }
 
-fn Ledger.sign(edit self, own: Printed, signer: Str) {
-  for each in @printed.filter(each => each.is_like(own) and @state(each) != "signed") {
+fn Ledger.sign(edit self, request: Str, own: Printed, signer: Str) {
+  taken_back = copy @heard.get_or_insert(request, [])
+  alike = @printed.filter(each => each.is_like(own))
+  if alike.any(each => taken_back.has((each.portion, each.language))) { return }
+  for each in alike.filter(each => @state(each) != "signed") {
     @signed[(each.portion, each.language)] = (signer, each.text)
   }
 }
 
-fn Ledger.unsign(edit self, own: Printed) {
-  for each in @printed.filter(each => each.is_like(own)) {
+fn Ledger.unsign(edit self, request: Str, own: Printed) {
+  if @heard.has(request) { return }
+  @heard[request] = []
+  alike = @printed.filter(each => each.is_like(own))
+  if alike.all(each => @state(each) == "unsigned") { return }
+  for each in alike {
     @signed.swap_remove((each.portion, each.language))
+    for earlier in @heard.keys() { @heard[earlier].push((each.portion, each.language)) }
   }
 }
 
@@ -320,29 +333,60 @@ fn Ledger.to_do(self) -> Text {
   "signed {done} of {total} versions\n{text}"
 }
 
-fn restarted(election: Election, saved: [Change]) -> Service {
+fn restarted(election: Election, saved: [Entry]) -> Service {
   var service = Service(election), loaded = Record()
-  for change in saved { loaded.add(change) }
+  for entry in saved { loaded.add(entry) }
   service.keep(loaded)
   service
 }
 
 // Does what the server does with a request, and returns its report.
-fn carry_out(edit service: Service, edit saved: List<Change>, request: Str) -> Text {
-  if service.unsaved_in(request.pad_end(4000)) is some(change) {
-    saved.push(change)
-    service.add(change)
+fn carry_out(edit service: Service, edit saved: List<Entry>, request: Str) -> Text {
+  if service.unsaved_in(request.pad_end(4000)) is some(entry) {
+    saved.push(entry)
+    service.add(entry)
   }
 
   ask(service, request)
 }
 
-// A mixed-up SIGN has the next ballot's proof by mistake.
-type Action = sign(is_mixed_up: Bool) | unsign
+// A mixed-up SIGN has the next ballot's proof by mistake. A repeat is of any earlier request.
+type Action = sign(is_mixed_up: Bool) | unsign | repeat
+
+// A SIGN, or with no proof an UNSIGN.
+data Sent { id: Int, portion: Code, language: Code, proof: Text? }
+
+fn next_request(printed: [Printed], sent: [Sent], choice: Int, action: Action) -> Sent {
+  own = printed[choice % printed.size]
+  unsign = Sent { id: sent.size, portion: own.portion, language: own.language, proof: none }
+  match action {
+    :sign(is_mixed_up) => Sent {
+      ..unsign,
+      proof: printed[(choice + Int(is_mixed_up)) % printed.size].text,
+    }
+    :repeat if not sent.is_empty() => sent[choice % sent.size]
+    :unsign | :repeat => unsign
+  }
+}
+
+fn send_to_both(edit service: Service, edit saved: List<Entry>, edit ledger: Ledger, sent: Sent) {
+  target = "{sent.id} 0 {sent.portion} {sent.language}"
+  own = ledger.printed.first_where(
+    each => each.portion == sent.portion and each.language == sent.language
+  ) else return
+  if sent.proof is some(proof) {
+    request = "SIGN {target} signer-{sent.id}\n{proof}"
+    expect carry_out(edit service, edit saved, request) == ask(service, "CHECK {target}\n{proof}")
+    if proof == own.text { ledger.sign(request, own, "signer-{sent.id}") }
+  } else {
+    expect carry_out(edit service, edit saved, "UNSIGN {target}") == "unsigned\n"
+    ledger.unsign("UNSIGN {target}", own)
+  }
+}
 
 // A run of the server, on the first election with one portion and one contest redrawn. Each step is
 // a ballot, and what's done to it.
-data Run { at: Few, portion: PortionSketch, contest: ContestSketch?, steps: [(u8, Action); 10] }
+data Run { at: Few, portion: PortionSketch, contest: ContestSketch?, steps: [(u8, Action); 15] }
 
 test "sign-offs and take-backs agree with the model, through late changes and at each edition" (
   rotation: Few,
@@ -350,7 +394,7 @@ test "sign-offs and take-backs agree with the model, through late changes and at
   contests: [ContestSketch; 4],
   runs: [Run; 4],
 ) {
-  var ledger = Ledger { printed: [] }, saved = List<Change>()
+  var ledger = Ledger { printed: [] }, saved = List<Entry>(), sent = List<Sent>()
   for run in runs {
     var places = portions, offices = contests
     places[run.at] = run.portion
@@ -359,23 +403,11 @@ test "sign-offs and take-backs agree with the model, through late changes and at
     printed = all_printed(election)
     ledger.printed = printed
     var service = restarted(election, saved), answers = List<(Text, Text)>()
-    for number, (choice, action) in run.steps {
+    for (choice, action) in run.steps {
       if not printed.is_empty() {
-        own = printed[Int(choice) % printed.size]
-        target = "{saved.size}-{number} 0 {own.portion} {own.language}"
-        match action {
-          :sign(is_mixed_up) => {
-            proof = printed[(Int(choice) + Int(is_mixed_up)) % printed.size].text
-            signer = "signer-{saved.size}-{number}"
-            expect carry_out(edit service, edit saved, "SIGN {target} {signer}\n{proof}")
-              == ask(service, "CHECK {target}\n{proof}")
-            if proof == own.text { ledger.sign(own, signer) }
-          }
-          :unsign => {
-            expect carry_out(edit service, edit saved, "UNSIGN {target}") == "unsigned\n"
-            ledger.unsign(own)
-          }
-        }
+        request = next_request(printed, sent, choice, action)
+        send_to_both(edit service, edit saved, edit ledger, request)
+        sent.push(request)
       }
 
       statuses =

@@ -4,7 +4,7 @@ import ./ballot { Race }
 import ./catalog { Catalog, Version }
 import ./election { Code }
 import ./protocol { Edition }
-import ./record { BallotId, Change, Record, SignOff, TakeBack }
+import ./record { BallotId, Change, Entry, Record, SignOff, TakeBack }
 
 part proofs/progress
 
@@ -175,21 +175,35 @@ pub fn Progress.unsigned_with(self, ballots: Catalog, version: Version) -> List<
     .filter(portion => not @record.is_signed(BallotId { portion, language }, version.races))
 }
 
-// Returns what it takes to sign this version, or none if it's all signed.
-pub fn Progress.to_sign(self, ballots: Catalog, version: Version, signer: Code) -> Change? {
+// Returns what a request to sign this version adds to the record. A repeat adds nothing, unless a
+// late change has left more to sign, and it never undoes a take-back.
+pub fn Progress.to_sign(
+  self,
+  ballots: Catalog,
+  request: Str,
+  version: Version,
+  signer: Code,
+) -> Entry? {
   portions = @unsigned_with(ballots, version)
-  if portions.is_empty() { none } else { :sign_off(SignOff { signer, version, portions }) }
+  if portions.is_empty() {
+    return if @record.has_heard(request) { none } else { Entry { request, change: none } }
+  }
+
+  if @record.has_overruled(request, version.language, codes_with(ballots, version)) { return none }
+  Entry { request, change: :sign_off(SignOff { signer, version, portions }) }
 }
 
-// Returns what it takes to unsign this version, or none if none of its ballots has a sign-off.
-pub fn Progress.to_unsign(self, ballots: Catalog, version: Version) -> Change? {
+// Returns what a request to unsign this version adds to the record. A repeat adds nothing, or it
+// could take back a later sign-off.
+pub fn Progress.to_unsign(self, ballots: Catalog, request: Str, version: Version) -> Entry? {
+  if @record.has_heard(request) { return none }
   language = version.language
   portions = codes_with(ballots, version)
   if not portions.any(portion => @record.has_sign_off(BallotId { portion, language })) {
-    return none
+    return Entry { request, change: none }
   }
 
-  :take_back(TakeBack { language, portions })
+  Entry { request, change: :take_back(TakeBack { language, portions }) }
 }
 
 fn codes_with(ballots: Catalog, version: Version) -> List<Code> {
@@ -213,21 +227,24 @@ fn first_position(ballots: Catalog, change: Change) -> Size {
     else panic("a new change is for portions of this election")
 }
 
-pub fn Progress.add(edit self, ballots: Catalog, take change: Change) {
-  require @is_for_a_version(ballots, change)
+pub fn Progress.add(edit self, ballots: Catalog, take entry: Entry) {
+  require if entry.change is some(change) { @is_for_a_version(ballots, change) }
   claim if (old self).misses_nothing(ballots) { @misses_nothing(ballots) }
   claim @version_count == old @version_count
-  claim @record.changes == old @record.changes + [old change]
+  claim @record.changes == old @record.changes + record.changes_in(old entry)
 
-  edition = edition_after(@latest_edition(), change)
-  var left = Outstanding { language: change.language() }
-  if change is :take_back(take_back) { left.portions = take_back.portions }
+  if entry.change is some(change) {
+    edition = edition_after(@latest_edition(), change)
+    var left = Outstanding { language: change.language() }
+    if change is :take_back(take_back) { left.portions = take_back.portions }
 
-  key: VersionKey = (ballots.style_of[first_position(ballots, change)], change.language())
-  edit history = @versions.get(key) else panic("each version has a history")
-  history.stages.push(Stage { count: @record.size() + 1, left })
-  @editions.push(edition)
-  @record.add(change)
+    key: VersionKey = (ballots.style_of[first_position(ballots, change)], change.language())
+    edit history = @versions.get(key) else panic("each version has a history")
+    history.stages.push(Stage { count: @record.size() + 1, left })
+    @editions.push(edition)
+  }
+
+  @record.add(entry)
 }
 
 pub fn Progress.latest_edition(self) -> Edition { @editions[@editions.size - 1] }

@@ -37,6 +37,12 @@ pub type Question =
 // `offset` is how many bytes of the report the station already has.
 pub data Request { id: Code, offset: Size, question: Question }
 
+// Tells a SIGN or an UNSIGN from any other, but not from a repeat or a later page of itself.
+// Fingerprints are saved, so the way that they're made mustn't change.
+pub fn fingerprint(id: Code, operands: [Code], proof: [Race]) -> Text {
+  codec.hex(sha256.sha256("{id} {operands.join(" ")}\n{format_races(proof)}"))
+}
+
 pub type Refusal =
   | bad_request
   | bad_proof

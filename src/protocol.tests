@@ -30,3 +30,8 @@ test "a code may have every letter, digit, dot, dash and underscore, and no othe
 test "only a check has lines after its first" {
   expect parse_request("{each("VERSIONS 1 0", "BALLOT 1 0 P en")}\nSENATE") fails :bad_request
 }
+
+test "a fingerprint is made as it was for the records that hold it" {
+  expect fingerprint("7", ["101-A", "en", "ann"], [Race { contest: "MAYOR", candidates: ["DIAZ"] }])
+    == "14b1d7290c7dcf18e04317582aa7553f41e2831a97adf3ae3ee0b68540163383"
+}

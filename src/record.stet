@@ -17,7 +17,13 @@ pub data TakeBack { language: Code, portions: List<Code> }
 
 pub type Change = sign_off(SignOff) | take_back(TakeBack)
 
-pub Change is Json { is_saved = true }
+pub Change is Json
+
+// What's saved of one SIGN or UNSIGN: its fingerprint, which old records lack, and any change that
+// it made. One that changed nothing is kept too, since a repeat of it might come when it would.
+pub data Entry { request: Text?, change: Change? }
+
+pub Entry is Json { is_saved = true }
 
 pub fn Change.language(self) -> read Code {
   match self {
@@ -62,15 +68,31 @@ pub spec fn is_signed_in(changes: [Change], id: BallotId, races: [Race]) -> Bool
 }
 
 // Changes are only ever added, so the first so many are the record as it once stood. `latest` has
-// the position of each ballot's latest one.
-pub type Record { pub readonly changes: List<Change> = [], latest: Map<BallotId, Size> = Map() }
+// the position of each ballot's latest one, and `heard_at` how many there were before each request.
+pub type Record {
+  pub readonly changes: List<Change> = [],
+  latest: Map<BallotId, Size> = Map(),
+  heard_at: Map<Text, Size> = Map(),
+}
   claim every id: BallotId { @latest.get(id) == latest_for(@changes, id) }
+  claim every _, count in @heard_at { count <= @changes.size }
 
 pub fn Record.new() -> Record { Record {} }
 
 pub fn Record.size(self) -> Size { @changes.size }
 
-pub fn Record.add(edit self, take change: Change) {
+pub fn Record.add(edit self, take entry: Entry) {
+  claim @changes == old @changes + changes_in(old entry)
+
+  if entry.request is some(request) { _ = @heard_at.get_or_insert(request, @changes.size) }
+  if take entry.change is some(change) { @apply(change) }
+}
+
+pub spec fn changes_in(entry: Entry) -> [Change] {
+  if entry.change is some(change) { [change] } else { [] }
+}
+
+fn Record.apply(edit self, take change: Change) {
   claim @changes == old @changes + [old change]
 
   for done, portion in change.portions() {
@@ -124,3 +146,16 @@ fn Record.find_latest(self, id: BallotId, count: Size) -> Size? {
 
 // Returns each ballot that has a sign-off, once.
 pub fn Record.ballots(self) -> List<BallotId> { @latest.keys().filter(id => @has_sign_off(id)) }
+
+pub fn Record.has_heard(self, request: Str) -> Bool { @heard_at.has(request) }
+
+// Whether any of these ballots has been taken back since the request was first heard.
+pub fn Record.has_overruled(self, request: Str, language: Code, portions: [Code]) -> Bool {
+  count = @heard_at.get(request) else return false
+  wanted = Set.of(portions)
+  @changes[count..].any(
+    change => change is :take_back(take_back)
+      and take_back.language == language
+      and take_back.portions.any(portion => wanted.has(portion))
+  )
+}

@@ -2,7 +2,7 @@ const filed: List<Race> = [Race { contest: "MAYOR", candidates: ["DIAZ", "EVANS"
 const rotated: List<Race> = [Race { contest: "MAYOR", candidates: ["EVANS", "DIAZ"] }]
 
 fn Record.sign(edit self, signer: Code, races: [Race], portions: [Code]) {
-  @add(:sign_off(SignOff { signer, version: Version { language: "en", races }, portions }))
+  @apply(:sign_off(SignOff { signer, version: Version { language: "en", races }, portions }))
 }
 
 fn Record.describe(self, portion: Code, language: Code, races: [Race], count: Size) -> Text {
@@ -37,8 +37,8 @@ test "a take-back is for its own portions and language, and brings back no earli
   var record = Record()
   record.sign("ann", filed, ["A", "B"])
   record.sign("bob", rotated, ["A"])
-  record.add(:take_back(TakeBack { language: "es", portions: ["B"] }))
-  record.add(:take_back(TakeBack { language: "en", portions: ["A", "C"] }))
+  record.apply(:take_back(TakeBack { language: "es", portions: ["B"] }))
+  record.apply(:take_back(TakeBack { language: "en", portions: ["A", "C"] }))
   expect record.describe(each("A", "C"), "en", each(filed, rotated), 4) == "unsigned"
   expect record.describe("B", "en", filed, 4) == "signed ann"
   expect record.ballots().map(id => id.portion) == ["B"]

@@ -1,4 +1,5 @@
-// Turns a request into its reply. Only a SIGN or an UNSIGN changes anything.
+// Turns a request into its reply. Only a SIGN or an UNSIGN changes anything, and a repeat of one
+// undoes nothing that came after it, so a station can always ask again.
 import json
 import ./ballot { Race }
 import ./catalog { Catalog, Version }
@@ -6,7 +7,7 @@ import ./compare
 import ./election { Code, Election }
 import ./progress { Progress }
 import ./protocol { Edition, Question, Refusal, ask_for_padding, min_request_size }
-import ./record { BallotId, Change, Record }
+import ./record { BallotId, Entry, Record }
 import ./validate
 
 // The list of versions can run to many pages, so it's written once and not for each of them.
@@ -116,10 +117,10 @@ spec fn Service.has_signed(self, language: Code, races: [Race]) -> Bool {
 }
 
 // Returns what has to be saved, and then added, before this datagram can be answered.
-pub fn Service.unsaved_in(self, datagram: [u8]) -> Change? {
+pub fn Service.unsaved_in(self, datagram: [u8]) -> Entry? {
   // Only a SIGN that's to be told "matches" records anything, and it records its own name and
   // proof.
-  claim if result is some(:sign_off(sign_off)) {
+  claim if result is some(entry) and entry.change is some(:sign_off(sign_off)) {
     datagram.size >= min_request_size
       and protocol.parse_request(datagram) returns request
       and request.question is :sign(_, language, signer, proof)
@@ -130,7 +131,7 @@ pub fn Service.unsaved_in(self, datagram: [u8]) -> Change? {
       and sign_off.version == Version { language, races: proof }
   }
 
-  claim if result is some(:sign_off(sign_off)) {
+  claim if result is some(entry) and entry.change is some(:sign_off(sign_off)) {
     @progress is some(so_far)
       and sign_off.portions == so_far.unsigned_with(@catalog, sign_off.version)
       and sign_off.portions.size > 0
@@ -144,23 +145,27 @@ pub fn Service.unsaved_in(self, datagram: [u8]) -> Change? {
   if request.offset > report.size { return none }
 
   match request.question {
-    :sign(_, language, signer, proof) if report.starts_with("matches\n") =>
-      so_far.to_sign(@catalog, Version { language, races: proof }, signer)
-    :unsign(code, language) =>
-      so_far.to_unsign(@catalog, @expected_version(code, language) catch _ { return none })
+    :sign(code, language, signer, proof) if report.starts_with("matches\n") => {
+      fingerprint = protocol.fingerprint(request.id, [code, language, signer], proof)
+      so_far.to_sign(@catalog, fingerprint, Version { language, races: proof }, signer)
+    }
+    :unsign(code, language) => {
+      version = @expected_version(code, language) catch _ { return none }
+      so_far.to_unsign(@catalog, protocol.fingerprint(request.id, [code, language], []), version)
+    }
     else => none
   }
 }
 
-pub fn Service.add(edit self, take change: Change) {
+pub fn Service.add(edit self, take entry: Entry) {
   claim (old @progress) is some(before)
     and @progress is some(after)
-    and after.record.changes == before.record.changes + [old change]
+    and after.record.changes == before.record.changes + record.changes_in(old entry)
 
   edit so_far = @progress else panic("without a record, nothing is unsaved")
 
   // allow(slow-guard): It was worked out before a wait, and checking costs less than the save did.
-  so_far.add(@catalog, change)
+  so_far.add(@catalog, entry)
 }
 
 pub fn Service.reply_to(self, datagram: [u8]) -> List<u8>? {

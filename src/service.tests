@@ -1,5 +1,5 @@
 import ./election { Portion }
-import ./record { SignOff, TakeBack }
+import ./record { SignOff }
 import ./sample
 
 fn Service.send(self, request: Str, size: Size = 1200) -> Text {
@@ -145,10 +145,14 @@ fn with_record(election: Election, saved: Record = Record()) -> Service {
   service
 }
 
+fn Service.carry_out(edit self, request: Str) -> Text {
+  if @unsaved_in(request.pad_end(1200)) is some(entry) { @add(entry) }
+  @send(request)
+}
+
 fn Service.sign(edit self, portion: Code, language: Code) {
   request = "SIGN 1 0 {portion} {language} ann\n{@report(:ballot(portion, language))}"
-  if @unsaved_in(request.pad_end(1200)) is some(sign_off) { @add(sign_off) }
-  expect @send(request).contains("\nmatches\n")
+  expect @carry_out(request).contains("\nmatches\n")
 }
 
 fn Service.saved(self) -> Record { (@progress else panic("there's no record")).record }
@@ -176,7 +180,7 @@ test "a take-back reopens its version in its place, and earlier editions stay as
   nothing_signed = service.report(:todo(none))
   service.sign("101-A", "en")
   signed = service.send("TODO 1 0")
-  service.add(:take_back(TakeBack { language: "en", portions: ["101-A", "104-A"] }))
+  _ = service.carry_out("UNSIGN 1 0 104-A en")
   expect service.report(:todo(none)) == nothing_signed
   expect service.send("TODO 1 0 {edition_in(signed)}") == signed
 }
@@ -210,14 +214,15 @@ test "signing changes no reply to the old requests, or to a SIGN" {
     expect service.send(request) == plain.send(request)
   }
 
-  expect service.send("SIGN 1 0 103-F en bob\nSENATE CHEN ADAMS BAKER") == plain.send(check)
+  expect service.carry_out("SIGN 1 0 103-F en bob\nSENATE CHEN ADAMS BAKER") == plain.send(check)
 }
 
 test "dropped ballots are sorted by the bytes of the portion, and then of the language" {
   var saved = Record()
   for language in ["es", "ZH"] {
     version = Version { language: Code(language), races: [] }
-    saved.add(:sign_off(SignOff { signer: "ann", version, portions: ["a", "B-1", "9", "B", "10"] }))
+    sign_off = SignOff { signer: "ann", version, portions: ["a", "B-1", "9", "B", "10"] }
+    saved.add(Entry { request: none, change: :sign_off(sign_off) })
   }
 
   report = with_record(sample.alder(), saved).report(:todo(none))
@@ -231,10 +236,10 @@ test "a damaged request signs nothing but a right proof" (damage: List<(u8, u8)>
   for (at, byte) in damage { datagram[at % 64] = byte }
 
   var service = with_record(sample.alder())
-  if service.unsaved_in(datagram) is some(sign_off) {
+  if service.unsaved_in(datagram) is some(entry) {
     expect datagram.utf8_lossy().words().list()[6..].join(" ") == "SENATE CHEN ADAMS BAKER"
     expect service.reply_to(datagram) is none
-    service.add(sign_off)
+    service.add(entry)
   }
 
   expect (service.reply_to(datagram) is not none) == protocol.is_request(datagram)

@@ -1,12 +1,12 @@
-// Keeps the record in a folder. One file has the election's name, and each change has a numbered
+// Keeps the record in a folder. One file has the election's name, and each entry has a numbered
 // file of its own. A file is saved whole or not at all, so no crash leaves a torn one. Anything
-// that's amiss is therefore damage, which is reported and never repaired by dropping a change.
+// that's amiss is therefore damage, which is reported and never repaired by dropping an entry.
 import codec
 import io
 import json { Json }
 import sha256
 import system
-import ./record { Change, Record, SignOff }
+import ./record { Entry, Record, SignOff }
 
 const title_file: Str = "election"
 const sign_off_prefix: Str = "sign-off-"
@@ -57,7 +57,7 @@ fn Storage.load(edit self, election_name: Str) -> Record fails Unusable | io.Err
   if title.name != election_name { fail Unusable.other_election }
   var record = Record()
   while @file_count < (last else 0) {
-    record.add(@read(@next_file(), decode_change))
+    record.add(@read(@next_file(), decode_entry))
     @file_count += 1
   }
 
@@ -68,17 +68,19 @@ fn Storage.load(edit self, election_name: Str) -> Record fails Unusable | io.Err
 }
 
 // Files from before there were take-backs hold a bare sign-off.
-fn decode_change(body: [u8]) -> Change fails json.Error {
-  json.decode_strict<Change>(body) catch _ { :sign_off(json.decode_strict<SignOff>(body)) }
+fn decode_entry(body: [u8]) -> Entry fails json.Error {
+  json.decode_strict<Entry>(body) catch _ {
+    Entry { request: none, change: :sign_off(json.decode_strict<SignOff>(body)) }
+  }
 }
 
-// If this fails, the file may be there or not. The next change then takes its place.
-pub fn Storage.save(edit self, change: Change) fails io.Error {
+// If this fails, the file may be there or not. The next entry then takes its place.
+pub fn Storage.save(edit self, entry: Entry) fails io.Error {
   claim if succeeds {
     last io.Folder.save(_, _, _, _, durable) returned _ and durable
   }
 
-  @write(@next_file(), json.encode(change))
+  @write(@next_file(), json.encode(entry))
   @file_count += 1
 }
 

@@ -2,7 +2,7 @@ import system { FakeDisk }
 import ./ballot { Race }
 import ./catalog { Version }
 import ./election { Code }
-import ./record { TakeBack }
+import ./record { Change, TakeBack }
 
 with Fs, Disk, FileInfo, FileControl = FakeDisk.new()
 
@@ -14,7 +14,9 @@ fn sign_off_by(signer: Code) -> Change {
 
 fn save_all(signers: [Code]) {
   var storage = open("county/record", "General").0
-  for signer in signers { storage.save(sign_off_by(signer)) }
+  for signer in signers {
+    storage.save(Entry { request: signer, change: sign_off_by(signer) })
+  }
 }
 
 // Returns why the record can't be opened, and checks that trying left it alone.
@@ -45,7 +47,7 @@ test "a take-back is read back in its place, after a sign-off that's in the old 
   _ = take storage
 
   storage = open("county/record", "General").0
-  storage.save(take_back)
+  storage.save(Entry { request: "undo", change: take_back })
   _ = take storage
 
   save_all(["bob"])
