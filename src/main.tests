@@ -876,3 +876,65 @@ test "a request isn't a repeat just because its ID was used before" {
     expect sign("101-A en", "ann").starts_with("matches") and status("101-A en") == "signed by ann"
   })
 }
+
+// The first two stations take back one version, through different portions.
+fn try_unsigning(at: Int) -> Bool {
+  ask_patiently("u{at}", "UNSIGN u{at} 0 {signs[at].0}").ends_with("\nunsigned\n")
+}
+
+test "whatever fails, a take-back that was answered survives, and other ballots stay signed" {
+  with_record(() => {
+    for ballot in ["101-A en", "101-A es", "103-F en"] { _ = sign(ballot, "ann") }
+    were_answered = simulate(() => tasks.map_index(3, try_unsigning))
+    power_loss()
+    start([])
+    for at, was_answered in were_answered {
+      if was_answered { expect status(signs[at].0) == "unsigned" }
+    }
+
+    expect status("101-A en") == status("104-A en") and status("101-A es") == "signed by ann"
+  })
+}
+
+// A save that fails may leave its file behind, which a restart would then read.
+test "a SIGN that went unanswered doesn't come back after an UNSIGN" {
+  with_record(() => {
+    _ = simulate(() => try_signing(0))
+    unsign("b", "101-A en")
+    if each(true, false) { kill() } else { power_loss() }
+    start([])
+    expect status("101-A en") == "unsigned"
+  })
+}
+
+test "an UNSIGN that went unanswered doesn't come back after a SIGN" {
+  with_record(() => {
+    sign_as("a", "101-A en", "ann")
+    _ = simulate(() => try_unsigning(0))
+    sign_as("b", "101-A en", "ann")
+    if each(true, false) { kill() } else { power_loss() }
+    start([])
+    expect status("101-A en") == "signed by ann"
+  })
+}
+
+test "stations that sign and unsign at once are all answered, and leave a version all one way" {
+  with_record(() => {
+    _ = sign("103-F en", "ann")
+    were_answered = simulate(only: [], () => tasks.map_index(4, at => if at < 2 {
+      try_signing(at)
+    } else {
+      try_unsigning(at - 2)
+    }))
+
+    expect were_answered == [true, true, true, true]
+    outcome = status("101-A en")
+    expect status("104-A en") == outcome
+    expect whats_left().starts_with("signed {if outcome == "unsigned" { 1 } else { 2 }} of 8 ")
+
+    kill()
+    start([])
+    expect status("101-A en") == outcome and status("104-A en") == outcome
+    expect status("103-F en") == "signed by ann"
+  })
+}

@@ -245,6 +245,20 @@ test "a damaged request signs nothing but a right proof" (damage: List<(u8, u8)>
   expect (service.reply_to(datagram) is not none) == protocol.is_request(datagram)
 }
 
+test "a damaged UNSIGN takes back nothing but the ballot that it names" (damage: List<(u8, u8)>) {
+  var datagram = "UNSIGN 1 0 103-F en".pad_end(256).into_bytes()
+  for (at, byte) in damage { datagram[at % 64] = byte }
+
+  var service = with_record(sample.alder())
+  service.sign("103-F", "en")
+  if service.unsaved_in(datagram) is some(entry) { service.add(entry) }
+  expect (service.reply_to(datagram) is not none) == protocol.is_request(datagram)
+  if service.report(:status("103-F", "en", none)) != "signed by ann\n" {
+    words = datagram.utf8_lossy().words().map(word => Text(word))
+    expect words[0] == "UNSIGN" and words[3..].join(" ") == "103-F en"
+  }
+}
+
 test "the longest ballot that's allowed can be signed, under the longest name" {
   var service = with_record(alder_with_ballot_of(65_000))
   name = "n".repeat(32)
