@@ -6,6 +6,7 @@ usage: station.py HOST:PORT versions
        station.py HOST:PORT ballot PORTION LANGUAGE
        station.py HOST:PORT check PORTION LANGUAGE < PROOF
        station.py HOST:PORT sign PORTION LANGUAGE NAME < PROOF
+       station.py HOST:PORT unsign PORTION LANGUAGE
        station.py HOST:PORT status PORTION LANGUAGE
        station.py HOST:PORT todo
 """
@@ -24,6 +25,7 @@ GOOD_NEWS = {
     "ballot": r"",
     "check": r"matches\n",
     "sign": r"matches\n",
+    "unsign": r"unsigned\n",
     "status": r"signed by ",
     "todo": r"signed (\d+) of \1 versions\n",
 }

@@ -6,6 +6,7 @@ import json
 import os
 import pathlib
 import select
+import shutil
 import subprocess
 import sys
 import threading
@@ -19,6 +20,7 @@ from station import Station
 PROGRAM = os.environ["PROGRAM"]
 HOST = "127.0.0.1"
 ALDER = EXAMPLES / "alder.json"
+OLD_RECORD = EXAMPLES.parent / "test" / "old_record"  # from before there was an UNSIGN
 BALLOT = "SENATE CHEN ADAMS BAKER\n"  # of portion 103-F
 
 
@@ -62,7 +64,7 @@ def write_election(name, election):
 
 def check_exit_codes():
     with serving(ALDER, None) as port:
-        for words in ["sign 103-F en ann", "status 103-F en", "todo"]:
+        for words in ["sign 103-F en ann", "unsign 103-F en", "status 103-F en", "todo"]:
             assert run_station(port, words, BALLOT) == (2, "")
 
     with serving(ALDER, "records/alder") as port:
@@ -86,6 +88,39 @@ def check_exit_codes():
     with serving(write_election("withdrawn.json", election), "records/alder") as port:
         assert run_station(port, "status 102-A en") == (
             1, "changed since bob signed\nextra candidate MAYOR EVANS found 1\n")
+
+
+def check_taking_back():
+    proof = "SENATE ADAMS BAKER CHEN\nMAYOR DIAZ EVANS\nLIBRARY-BOND YES NO\n"
+    with serving(ALDER, "undone") as port:
+        for words in ["sign 101-A en ann", "sign 101-A es ann", "unsign 104-A en"]:
+            assert run_station(port, words, proof)[0] == 0
+        left = run_station(port, "todo")
+        assert left[1].startswith("signed 1 of 8 versions\n101-A en 2 unsigned\n101-B en 1 unsigned\n")
+
+    with serving(ALDER, "undone") as port:
+        assert run_station(port, "todo") == left
+        for signer in ["ann", "bob"]:
+            assert run_station(port, f"sign 101-A en {signer}", proof)[0] == 0
+            for words in ["unsign 999-Z en", "unsign 102-A es", "unsign 101-A", "unsign 101-A en ann"]:
+                assert run_station(port, words) == (2, ""), words
+            assert run_station(port, "status 104-A en") == (0, f"signed by {signer}\n")
+            assert run_station(port, "unsign 101-A en") == (0, "unsigned\n")
+            assert run_station(port, "todo") == left
+        assert run_station(port, "unsign 102-A en") == (0, "unsigned\n")
+
+
+def check_old_record():
+    shutil.copytree(OLD_RECORD, "old")
+    one_left = (1, "signed 7 of 8 versions\n103-F en 1 unsigned\n")
+    with serving(ALDER, "old") as port:
+        assert run_station(port, "todo") == (0, "signed 8 of 8 versions\n")
+        assert run_station(port, "status 104-A en") == (0, "signed by ann\n")
+        assert run_station(port, "unsign 103-F en") == (0, "unsigned\n")
+        assert run_station(port, "todo") == one_left
+
+    with serving(ALDER, "old") as port:
+        assert run_station(port, "todo") == one_left
 
 
 def check_refused(election, record, message):
@@ -187,9 +222,17 @@ def check_todo_while_signing():
     with serving("invented.json", "invented") as port:
         assert signed_count(run_station(port, "todo")[1], ballots) == len(signed)
 
+        # A take-back doesn't disturb a fetch that has begun, and shows in the next.
+        other = Station(HOST, port, timeout=5)
+        overtaken = Interrupted(port, lambda _: other.ask("UNSIGN", signed[-1]))
+        assert signed_count(overtaken.ask("TODO"), ballots) == len(signed)
+        assert signed_count(overtaken.ask("TODO"), ballots) == len(signed) - 1
+
 
 def main():
     check_exit_codes()
+    check_taking_back()
+    check_old_record()
     check_unusable_records()
     check_long_status()
     check_todo_while_signing()
