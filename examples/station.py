@@ -43,10 +43,13 @@ class Station:
         self.socket = socket.socket(family, kind)
         self.socket.connect(address)
         self.timeout = timeout
+        self.request_id = None
 
     def page(self, verb, offset, operands, proof):
         """Returns the edition, the size of the whole report, and its bytes from the offset on."""
-        request_id = secrets.token_hex(8).encode()
+        if offset == 0:  # Later pages keep the ID, or each would count as another SIGN.
+            self.request_id = secrets.token_hex(8).encode()
+        request_id = self.request_id
         first_line = f"{verb} {request_id.decode()} {offset} {' '.join(operands)}\n"
         request = (first_line.encode() + proof).ljust(PAGE_SIZE)
         for _ in range(ATTEMPTS):
@@ -59,11 +62,11 @@ class Station:
                 except socket.timeout:
                     break
                 words = header.split()
-                if words[:2] == [b"REPORT", request_id]:
+                if words[:2] == [b"REPORT", request_id] and int(words[3]) == offset:
                     return words[2], int(words[4]), body
                 if words[:2] == [b"ERROR", request_id]:
                     raise NoReport(words[2].decode())
-                # Anything else is a late or repeated reply to an earlier request.
+                # Anything else is a late or repeated reply to an earlier request or page.
         raise NoReport("the server didn't answer")
 
     def ask(self, verb, operands=(), proof=b""):

@@ -182,6 +182,18 @@ def check_long_status():
         assert overtaken.ask("STATUS", ["103-F", "en"]) == "signed by bob\n"
 
 
+def check_long_sign():
+    """Fetching the rest of a SIGN's report doesn't sign again, after a take-back."""
+    election = json.loads(ALDER.read_text())
+    election["portions"] += [election["portions"][4] | {"code": f"F-{number}"} for number in range(200)]
+    with serving(write_election("alike.json", election), "alike") as port:
+        other = Station(HOST, port, timeout=5)
+        overtaken = Interrupted(port, lambda _: other.ask("UNSIGN", ["F-0", "en"]))
+        assert overtaken.ask("SIGN", ["103-F", "en", "ann"], BALLOT.encode()).count("shared") == 200
+        assert other.ask("STATUS", ["103-F", "en"]) == "unsigned\n"
+        assert len(list(pathlib.Path("alike").glob("sign-off-*"))) == 2
+
+
 def check_todo_while_signing():
     """The largest invented election, with a station that signs its versions in order, without a pause."""
     invented = subprocess.check_output([PROGRAM, "invent", "--seed", "7", "--precincts", "20000"])
@@ -235,6 +247,7 @@ def main():
     check_old_record()
     check_unusable_records()
     check_long_status()
+    check_long_sign()
     check_todo_while_signing()
 
 
