@@ -206,7 +206,15 @@ pub fn Progress.to_unsign(self, ballots: Catalog, request: Str, version: Version
   Entry { request, change: :take_back(TakeBack { language, portions }) }
 }
 
-fn codes_with(ballots: Catalog, version: Version) -> List<Code> {
+pub fn codes_with(ballots: Catalog, version: Version) -> List<Code> {
+  claim every at, portion in ballots.portions {
+    result.has(portion.code) == ballots.gets(at, version.language, version.races)
+  }
+
+  claim every code in result {
+    any portion in ballots.portions { portion.code == code }
+  }
+
   ballots.portions_with(version).map(at => ballots.portions[at].code)
 }
 
@@ -227,24 +235,49 @@ fn first_position(ballots: Catalog, change: Change) -> Size {
     else panic("a new change is for portions of this election")
 }
 
+fn key_for(ballots: Catalog, change: Change) -> VersionKey {
+  (ballots.style_of[first_position(ballots, change)], change.language())
+}
+
+// Returns what's left of a version just after this change to it.
+fn left_by(change: Change) -> Outstanding {
+  match change {
+    :sign_off(sign_off) => Outstanding { language: sign_off.version.language }
+    :take_back(take_back) => Outstanding {
+      language: take_back.language,
+      portions: take_back.portions,
+    }
+  }
+}
+
 pub fn Progress.add(edit self, ballots: Catalog, take entry: Entry) {
   require if entry.change is some(change) { @is_for_a_version(ballots, change) }
   claim if (old self).misses_nothing(ballots) { @misses_nothing(ballots) }
   claim @version_count == old @version_count
   claim @record.changes == old @record.changes + record.changes_in(old entry)
-
-  if entry.change is some(change) {
-    edition = edition_after(@latest_edition(), change)
-    var left = Outstanding { language: change.language() }
-    if change is :take_back(take_back) { left.portions = take_back.portions }
-
-    key: VersionKey = (ballots.style_of[first_position(ballots, change)], change.language())
-    edit history = @versions.get(key) else panic("each version has a history")
-    history.stages.push(Stage { count: @record.size() + 1, left })
-    @editions.push(edition)
+  claim every request: Text {
+    @record.has_heard(request)
+      == ((old @record).has_heard(request) or (old entry).request == request)
   }
 
+  spec before = self
+  change = entry.change else return @record.add(entry)
+  key = key_for(ballots, change)
+  prove every at, portion in ballots.portions {
+    every language in portion.languages {
+      is_settled(ballots, @record.changes, change, key, left_by(change), at, language)
+    }
+  } by {
+    @settles_ballot(ballots, change, key, at, language)
+  }
+
+  edition = edition_after(@latest_edition(), change)
+  edit history = @versions.get(key) else panic("each version has a history")
+  history.stages.push(Stage { count: @record.size() + 1, left: left_by(change) })
+  @editions.push(edition)
+  spec added = change
   @record.add(entry)
+  proof still_misses_nothing(before, self, ballots, added, key, left_by(added))
 }
 
 pub fn Progress.latest_edition(self) -> Edition { @editions[@editions.size - 1] }

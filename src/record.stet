@@ -83,6 +83,11 @@ pub fn Record.size(self) -> Size { @changes.size }
 
 pub fn Record.add(edit self, take entry: Entry) {
   claim @changes == old @changes + changes_in(old entry)
+  claim every request: Text {
+    @heard_at.get(request)
+      == ((old @heard_at).get(request)
+        else if old entry.request == request { old @changes.size } else { none })
+  }
 
   if entry.request is some(request) { _ = @heard_at.get_or_insert(request, @changes.size) }
   if take entry.change is some(change) { @apply(change) }
@@ -151,6 +156,12 @@ pub fn Record.has_heard(self, request: Str) -> Bool { @heard_at.has(request) }
 
 // Whether any of these ballots has been taken back since the request was first heard.
 pub fn Record.has_overruled(self, request: Str, language: Code, portions: [Code]) -> Bool {
+  claim result
+    == (@heard_at.get(request) is some(count) and any change in @changes[count..] {
+      change is :take_back(_)
+        and any portion in portions { is_about(change, BallotId { portion, language }) }
+    })
+
   count = @heard_at.get(request) else return false
   wanted = Set.of(portions)
   @changes[count..].any(

@@ -116,17 +116,64 @@ spec fn Service.has_signed(self, language: Code, races: [Race]) -> Bool {
   }
 }
 
+// A ballot of this version has been taken back since the SIGN first came.
+spec fn Service.has_overruled(self, fingerprint: Text, version: Version) -> Bool {
+  @progress is some(so_far)
+    and so_far.record.has_overruled(
+      fingerprint,
+      version.language,
+      progress.codes_with(@catalog, version),
+    )
+}
+
+spec fn Service.has_heard(self, fingerprint: Text) -> Bool {
+  @progress is some(so_far) and so_far.record.has_heard(fingerprint)
+}
+
+// The entry takes back just the ballots that share the named one's version. Or it changes nothing,
+// and none of them has a sign-off.
+spec fn Service.is_unsigned_by(self, entry: Entry, code: Code, language: Code) -> Bool {
+  @progress is some(so_far) and every named in @catalog.portions {
+    named.code != code or every at, portion in @catalog.portions {
+      id = BallotId { portion: portion.code, language }
+      is_shared = @catalog.gets(at, language, ballot.races_for(named, @catalog.contests))
+      match entry.change {
+        some(:take_back(take_back)) =>
+          take_back.language == language and take_back.portions.has(portion.code) == is_shared
+        some(:sign_off(_)) => false
+        none => not is_shared or record.sign_off_for(so_far.record.changes, id) is none
+      }
+    }
+  }
+}
+
 // Returns what has to be saved, and then added, before this datagram can be answered.
 pub fn Service.unsaved_in(self, datagram: [u8]) -> Entry? {
-  // Only a SIGN that's to be told "matches" records anything, and it records its own name and
-  // proof.
-  claim if result is some(entry) and entry.change is some(:sign_off(sign_off)) {
+  // Only an UNSIGN that isn't refused, or a SIGN that's to be told "matches", records anything. An
+  // UNSIGN does so once, and a SIGN never after a take-back has overruled it.
+  claim if result is some(entry) {
     datagram.size >= min_request_size
       and protocol.parse_request(datagram) returns request
-      and request.question is :sign(_, language, signer, proof)
       and @report(request.question) returns report
-      and report.starts_with("matches\n")
       and request.offset <= report.size
+      and entry.request is some(fingerprint)
+      and match request.question {
+        :sign(code, language, signer, proof) => report.starts_with("matches\n")
+          and fingerprint == protocol.fingerprint(request.id, [code, language, signer], proof)
+          and not @has_overruled(fingerprint, Version { language, races: proof })
+          and entry.change is not some(:take_back(_))
+        :unsign(code, language) => fingerprint
+            == protocol.fingerprint(request.id, [code, language], [])
+          and not @has_heard(fingerprint)
+          and @is_unsigned_by(entry, code, language)
+        else => false
+      }
+  }
+
+  // A SIGN records its own name and proof.
+  claim if result is some(entry) and entry.change is some(:sign_off(sign_off)) {
+    protocol.parse_request(datagram) returns request
+      and request.question is :sign(_, language, signer, proof)
       and sign_off.signer == signer
       and sign_off.version == Version { language, races: proof }
   }
@@ -161,6 +208,26 @@ pub fn Service.add(edit self, take entry: Entry) {
   claim (old @progress) is some(before)
     and @progress is some(after)
     and after.record.changes == before.record.changes + record.changes_in(old entry)
+
+  // A take-back leaves its own ballots with no sign-off, and every other ballot as it stood.
+  claim if (old @progress) is some(before) and @progress is some(after) {
+    if (old entry).change is some(change) and change is :take_back(_) {
+      every id: BallotId {
+        record.sign_off_for(after.record.changes, id)
+          == if record.is_about(change, id) {
+            none
+          } else {
+            record.sign_off_for(before.record.changes, id)
+          }
+      }
+    }
+  }
+
+  // A request is heard once its entry is added, and is never forgotten.
+  claim every fingerprint: Text {
+    @has_heard(fingerprint)
+      == ((old self).has_heard(fingerprint) or (old entry).request == fingerprint)
+  }
 
   edit so_far = @progress else panic("without a record, nothing is unsaved")
 
@@ -197,13 +264,25 @@ pub fn Service.reply_to(self, datagram: [u8]) -> List<u8>? {
     }
   }
 
-  // A SIGN is only told "matches" once its whole version is signed in the record.
+  // A SIGN is only told "matches" once its whole version is signed in the record, unless it's a
+  // repeat of one that has since been taken back.
   claim if result is some(page) and page.starts_with("REPORT ") {
     if protocol.parse_request(datagram) returns request
-        and request.question is :sign(_, language, _, proof) {
+        and request.question is :sign(code, language, signer, proof) {
       if @report(request.question) returns report and report.starts_with("matches\n") {
-        @has_signed(language, proof)
+        fingerprint = protocol.fingerprint(request.id, [code, language, signer], proof)
+        @has_heard(fingerprint)
+          and (@has_signed(language, proof)
+            or @has_overruled(fingerprint, Version { language, races: proof }))
       }
+    }
+  }
+
+  // An UNSIGN is only told "unsigned" once it's in the record.
+  claim if result is some(page) and page.starts_with("REPORT ") {
+    if protocol.parse_request(datagram) returns request
+        and request.question is :unsign(code, language) {
+      @has_heard(protocol.fingerprint(request.id, [code, language], []))
     }
   }
 

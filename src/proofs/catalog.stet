@@ -26,3 +26,10 @@ proof fn Catalog.style_means_races(self, listing: Listing, style: Size, language
     @has_style(at, style, language) == @gets(at, language, @styles.key_at(style))
   }
 }
+
+pub proof fn Catalog.styles_differ(self, one: Int, other: Int) {
+  require 0 <= one < @portions.size and 0 <= other < @portions.size
+  claim (@style_of[one] == @style_of[other])
+    == (ballot.races_for(@portions[one], @contests)
+      == ballot.races_for(@portions[other], @contests))
+}

@@ -1,4 +1,4 @@
-// What the loop in `histories_from` has built.
+// What the loop in `histories_from` has built, and why `Progress.add` loses track of no ballot.
 part of progress
 
 // Each entry has only portions that get its version.
@@ -26,4 +26,109 @@ spec fn is_placed(
   record.is_signed_in(saved.changes, id, ballot.races_for(portion, ballots.contests))
     or (versions.get((ballots.style_of[at], language)) is some(history)
       and history.at_start.portions.has(portion.code))
+}
+
+// The change has been added, and only the version with this key has a new stage.
+spec fn is_step(
+  before: Progress,
+  after: Progress,
+  change: Change,
+  key: VersionKey,
+  left: Outstanding,
+) -> Bool {
+  after.record.changes == before.record.changes + [change]
+    and after.count_at_start == before.count_at_start
+    and (every other: VersionKey {
+      other == key or after.versions.get(other) == before.versions.get(other)
+    })
+    and before.versions.get(key) is some(was)
+    and after.versions.get(key) is some(now)
+    and now.at_start == was.at_start
+    and now.stages == was.stages + [Stage { count: after.record.changes.size, left }]
+}
+
+// If the ballot is of this key's version, the change leaves it signed or in `left`. If not, the
+// change isn't about it.
+spec fn is_settled(
+  ballots: Catalog,
+  changes: [Change],
+  change: Change,
+  key: VersionKey,
+  left: Outstanding,
+  at: Int,
+  language: Code,
+) -> Bool {
+  portion = ballots.portions.get(at) else return false
+  id = BallotId { portion: portion.code, language }
+  races = ballot.races_for(portion, ballots.contests)
+  if (ballots.style_of[at], language) != key { return not record.is_about(change, id) }
+  record.is_signed_in(changes + [change], id, races) or left.accounts_for(ballots, id, races)
+}
+
+proof fn Progress.settles_ballot(
+  self,
+  ballots: Catalog,
+  change: Change,
+  key: VersionKey,
+  at: Int,
+  language: Code,
+) {
+  require @is_for_a_version(ballots, change) and key == key_for(ballots, change)
+  require 0 <= at < ballots.portions.size and ballots.portions[at].languages.has(language)
+  claim is_settled(ballots, @record.changes, change, key, left_by(change), at, language)
+
+  first = first_position(ballots, change)
+  races = ballot.races_for(ballots.portions[first], ballots.contests)
+  prove change.portions().has(ballots.portions[first].code)
+  prove ballots.gets(first, change.language(), races)
+  ballots.styles_differ(first, at)
+  prove if change is :sign_off(sign_off) { sign_off.version.races == races }
+  prove if change is :take_back(take_back) {
+    take_back.portions.has(ballots.portions[at].code) == ballots.gets(at, take_back.language, races)
+  }
+}
+
+proof fn still_misses_nothing(
+  before: Progress,
+  after: Progress,
+  ballots: Catalog,
+  change: Change,
+  key: VersionKey,
+  left: Outstanding,
+) {
+  require is_step(before, after, change, key, left)
+  require every at, portion in ballots.portions {
+    every language in portion.languages {
+      is_settled(ballots, before.record.changes, change, key, left, at, language)
+    }
+  }
+
+  claim if before.misses_nothing(ballots) { after.misses_nothing(ballots) }
+
+  if not before.misses_nothing(ballots) { return }
+  prove every count in after.count_at_start..=after.record.changes.size {
+    every at, portion in ballots.portions {
+      every language in portion.languages { after.keeps_track_of(ballots, count, at, language) }
+    }
+  } by {
+    still_tracked(before, after, ballots, change, key, left, count, at, language)
+  }
+}
+
+proof fn still_tracked(
+  before: Progress,
+  after: Progress,
+  ballots: Catalog,
+  change: Change,
+  key: VersionKey,
+  left: Outstanding,
+  count: Int,
+  at: Int,
+  language: Code,
+) {
+  require is_step(before, after, change, key, left)
+  require is_settled(ballots, before.record.changes, change, key, left, at, language)
+  require 0 <= count <= after.record.changes.size
+  require before.keeps_track_of(ballots, min(count, before.record.changes.size), at, language)
+  claim after.keeps_track_of(ballots, count, at, language)
 }
