@@ -78,14 +78,7 @@ proof fn Progress.settles_ballot(
   claim is_settled(ballots, @record.changes, change, key, left_by(change), at, language)
 
   first = first_position(ballots, change)
-  races = ballot.races_for(ballots.portions[first], ballots.contests)
-  prove change.portions().has(ballots.portions[first].code)
-  prove ballots.gets(first, change.language(), races)
   ballots.styles_differ(first, at)
-  prove if change is :sign_off(sign_off) { sign_off.version.races == races }
-  prove if change is :take_back(take_back) {
-    take_back.portions.has(ballots.portions[at].code) == ballots.gets(at, take_back.language, races)
-  }
 }
 
 proof fn still_misses_nothing(
