@@ -138,8 +138,11 @@ spec fn Service.is_unsigned_by(self, entry: Entry, code: Code, language: Code) -
       id = BallotId { portion: portion.code, language }
       is_shared = @catalog.gets(at, language, ballot.races_for(named, @catalog.contests))
       match entry.change {
-        some(:take_back(take_back)) =>
-          take_back.language == language and take_back.portions.has(portion.code) == is_shared
+        some(:take_back(take_back)) => take_back.language == language
+          and take_back.portions.has(portion.code) == is_shared
+          and every each in take_back.portions {
+            any printed in @catalog.portions { printed.code == each }
+          }
         some(:sign_off(_)) => false
         none => not is_shared or record.sign_off_for(so_far.record.changes, id) is none
       }
