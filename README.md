@@ -3,7 +3,7 @@
 A UDP server for proofing ballots. A station sends it a precinct portion, a language and the codes
 that it found on a proof. The server derives that portion's ballot, replies with what's missing,
 extra or misplaced, and says which other precincts share the same version. It can also record
-sign-offs, and say what's left to proof after a late change.
+sign-offs, take them back, and say what's left to proof after a late change.
 
 ## Try it
 
@@ -38,8 +38,11 @@ SIGTERM stops it. In another terminal, use the small station in examples/:
     101-A es 1 unsigned
     ...
 
-The station exits with 1 if a proof differs, or if the ballot or some version isn't signed. It exits
-with 2 if there's no report.
+    $ examples/station.py 127.0.0.1:8683 unsign 104-A en
+    unsigned
+
+The station exits with 1 if a proof differs, or if `status` or `todo` finds something that isn't signed.
+It exits with 2 if there's no report.
 
 To make up a larger election, with 234 versions to proof, and serve that instead:
 
@@ -80,6 +83,7 @@ and OFFSET is 0 at first:
 | `CHECK ID OFFSET PORTION LANGUAGE`, and then the proof, in lines like those | `matches` or `differs`, and then the lines below |
 | `VERSIONS ID OFFSET` | `PORTION LANGUAGE COUNT` for each version: the first portion that gets it, and how many do |
 | `SIGN ID OFFSET PORTION LANGUAGE NAME`, and then the proof | Just what CHECK would give. If it matches, NAME signs this ballot and each `shared` one |
+| `UNSIGN ID OFFSET PORTION LANGUAGE` | `unsigned`. This ballot, and each one that shares its version, no longer has a sign-off |
 | `STATUS ID OFFSET PORTION LANGUAGE` | `unsigned`, `signed by NAME` or `changed since NAME signed`. The last is followed by the findings that the signed proof would get today |
 | `TODO ID OFFSET` | `signed N of M versions`, and then what's left, as under [Sign-offs](#sign-offs) |
 
@@ -108,35 +112,48 @@ several right copies, and among copies of a candidate.
   `language_not_printed`, `no_record` or `unknown_edition`. ID is `-` if it couldn't be read.
 - `PAD 256`, if the request was too short.
 
-The EDITION of a STATUS or a TODO also changes with each sign-off. So **for their later pages, add the
-first page's EDITION as a last word,** as in `TODO ID OFFSET EDITION`. You then get the report as it
-stood at that page, whatever has been signed since. That works for as long as the server runs. After a
-restart you may get `unknown_edition`, and have to begin again.
+The EDITION of a STATUS or a TODO also changes with each sign-off or take-back. So **for their later
+pages, add the first page's EDITION as a last word,** as in `TODO ID OFFSET EDITION`. You then get the
+report as it stood at that page, whatever has changed since. That works for as long as the server runs.
+After a restart you may get `unknown_edition`, and have to begin again.
 
 If no reply comes, send the request again. Datagrams that aren't requests are ignored.
 
+**Give each SIGN and UNSIGN an ID of its own,** and keep it for retries and later pages. One that differs
+only in its offset or spacing from one that was carried out is a *repeat*, even after a restart. It gets its
+report again, but undoes nothing: a repeated UNSIGN changes nothing, and nor does a repeated SIGN once any
+ballot of its version has been taken back. SIGNs from before there was an UNSIGN weren't saved with their
+IDs, so a repeat of one of those counts as new.
+
 ## Sign-offs
-SIGN, STATUS and TODO need `--record DIR`, and get `no_record` without it. **NAME is a code, and it's taken
-on trust:** anyone who can reach the port can sign under any name.
+SIGN, UNSIGN, STATUS and TODO need `--record DIR`, and get `no_record` without it. **NAME is a code, and it's
+taken on trust:** anyone who can reach the port can sign under any name. **Anyone who can reach the port can
+take a sign-off back,** too.
 
 A *ballot* is one portion in one language, and only its latest sign-off counts. It's *signed* if that had
 exactly today's contests and candidate orders, *changed* if it had others, and *unsigned* if there's none.
 So a portion that moves onto a version that was signed earlier isn't signed. A ballot that's already
 signed keeps its signer, and a version is signed when all of its ballots are.
 
+UNSIGN takes back the sign-offs of every ballot that has the named one's version today, whether they're signed
+or changed. It's as if they had never had one: no earlier sign-off comes back, they're never listed as
+`dropped`, and anyone may sign them again. It's refused as a STATUS is, and then changes nothing.
+
 | A line of TODO | Means |
 |-|-|
 | `PORTION LANGUAGE COUNT STATE` | A version has COUNT ballots that aren't signed, and PORTION is the first. STATE is `changed` if any of them is, and else `unsigned`. These are in the order of VERSIONS |
 | `dropped PORTION LANGUAGE` | The ballot has a sign-off, and is no longer printed. The sign-off is kept, in case it returns. These come last, sorted by bytes |
 
-`matches` is only sent once the sign-off is on disk. If it can't be saved, the server logs why and sends
-nothing. The same silence meets a SIGN while 1,024 others are waiting for the disk.
+A SIGN is only told `matches`, and an UNSIGN `unsigned`, once it's on disk, even if it had nothing to change.
+If it can't be saved, the server logs why and sends nothing. The same silence meets one while 1,024 others are
+waiting for the disk.
 
 The server creates DIR if need be. It exits with 2, and leaves the record alone, if that belongs to an
 election with another `name`, is in use by another server, or can't be read. The folder has a file called
-`election`, and a numbered file for each sign-off, each with a checksum. Keep or copy them all together.
+`election`, and a numbered file for each of those requests, each with a checksum. Keep or copy them all together.
 A file that's damaged, or missing from before the last, stops the start. If the last ones are deleted,
-the record just looks older.
+the record just looks older. Records from before there was an UNSIGN still open, but that older program
+can't open one that this one has added to.
 
 ## How sure it is
 **Proved,** for any election that the server accepts:
@@ -158,15 +175,21 @@ the record just looks older.
   nothing else is.
 - *Signing.* A SIGN has the report that a CHECK would. It only records anything if that's `matches` and
   the offset exists, and then it records its own name and proof for just the ballots of that version that
-  aren't signed. It's only told `matches` once they all are, and nothing counts as signed until its
-  durable save has succeeded. Reading it back after a restart is only tested.
+  aren't signed. It's only told `matches` once they all are, unless it's a repeat of one that has been taken
+  back. Nothing counts as signed until its durable save has succeeded. Reading it back after a restart is
+  only tested.
+- *Taking back.* An UNSIGN that isn't a repeat leaves the ballots of the named version with no sign-off, and
+  every other ballot with the one it had. One that's refused records nothing. It's only told `unsigned` once
+  its durable save has succeeded. Reading it back after a restart is only tested.
+- *Repeats.* An UNSIGN whose fingerprint is in the record adds nothing to it. Nor does such a SIGN, once a
+  ballot of its version has been taken back. That just a repeat has the same fingerprint is only tested.
 - *Status.* A ballot is called signed just if its latest sign-off, for that portion and language, had
-  exactly today's contests and candidate orders.
+  exactly today's contests and candidate orders, and hasn't been taken back.
 - *What's left.* TODO has a line for every version with a ballot that isn't signed. That it has no line
   for any other is only tested.
 - *Replies.* Those reports are what a station is sent. If a padded request can be read, and names a
-  portion, a language and an offset that exist, it gets the page that it asked for. The new requests also
-  need a record, a named edition has to be known, and a SIGN has to be saved first.
+  portion, a language and an offset that exist, it gets the page that it asked for. Those about sign-offs
+  also need a record, a named edition has to be known, and a SIGN or an UNSIGN has to be saved first.
 - *Bad datagrams.* Working out a reply changes nothing, and never panics or loops, whatever the
   datagram holds. That assumes that memory and time don't run out.
 - *Floods.* A datagram gets one reply at most, which goes to its sender, is no longer than it and isn't
@@ -194,18 +217,20 @@ with no contests. That proof begins after the JSON has been read.
 - That each datagram that arrives is passed on, unchanged, to be answered, and that lost, repeated,
   damaged and simultaneous requests change no answer. A script checks every version of a 5,000-precinct
   election over real sockets.
-- That a sign-off survives. Simulations kill the server, cut its power and fail its disk while several
-  stations sign, and a script kills the real one.
+- That a sign-off or a take-back survives. Simulations kill the server, cut its power and fail its disk while
+  several stations sign or unsign, and a script kills the real one. It also opens an older program's record.
 - That a record which can't be used stops the start, and is left alone.
 - The rest of STATUS and TODO: the signer, `changed` or `unsigned`, the findings, the counts, the order and
   the dropped ballots, and that an edition keeps giving the same report. These are compared with a plain
-  model, through generated late changes. A script fetches a TODO of 12,250 versions while a station signs.
+  model, through generated take-backs, repeats and late changes. A script fetches a TODO of 12,250 versions
+  while a station signs.
 - `invent`, and the station in examples/.
 
 **Checked at run time,** as the server starts: indexes and arithmetic that the compiler couldn't prove
 safe, and that a contest's rotation covers each portion that votes in it. A failure there stops the start.
-Each sign-off is checked again as it's added, to be for just its version's unsigned ballots. The proof
-about TODO relies on that, and a failure would stop the server.
+Each sign-off is checked again as it's added, to be for just its version's unsigned ballots, and each
+take-back to be for just its version. The proof about TODO relies on that, and a failure would stop the
+server.
 
 An invented election of 5,000 precincts starts in 0.1 s and takes 20 MB, and a check takes about 0.1 ms.
 One of 20,000 precincts, with nearly 70 contests on each ballot and few ballots alike, starts in 4 s and
@@ -215,4 +240,5 @@ takes 840 MB. Starting tries every contest against every portion, so a primary w
 With 20,000 invented precincts, the station's `todo` takes under 0.1 s, and a sign-off takes about 1 ms on
 a fast disk. Once all 12,250 versions are signed, the record takes 50 MB of disk, 30 MB of memory and
 0.1 s of the start. Every sign-off is kept in memory with its proof, so 50,000 of them with nearly 70
-contests each take 1 GB.
+contests each take 1 GB. An UNSIGN also takes about 1 ms. The record never shrinks: each UNSIGN or matching
+SIGN that isn't a repeat adds a file, which typically takes 4 KB of disk.
