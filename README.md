@@ -174,22 +174,23 @@ can't open one that this one has added to.
 - *Versions.* Every version that's printed is listed once, with its first portion and its count, and
   nothing else is.
 - *Signing.* A SIGN has the report that a CHECK would. It only records anything if that's `matches` and
-  the offset exists, and then it records its own name and proof for just the ballots of that version that
-  aren't signed. It's only told `matches` once they all are, unless it's a repeat of one that has been taken
-  back. Nothing counts as signed until its durable save has succeeded. Reading it back after a restart is
-  only tested.
+  the offset exists. It then signs just the ballots of that version that aren't signed, with its own name
+  and proof. Unless it's a repeat, it's only told `matches` once they're all signed.
 - *Taking back.* An UNSIGN that isn't a repeat leaves the ballots of the named version with no sign-off, and
-  every other ballot with the one it had. One that's refused records nothing. It's only told `unsigned` once
-  its durable save has succeeded. Reading it back after a restart is only tested.
-- *Repeats.* An UNSIGN whose fingerprint is in the record adds nothing to it. Nor does such a SIGN, once a
-  ballot of its version has been taken back. That just a repeat has the same fingerprint is only tested.
+  every other ballot with the one it had. One that's refused records nothing.
+- *Saving first.* A sign-off or a take-back only counts, and is only answered, once its save to disk has
+  succeeded. What the save writes, and reading it back after a restart, are only tested.
+- *Repeats.* Once a request is recognized as a repeat, an UNSIGN changes nothing, and a SIGN undoes no later
+  take-back. Recognizing it is only tested. The rest of the rule that a repeat undoes nothing doesn't hold
+  yet: after a late change, a repeated SIGN can replace someone's later sign-off. See [REVIEWS.md](REVIEWS.md).
 - *Status.* A ballot is called signed just if its latest sign-off, for that portion and language, had
   exactly today's contests and candidate orders, and hasn't been taken back.
 - *What's left.* TODO has a line for every version with a ballot that isn't signed. That it has no line
   for any other is only tested.
 - *Replies.* Those reports are what a station is sent. If a padded request can be read, and names a
   portion, a language and an offset that exist, it gets the page that it asked for. Those about sign-offs
-  also need a record, a named edition has to be known, and a SIGN or an UNSIGN has to be saved first.
+  also need a record, and a named edition has to be known. An UNSIGN or a matching SIGN waits for its save,
+  and it's only tested that the save and the reply then follow.
 - *Bad datagrams.* Working out a reply changes nothing, and never panics or loops, whatever the
   datagram holds. That assumes that memory and time don't run out.
 - *Floods.* A datagram gets one reply at most, which goes to its sender, is no longer than it and isn't
