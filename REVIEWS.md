@@ -61,3 +61,53 @@ Each was tried. None is counted as a bug.
   that 31,000 portions share, at 6 s. A record of 43,000 sign-offs restarted in 2 s.
 
 Power cuts and a disk that's really full weren't tried.
+
+## 2027-01-09, a second review, of 9b40517
+
+**No new bug was found.** This review looked where the first didn't. The code is the same, and the bug above
+still shows.
+
+### For the owner to decide
+Each was tried, and none is counted as a bug. S, M and L are as above.
+- **A sign-off that STATUS denied can appear after a restart.** Make the sync of the record's folder fail, and
+  have ann sign 101-A `en` with S / M / L. The station exits with 2, the server logs `a sign-off wasn't saved`,
+  and STATUS says `unsigned`. After a restart it's `signed by ann`. NOTES.md allows this. But if that was the
+  wrong sheet, ann would see nothing to take back. Should README.md tell her to send an UNSIGN anyway?
+- **If the folder is emptied while the server runs, later sign-offs are answered and then lost.** Sign once,
+  run `rm DIR/*` to throw the record away, and sign another version. That gets `matches`, and nothing is
+  logged. The next start refuses the record, since `election` is missing.
+- **`todo` can say that all is done when ballots have fallen out of the file.** Sign the five `en` versions of
+  examples/alder.json, and restart with `es` gone from every portion but still declared. `todo` prints just
+  `signed 5 of 5 versions`, and exits with 0. A file with no precincts, portions or contests also starts, and
+  `todo` exits with 0 on `signed 0 of 0 versions`. Should an unused language or an empty election be refused?
+- **A typo in the election's `name` can't be mended without losing every sign-off.** With a full stop added to
+  it, the start fails with `the record is for another election`, as README.md says. Nothing renames a record.
+- **The time for a long TODO or SIGN grows about as the square of its length.** It only reached minutes far
+  beyond the spec's hundreds of versions. These are the station's times, beside a report of like size:
+
+  | Election | Slow report | Beside |
+  |-|-|-|
+  | 5,000 invented precincts, each in 19 languages, with offices rotated `by_precinct` (120,175 versions) | TODO 6 s, or 31 s for eight stations at once | VERSIONS 0.2 s |
+  | The same, with 20,000 precincts (541,006 versions) | TODO 184 s | VERSIONS 5 s |
+  | 20,000 portions that share one ballot of 17 measures | SIGN 7 s | CHECK 0.5 s |
+  | 40,000 portions that share one ballot of 70 measures | SIGN 84 s | CHECK 2 s |
+
+### What else was tried, on the built program, and found right
+- 402 runs with strace set to give an I/O error, a full disk or a SIGKILL at one of nine kinds of system call,
+  in a start or a save. No answered change was lost, and the record always opened and took new changes
+  afterwards. A trace shows the file and then its folder synced before the reply.
+- A slow disk: STATUS was answered meanwhile, and SIGTERM, SIGINT or SIGHUP in mid-save left a sound record.
+  Of 1,500 requests behind a stalled save, the first 1,025 were carried out in order, and the rest dropped.
+- Seven stations through a relay that lost, repeated and delayed datagrams both ways. Each of 8,789 SIGNs and
+  UNSIGNs left the right STATUS, and 216 TODOs that were fetched meanwhile each added up.
+- 100 records that the program from before UNSIGN wrote through late changes. Under three more changes each,
+  the old and new programs gave the same STATUS and TODO.
+- Every list of up to 7 names for a contest of four, with a stranger among them, and every proof of up to 6 right,
+  wrong or foreign contests: 234,913 in all. By brute force, each report named as few entries as it could, kept
+  to the rules for ties and copies, and gave the right order once its mends were made.
+- `invent` piped into `serve`, and 1,038 invented elections of 1 to 10,001 precincts, which all started.
+- Misshapen rotations, missing fields, codes that are the protocol's own words, odd line ends, and IPv6.
+- A record inside another, and one that holds the election's file or a name that isn't UTF-8.
+- 400 contests that list their districts precinct by precinct, in 5,000 precincts. That started in 7 s.
+
+A real power cut still wasn't tried, and the full disk was only an injected error.
