@@ -1,8 +1,10 @@
 // These tests run the real main on a simulated network and clock.
 import server/scenarios {
-  checkpoint, kill, power_loss, read_file, run_command, send_sigterm, set_disk_fault, start,
-  udp_connect_to, write_bytes, write_file,
+  checkpoint, kill, power_loss, read_file, remove_file, run_command, send_sigterm, set_disk_fault,
+  start, udp_connect_to, write_bytes, write_file,
 }
+import file_details
+import io
 import json
 import tasks
 import ./sample
@@ -936,5 +938,74 @@ test "stations that sign and unsign at once are all answered, and leave a versio
     start([])
     expect status("101-A en") == outcome and status("104-A en") == outcome
     expect status("103-F en") == "signed by ann"
+  })
+}
+
+// Returns the name and the contents of each file.
+fn files_in(folder: Path) -> List<(Text, Text)> {
+  io.list_names(folder).sorted().map(name => (name, io.read_text("{folder}/{name}")))
+}
+
+fn copy_folder(from: Path, to: Path) {
+  io.make_folders(to)
+  for (name, contents) in files_in(from) { io.save("{to}/{name}", contents) }
+}
+
+fn expect_not_saved(request: Str, kind: Str) {
+  since = checkpoint()
+  expect send(request) == ""
+  expect since.log_lines().any(line => line.starts_with("ballots: a {kind} wasn't saved: "))
+}
+
+test "nothing is saved while a copy stands in for the record's folder" {
+  with_record(() => {
+    sign_as("a", "101-A en", "ann")
+    before = files_in("record")
+    io.rename("record", "moved")
+    copy_folder("moved", "record")
+    expect_not_saved("UNSIGN b 0 101-A en", "take-back")
+    expect files_in("record") == before and files_in("moved") == before
+
+    // These need no save.
+    expect status("101-A en") == "signed by ann"
+    expect report("CHECK c 0 101-A en\n{city_proof}").starts_with("matches\n")
+    sign_as("a", "101-A en", "ann")
+
+    io.remove_tree("record")
+    io.rename("moved", "record")
+    unsign("b", "101-A en")
+    start([])
+    expect status("101-A en") == "unsigned"
+  })
+}
+
+test "nothing is saved while the record lacks its election file or its last file" {
+  with_record(() => {
+    sign_as("a", "101-A en", "ann")
+    copy_folder("record", "backup")
+    deleted: List<Text> = each(["election", "sign-off-1"], ["election"], ["sign-off-1"])
+    for name in deleted { remove_file("record/{name}") }
+    left = files_in("record")
+    expect_not_saved("SIGN b 0 101-A es bob\n{city_proof}", "sign-off")
+    expect status("101-A es") == "unsigned" and files_in("record") == left
+
+    copy_folder("backup", "record")
+    sign_as("b", "101-A es", "bob")
+    start([])
+    expect status("101-A es") == "signed by bob"
+  })
+}
+
+test "a record can be reached by a link, be backed up and hold other files" {
+  with_server(() => {
+    io.make_folders("linked")
+    file_details.make_symlink("linked", at: "record")
+    restart_on(sample.alder())
+    sign_as("a", "101-A en", "ann")
+    copy_folder("linked", "backup")
+    write_file("linked/notes.txt", "Backed up on Friday.")
+    sign_as("b", "101-A es", "bob")
+    start([])
+    expect whats_left().starts_with("signed 2 of 8 versions / ")
   })
 }
