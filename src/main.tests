@@ -1009,3 +1009,41 @@ test "a record can be reached by a link, be backed up and hold other files" {
     expect whats_left().starts_with("signed 2 of 8 versions / ")
   })
 }
+
+// Each sync takes 2 s, and a save has one for its file and then one for the folder.
+test "a change isn't answered if the folder is swapped or emptied while it's being saved" {
+  with_record(() => {
+    sign_as("a", "101-A en", "ann")
+    copy_folder("record", "backup")
+    delay = each(1s, 3s)
+    is_swapped = each(true, false)
+    set_disk_fault(:slow(2s))
+    (reply, _) = tasks.all(
+      () => write_bytes("station", "UNSIGN b 0 101-A en".pad_end(1200), 10s).bytes(),
+      () => {
+        scenarios.wait(delay)
+        if is_swapped {
+          io.rename("record", "moved", durable: false)
+          io.rename("backup", "record", durable: false)
+        } else {
+          for name in ["election", "sign-off-1"] { io.remove("record/{name}", durable: false) }
+        }
+      },
+    )
+
+    expect reply.utf8_lossy() == "" and status("101-A en") == "signed by ann"
+
+    // What that save left behind mustn't spoil the next one.
+    set_disk_fault(:ok)
+    if is_swapped {
+      io.remove_tree("record")
+      io.rename("moved", "record")
+    } else {
+      copy_folder("backup", "record")
+    }
+
+    sign_as("c", "101-A es", "bob")
+    start([])
+    expect status("101-A en") == "signed by ann" and status("101-A es") == "signed by bob"
+  })
+}

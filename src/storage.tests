@@ -1,3 +1,4 @@
+import file_details
 import system { FakeDisk }
 import ./ballot { Race }
 import ./catalog { Version }
@@ -90,4 +91,83 @@ test "a file can't be lost from before the last, or take another's place" {
 
   Fs.files.swap_remove(path)
   expect refusal() == "the record can't be read: \"{path}\": no such file or folder"
+}
+
+// The server is given county/record, which is a link to disk/kept.
+type Place = above_link | link | above_folder | folder | title | last_file
+
+fn Place.path(self, file_count: Size) -> Path {
+  match self {
+    :above_link => "county"
+    :link => "county/record"
+    :above_folder => "disk"
+    :folder => "disk/kept"
+    :last_file if file_count > 0 => "disk/kept/sign-off-{file_count}"
+    :title | :last_file => "disk/kept/election"
+  }
+}
+
+// What's put where something has been taken away.
+type StandIn = nothing | empty_folder | duplicate | broken_link | link_to_original
+
+fn duplicate(from: Path, to: Path) {
+  if io.stat(from)?.kind == :file { return io.copy_file(from, to) }
+  io.make_folders(to)
+  for name in io.list_names(from) {
+    inner: Path = "{from}/{name}"
+    duplicate(inner.any_links(), "{to}/{name}")
+  }
+}
+
+fn put_aside(path: Path, stand_in: StandIn) {
+  io.rename(path, "aside")
+  match stand_in {
+    :nothing => {}
+    :empty_folder => io.make_folders(path)
+    :duplicate => duplicate("aside", path)
+    :broken_link => file_details.make_symlink("/here/nowhere", at: path)
+    :link_to_original => file_details.make_symlink("/here/aside", at: path)
+  }
+}
+
+// Returns what a new server would find. It reads a copy, since the record itself is locked.
+fn changes_after_restart() -> List<Change> {
+  io.remove_tree("restarted")
+  duplicate("county/record", "restarted")
+  open("restarted", "General").1.changes
+}
+
+// Returns whether it was saved. If so, the next start has it, and if not, nothing was written.
+fn try_saving(edit storage: Storage, edit saved: List<Change>) -> Bool {
+  change = sign_off_by("signer-{saved.size}")
+  before = copy Fs.files
+  storage.save(Entry { request: none, change }) catch _ {
+    expect Fs.files == before
+    return false
+  }
+
+  saved.push(change)
+  expect changes_after_restart() == saved
+  true
+}
+
+test "whatever is moved or replaced, the next start finds just what was said to be saved" (
+  mishaps: [(Place, StandIn); 4],
+) {
+  io.make_folders("county")
+  io.make_folders("disk/kept")
+  file_details.make_symlink("/here/disk/kept", at: "county/record")
+  var storage = open("county/record", "General").0, saved = List<Change>()
+  for (place, stand_in) in mishaps {
+    path = place.path(saved.size)
+    put_aside(path, stand_in)
+
+    // A copy of a file is as good as the file, but a folder has to be the one that was opened.
+    harmless = if place is :title | :last_file { StandIn.duplicate } else { :link_to_original }
+    expect try_saving(edit storage, edit saved) == (stand_in == harmless)
+
+    io.remove_tree(path)
+    io.rename("aside", path)
+    expect try_saving(edit storage, edit saved)
+  }
 }
