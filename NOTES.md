@@ -22,6 +22,7 @@
 11. TODO leaves out no version with a ballot that isn't signed.
 12. An UNSIGN that was answered `unsigned` survives any crash or restart.
 13. Taking back one version leaves every other ballot as it stood.
+14. A new sign-off or take-back is only answered once it's saved in the folder that DIR leads to.
 
 ## Other rules that a user would notice
 - Eligibility follows from the portion alone. Voters of two kinds at the same addresses are two portions.
@@ -54,6 +55,7 @@
 - Without a record, `no_record` comes after `bad_request` and `bad_proof`, and ahead of other errors.
 - A SIGN of a matching proof, or an UNSIGN, acts at any offset that its report has, and not just at 0.
 - A SIGN or an UNSIGN that got no reply may still have been saved, and may only show after a restart.
+- A copy of `election` or of the last file will do in its place, but a link or a folder of that name won't.
 - An UNSIGN can't name an EDITION. Its reply has the election's, as a SIGN's does.
 - A ballot that's no longer printed can't be taken back, so it stays `dropped`.
 - A record belongs to its election's name from the first start, even if nothing is signed.

@@ -148,6 +148,12 @@ A SIGN is only told `matches`, and an UNSIGN `unsigned`, once it's on disk, even
 If it can't be saved, the server logs why and sends nothing. The same silence meets one while 1,024 others are
 waiting for the disk.
 
+Nothing can be saved while DIR doesn't lead to the folder that the server opened, even if it leads to a copy,
+or while that folder lacks its `election` file or its last numbered file. Requests that need no save are still
+answered, and saving works again once the folder is put back as it was. If it's moved or emptied in the middle
+of a save, that request gets no reply either, though its file may have been written. **Other damage may go
+unnoticed until the next start,** such as an earlier file that's deleted, or any file whose contents change.
+
 The server creates DIR if need be. It exits with 2, and leaves the record alone, if that belongs to an
 election with another `name`, is in use by another server, or can't be read. The folder has a file called
 `election`, and a numbered file for each of those requests, each with a checksum. Keep or copy them all together.
@@ -221,6 +227,8 @@ with no contests. That proof begins after the JSON has been read.
 - That a sign-off or a take-back survives. Simulations kill the server, cut its power and fail its disk while
   several stations sign or unsign, and a script kills the real one. It also opens an older program's record.
 - That a record which can't be used stops the start, and is left alone.
+- That a save only succeeds in the folder that DIR leads to. Tests move, replace and empty the folder, before
+  a save and during one.
 - The rest of STATUS and TODO: the signer, `changed` or `unsigned`, the findings, the counts, the order and
   the dropped ballots, and that an edition keeps giving the same report. These are compared with a plain
   model, through generated take-backs, repeats and late changes. A script fetches a TODO of 12,250 versions

@@ -28,16 +28,30 @@ pub Unusable is Shown {
   }
 }
 
+pub data Moved { folder: Text }
+
+pub Moved is Shown {
+  fn text(self) -> LogLine {
+    "{system.unquoted_line(@folder)} no longer leads to the folder that the server opened"
+  }
+}
+
 // A file's first line is a checksum of the rest and of the file before it, so one that's out of
 // place counts as damaged. `checksum` is the last file's.
-pub type Storage { folder: io.Folder, lock: io.Lock, file_count: Size = 0, checksum: Text = "" }
+pub type Storage {
+  path: Path,
+  folder: io.Folder,
+  lock: io.Lock,
+  file_count: Size = 0,
+  checksum: Text = "",
+}
 
 // Creates the record if there's none. Other servers are kept out until the storage is dropped.
 pub fn open(path: Path, election_name: Str) -> (Storage, Record) fails Unusable {
   {
     folder = io.Folder.open_or_create(path)
     lock = folder.lock(0s) catch io.Error { reason: :busy, .. } { fail Unusable.in_use }
-    var storage = Storage { folder, lock }
+    var storage = Storage { path, folder, lock }
     record = storage.load(election_name)
     (storage, record)
   } catch io.Error(e) {
@@ -49,7 +63,7 @@ fn Storage.load(edit self, election_name: Str) -> Record fails Unusable | io.Err
   names = @folder.list_names()
   last = names.filter_map(name => sign_off_number(name)).max()
   if last is none and not names.has(title_file) {
-    @write(title_file, json.encode(Title { name: election_name }))
+    @checksum = @write(title_file, json.encode(Title { name: election_name }))
     return Record()
   }
 
@@ -75,13 +89,34 @@ fn decode_entry(body: [u8]) -> Entry fails json.Error {
 }
 
 // If this fails, the file may be there or not. The next entry then takes its place.
-pub fn Storage.save(edit self, entry: Entry) fails io.Error {
+pub fn Storage.save(edit self, entry: Entry) fails Moved | io.Error {
   claim if succeeds {
     last io.Folder.save(_, _, _, _, durable) returned _ and durable
   }
 
-  @write(@next_file(), json.encode(entry))
+  file = @next_file()
+  @check_in_place([title_file, @last_file()])
+  checksum = @write(file, json.encode(entry))
+
+  // The folder may have been moved or emptied during the write, too.
+  @check_in_place([title_file, @last_file(), file])
+  @checksum = checksum
   @file_count += 1
+}
+
+// An open folder can be written to wherever it has gone, but the next start will go by the path.
+fn Storage.check_in_place(self, files: [Str]) fails Moved | io.Error {
+  is_there =
+    io.stat(@path) is some(found) and @folder.stat() is some(opened) and found.is_same_file(opened)
+  if not is_there { fail Moved { folder: @folder.name } }
+
+  for file in files {
+    if @folder.stat(file)?.kind != :file { fail @folder.error(file, :missing) }
+  }
+}
+
+fn Storage.last_file(self) -> Text {
+  if @file_count == 0 { title_file } else { "{sign_off_prefix}{@file_count}" }
 }
 
 fn Storage.next_file(self) -> Text { "{sign_off_prefix}{@file_count + 1}" }
@@ -92,11 +127,12 @@ fn Storage.next_checksum(self, body: [u8]) -> Text {
   codec.hex(sha256.sha256(concat([@checksum, body])))
 }
 
-fn Storage.write(edit self, file: Str, contents: Str) fails io.Error {
+// Returns the file's checksum.
+fn Storage.write(self, file: Str, contents: Str) -> Text fails io.Error {
   body = "{contents}\n"
   checksum = @next_checksum(body)
   @folder.save(file, "{checksum}\n{body}")
-  @checksum = checksum
+  checksum
 }
 
 fn Storage.read<T: Owned>(edit self, file: Str, decode: fn([u8]) -> T fails json.Error) -> T

@@ -44,7 +44,7 @@ test "a take-back is read back in its place, after a sign-off that's in the old 
   save_all([])
   var storage = open("county/record", "General").0
   version = `{"language":"en","races":[{"contest":"MAYOR","candidates":["DIAZ","EVANS"]}]}`
-  storage.write("sign-off-1", `{"signer":"ann","version":` + version + `,"portions":["A","B"]}`)
+  _ = storage.write("sign-off-1", `{"signer":"ann","version":` + version + `,"portions":["A","B"]}`)
   _ = take storage
 
   storage = open("county/record", "General").0

@@ -15,7 +15,7 @@ import time
 EXAMPLES = pathlib.Path(__file__).resolve().parent.parent / "examples"
 sys.dont_write_bytecode = True
 sys.path.insert(0, str(EXAMPLES))
-from station import Station
+from station import NoReport, Station
 
 PROGRAM = os.environ["PROGRAM"]
 HOST = "127.0.0.1"
@@ -148,6 +148,28 @@ def check_unusable_records():
     check_refused(ALDER, "kept", "the record can't be read: kept/sign-off-1 is damaged")
 
 
+def check_swapped_folder():
+    """A real disk tells the folder that a link led to from a copy of it."""
+    os.mkdir("linked")
+    os.symlink("linked", "link")
+    with serving(ALDER, "link") as port:
+        assert run_station(port, "sign 103-F en ann", BALLOT) == (0, "matches\n")
+        os.rename("linked", "moved")
+        shutil.copytree("moved", "linked")
+        with contextlib.suppress(NoReport):
+            Station(HOST, port, timeout=0.1).ask("UNSIGN", ["103-F", "en"])
+            raise AssertionError("the take-back was answered")
+        assert run_station(port, "status 103-F en") == (0, "signed by ann\n")
+        assert sorted(os.listdir("linked")) == sorted(os.listdir("moved")) == ["election", "sign-off-1"]
+
+        shutil.rmtree("linked")
+        os.rename("moved", "linked")
+        assert run_station(port, "unsign 103-F en") == (0, "unsigned\n")
+
+    with serving(ALDER, "link") as port:
+        assert run_station(port, "status 103-F en") == (1, "unsigned\n")
+
+
 class Interrupted(Station):
     """Calls `interrupt` before it asks for a second page."""
 
@@ -246,6 +268,7 @@ def main():
     check_taking_back()
     check_old_record()
     check_unusable_records()
+    check_swapped_folder()
     check_long_status()
     check_long_sign()
     check_todo_while_signing()
