@@ -325,6 +325,32 @@ test "the server doesn't start if a portion has no contests, though a precinct i
   expect_refused_exactly(election, "precinct 102 has no portion")
 }
 
+test "the server doesn't start if a language is on nobody's ballot, until it's left out too" {
+  var election = sample.alder()
+  for edit portion in election.portions { portion.languages = ["en"] }
+  expect_refused_exactly(election, "language es is on nobody's ballot")
+
+  election.languages = ["zh", "en", "es"]
+  expect_refused_exactly(election, "language zh is on nobody's ballot")
+
+  portions = election.portions.filter(portion => portion.code != "102-A")
+  expect_refused_exactly(Election { ..election, portions }, "precinct 102 has no portion")
+
+  election.languages = ["en"]
+  with_server(() => {
+    restart_on(election)
+    expect whats_left().starts_with("signed 0 of 5 versions / ")
+  })
+}
+
+test "the server doesn't start on an election with no precincts" {
+  var election = Election { ..sample.alder(), precincts: [], portions: [], contests: [] }
+  expect_refused_exactly(election, "the election has no precincts")
+
+  election.languages.clear()
+  expect_refused_exactly(election, "the election has no precincts")
+}
+
 test "a portion with no voters is still a portion, and its precinct takes its turn" {
   var election = sample.alder()
   election.portions[2].voters = 0
