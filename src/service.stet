@@ -46,6 +46,13 @@ pub fn Service.new(election: Election) -> Service fails validate.Mistake | valid
     }
   }
 
+  // If the server starts, there's a version to proof, and one in every declared language.
+  claim if succeeds {
+    result.catalog.listings().size > 0 and every language in election.languages {
+      any listing in result.catalog.listings() { listing.language == language }
+    }
+  }
+
   edition = protocol.edition_of(json.encode(election))
   ballots = Catalog(election)
   check_proof_sizes(ballots)
