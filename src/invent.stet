@@ -35,12 +35,13 @@ pub fn invent(seed: u64, precinct_count: PrecinctCount) -> Election {
     portions.append(split(edit rng, precinct, blocks_of(number, precinct_count), districts))
   }
 
-  // In a very small county, a district may have no voters.
+  // In a very small county, a district or a language may have no voters.
   contests = draw_contests(edit rng, districts)
     .filter(contest => portions.any(portion => portion.is_entitled_to(contest)))
+  languages: List<Code> = ["en", "es", "zh"]
   Election {
     name: "Invented Election {seed}",
-    languages: ["en", "es", "zh"],
+    languages: languages.filter(code => portions.any(portion => portion.languages.has(code))),
     electorates: ["resident", "federal-only"],
     districts: ["COUNTY"] + districts.map(district => district.code),
     precincts,

@@ -11,6 +11,12 @@ test "an invented election has no mistakes" (seed: u64, precinct_count: SmallCou
   expect invented.precincts.size == precinct_count
 }
 
+test "a single precinct declares just the languages that it uses" {
+  invented = invent(u64(each(1..=20)), 1)
+  _ = Service(invented)
+  expect invented.languages == invented.portions[0].languages
+}
+
 test "a seed gives the same election each time, and another seed doesn't" {
   expect invent(1, 20) == invent(1, 20)
   expect invent(1, 20).portions != invent(2, 20).portions

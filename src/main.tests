@@ -3,9 +3,11 @@ import server/scenarios {
   checkpoint, kill, power_loss, read_file, remove_file, run_command, send_sigterm, set_disk_fault,
   start, udp_connect_to, write_bytes, write_file,
 }
+import codec
 import file_details
 import io
 import json
+import sha256
 import tasks
 import ./sample
 
@@ -421,6 +423,13 @@ test "an invented election can be served" {
 
     expect run_command("invent --precincts 0").exit_code == 2
     expect run_command("invent --precincts 20001").exit_code == 2
+  })
+}
+
+test "the election that README.md invents stays the same, to the byte" {
+  scenarios.run(main, autostart: false, () => {
+    expect codec.hex(sha256.sha256(run_command("invent --seed 1 --precincts 300").stdout))
+      == "33e850ae3cff651110c0b590ac701706bf3ea272d477445c9ae7354f09bcaea9"
   })
 }
 
