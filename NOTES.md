@@ -23,6 +23,7 @@
 12. An UNSIGN that was answered `unsigned` survives any crash or restart.
 13. Taking back one version leaves every other ballot as it stood.
 14. A new sign-off or take-back is only answered once it's saved in the folder that DIR leads to.
+15. If the server starts, there's a ballot to proof, and one in every declared language.
 
 ## Other rules that a user would notice
 - Eligibility follows from the portion alone. Voters of two kinds at the same addresses are two portions.
@@ -34,10 +35,11 @@
 - Codes are compared exactly, so `en` isn't `EN`. A proof with a word that isn't a code is refused whole.
 - The server won't start if a code is repeated or undeclared, a field is unknown, a portion has no
   language, a contest is on nobody's ballot, or a ballot is over 65,000 bytes and so can't be sent.
-- Nor will it start if a precinct has no portion, or a portion has no contests. Any other mistake is
-  reported ahead of those two. A precinct comes before a portion, and the first in its list is named.
+- Nor will it start if a precinct has no portion, a portion has no contests, the election has no precincts,
+  or a language is on nobody's ballot. Those are reported in that order, after any other mistake, and the
+  first in its list is named.
 - A portion may have 0 voters, and its precinct still takes its turn. A contest may have no candidates,
-  and still counts as a contest. Declared languages, electorates and districts may go unused.
+  and still counts as a contest. Declared electorates and districts may go unused.
 - If its port is in use or its socket fails, the server says so and exits with 1.
 - The election is read once, so a changed file needs a restart.
 - Under `by_voters`, precincts of equal size go in their declared order. Among candidates who lead for
@@ -51,7 +53,7 @@
   If every copy of a code is out of order, the first is misplaced and the rest are extra.
   A wrong copy that loses to a right one takes no part in those choices, but it still has a position.
 - `shared` lists other portions of the same precinct too, but never the one that was asked about.
-- `invent` makes from 1 to 20,000 precincts.
+- `invent` makes from 1 to 20,000 precincts, and declares only the languages that its portions use.
 - Without a record, `no_record` comes after `bad_request` and `bad_proof`, and ahead of other errors.
 - A SIGN of a matching proof, or an UNSIGN, acts at any offset that its report has, and not just at 0.
 - A SIGN or an UNSIGN that got no reply may still have been saved, and may only show after a restart.

@@ -70,8 +70,8 @@ To make up a larger election, with 234 versions to proof, and serve that instead
 | `"by_voters"` | Precincts are taken from the one with most voters in the contest down. Each is led by the candidate who so far leads for the fewest voters |
 
 If the file has a mistake, the server says what it is and exits with 2. A precinct with no portion is a
-mistake, and so is a portion with no contests. A precinct or portion that takes no part in an election is
-left out of its file.
+mistake, and so are a portion with no contests, an election with no precincts and a language that's on
+nobody's ballot. A precinct, portion or language that takes no part in an election is left out of its file.
 
 ## The protocol
 A request is one datagram. Its first line is one of these, where ID is a code that the station chooses
@@ -166,7 +166,8 @@ can't open one that this one has added to.
 - *Ballots.* A ballot has each contest that its portion is entitled to exactly once, in printed order,
   and no other. Each contest has just the candidates who were filed, moved only by whole turns.
   `fixed`, `by_precinct` and `by_district` give the turns in the table above.
-- *Coverage.* Every declared precinct has a ballot to proof, and no blank proof passes.
+- *Coverage.* There's a ballot to proof, one in every declared precinct and one in every declared language.
+  No blank proof passes.
 - *The verdict.* A check says `matches` if the proof is exactly the named portion's ballot, and never
   otherwise. The proof is read word for word, with nothing dropped or tidied.
 - *The findings.* Each finding gives its entry's true positions. Just what's absent is called missing,
@@ -204,8 +205,8 @@ can't open one that this one has added to.
 
 It's also proved that an election is refused just when it has a repeated or undeclared code, a portion
 with no language, a contest on nobody's ballot, a portion that isn't in exactly one of the districts
-that its contest rotates by, a ballot that's too long to send, a precinct with no portion, or a portion
-with no contests. That proof begins after the JSON has been read.
+that its contest rotates by, a ballot that's too long to send, a precinct with no portion, a portion
+with no contests, no precincts, or a language on nobody's ballot. That proof begins after the JSON has been read.
 
 **Only tested:**
 - How many turns `by_voters` gives, and the order of the list of versions. These are compared with a

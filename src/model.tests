@@ -129,7 +129,8 @@ fn expect_agreement(election: Election) {
 }
 
 // Leaves out whatever takes no part in the election, and expects each to be refused in its turn.
-fn trimmed(take election: Election) -> Election {
+// Returns none if nothing is left.
+fn trimmed(take election: Election) -> Election? {
   loop {
     if election.precincts.find_where(
       code => not election.portions.any(each => each.precinct == code)
@@ -140,6 +141,14 @@ fn trimmed(take election: Election) -> Election {
         is some(at) {
       expect refusal(election) == "portion {election.portions[at].code} has no contests"
       election.portions.remove(at)
+    } else if election.precincts.is_empty() {
+      expect refusal(election) == "the election has no precincts"
+      return none
+    } else if election.languages.find_where(
+      code => not election.portions.any(each => each.languages.has(code))
+    ) is some(at) {
+      expect refusal(election) == "language {election.languages[at]} is on nobody's ballot"
+      election.languages.remove(at)
     } else {
       return election
     }
@@ -212,13 +221,15 @@ test "the service agrees with the model" (
   portions: [PortionSketch; 10],
   contests: [ContestSketch; 4],
 ) {
-  expect_agreement(trimmed(sketched(rotation, portions, contests)))
+  if trimmed(sketched(rotation, portions, contests)) is some(election) {
+    expect_agreement(election)
+  }
 }
 
 test "it does on the sample, an invented election and an empty one too" {
   expect_agreement(sample.alder())
   expect_agreement(invent.invent(1, 100))
-  expect_agreement(trimmed(sketched(0, [], [])))
+  expect trimmed(sketched(0, [], [])) is none
 }
 
 // One portion in each precinct, and a contest with this many candidates, which rotates by voters.
@@ -235,6 +246,7 @@ fn election_by_voters(sizes: [u32], field: Size) -> Election {
   office = ContestSketch { places: [0, 0], except: none, is_federal: false, field: 0, scheme: 1 }
   var election = sketched(0, [place], [office])
   first = copy election.portions[0]
+  election.languages = ["en"]
   election.precincts = List.filled_by(sizes.size, at => Code("P{at}"))
   election.portions = List.filled_by(sizes.size, at => Portion {
     ..first,
@@ -399,16 +411,14 @@ test "sign-offs and take-backs agree with the model, through late changes and at
     var places = portions, offices = contests
     places[run.at] = run.portion
     if run.contest is some(contest) { offices[run.at] = contest }
-    election = trimmed(sketched(rotation, places, offices))
+    election = trimmed(sketched(rotation, places, offices)) else continue
     printed = all_printed(election)
     ledger.printed = printed
     var service = restarted(election, saved), answers = List<(Text, Text)>()
     for (choice, action) in run.steps {
-      if not printed.is_empty() {
-        request = next_request(printed, sent, choice, action)
-        send_to_both(edit service, edit saved, edit ledger, request)
-        sent.push(request)
-      }
+      next = next_request(printed, sent, choice, action)
+      send_to_both(edit service, edit saved, edit ledger, next)
+      sent.push(next)
 
       statuses =
         printed.map(own => ("STATUS 1 0 {own.portion} {own.language}", ledger.status(service, own)))

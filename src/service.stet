@@ -31,7 +31,7 @@ pub fn Service.new(election: Election) -> Service fails validate.Mistake | valid
   }
 
   claim if Catalog(election) returns derived {
-    succeeds == (are_sendable(derived) and covers_everyone(derived, election.precincts))
+    succeeds == (are_sendable(derived) and covers_everyone(derived, election))
       and if succeeds { identical(result.catalog, derived) }
   }
 
@@ -56,7 +56,7 @@ pub fn Service.new(election: Election) -> Service fails validate.Mistake | valid
   edition = protocol.edition_of(json.encode(election))
   ballots = Catalog(election)
   check_proof_sizes(ballots)
-  check_coverage(ballots, election.precincts)
+  check_coverage(ballots, election)
   version_list = protocol.format_listings(ballots.listings())
   Service { catalog: ballots, edition, version_list }
 }
@@ -82,10 +82,15 @@ fn check_proof_sizes(ballots: Catalog) fails validate.Mistake {
   }
 }
 
-spec fn covers_everyone(ballots: Catalog, precincts: [Code]) -> Bool {
-  are_none_blank(ballots) and every precinct in precincts {
-    any portion in ballots.portions { portion.precinct == precinct }
-  }
+spec fn covers_everyone(ballots: Catalog, election: Election) -> Bool {
+  are_none_blank(ballots)
+    and election.precincts.size > 0
+    and (every precinct in election.precincts {
+      any portion in ballots.portions { portion.precinct == precinct }
+    })
+    and every language in election.languages {
+      any portion in ballots.portions { portion.languages.has(language) }
+    }
 }
 
 spec fn are_none_blank(ballots: Catalog) -> Bool {
@@ -93,17 +98,24 @@ spec fn are_none_blank(ballots: Catalog) -> Bool {
 }
 
 // A precinct with no portion would go unproofed, and shift the rotation of those after it. For a
-// portion with no contests, a blank proof would pass.
-fn check_coverage(ballots: Catalog, precincts: [Code]) fails validate.NoBallot {
-  claim succeeds == covers_everyone(ballots, precincts)
+// portion with no contests, a blank proof would pass. With no precincts, or none that prints a
+// language, TODO would say that all is signed though ballots have fallen out of the file.
+fn check_coverage(ballots: Catalog, election: Election) fails validate.NoBallot {
+  claim succeeds == covers_everyone(ballots, election)
 
   covered = Set.of(ballots.portions.map(portion => portion.precinct))
-  if precincts.first_where(each => not covered.has(each)) is some(precinct) {
+  if election.precincts.first_where(each => not covered.has(each)) is some(precinct) {
     fail :no_portion(precinct)
   }
 
   for at, portion in ballots.portions {
     if ballots.races_at(at).is_empty() { fail :no_contests(portion.code) }
+  }
+
+  if election.precincts.is_empty() { fail :no_precincts }
+  printed = Set.of(ballots.portions.flat_map(portion => portion.languages))
+  if election.languages.first_where(each => not printed.has(each)) is some(language) {
+    fail :unused_language(language)
   }
 }
 

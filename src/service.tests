@@ -50,7 +50,7 @@ test "a change to any one field gives an edition of its own" {
   editions = [
     edition_after(_ => {}),
     edition_after(e => e.name = "Alder County Special Election"),
-    edition_after(e => e.languages.push("zh")),
+    edition_after(e => e.languages.reverse()),
     edition_after(e => e.electorates.push("overseas")),
     edition_after(e => e.districts.push("NORTH")),
     edition_after(e => e.precincts.reverse()),

@@ -10,13 +10,19 @@ pub Mistake is Shown {
 }
 
 // A mistake that would leave some voters without a ballot.
-pub type NoBallot = no_portion(precinct: Code) | no_contests(portion: Code)
+pub type NoBallot =
+  | no_portion(precinct: Code)
+  | no_contests(portion: Code)
+  | no_precincts
+  | unused_language(language: Code)
 
 pub NoBallot is Shown {
   fn text(self) -> LogLine {
     match self {
       :no_portion(precinct) => "precinct {precinct} has no portion"
       :no_contests(portion) => "portion {portion} has no contests"
+      :no_precincts => "the election has no precincts"
+      :unused_language(language) => "language {language} is on nobody's ballot"
     }
   }
 }
