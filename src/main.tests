@@ -1082,3 +1082,43 @@ test "a change isn't answered if the folder is swapped or emptied while it's bei
     expect status("101-A en") == "signed by ann" and status("101-A es") == "signed by bob"
   })
 }
+
+test "a repeated SIGN doesn't replace a later sign-off, once the file has changed back" {
+  with_record(() => {
+    request = "SIGN a1 0 101-A en ann\n{city_proof}"
+    _ = send(request)
+    restart_on(without_evans())
+    sign_as("b1", "101-A en", "bob", "{senate}\nMAYOR DIAZ\n{bond}")
+    restart_on(sample.alder())
+    before = files_in("record")
+    expect slashed(request) == "matches / {shared_with_104}"
+    expect files_in("record") == before
+    expect status("101-A en")
+      == "changed since bob signed / missing candidate MAYOR EVANS expected 2"
+    expect whats_left().starts_with("signed 0 of 8 versions / 101-A en 2 changed / ")
+
+    sign_as("a2", "101-A en", "ann")
+    expect status("101-A en") == "signed by ann"
+  })
+}
+
+test "a repeated SIGN doesn't sign a portion that has joined its version since" {
+  with_record(() => {
+    request = "SIGN a1 0 101-A en ann\n{city_proof}"
+    _ = send(request)
+    restart_on(alder_after(e => e.portions[1].districts.push("CITY")))
+    expect slashed(request) == "matches / shared precinct 101 portion 101-B / {shared_with_104}"
+    expect status("101-B en") == "unsigned" and status("101-A en") == "signed by ann"
+    expect whats_left().starts_with("signed 0 of 6 versions / 101-B en 1 unsigned / ")
+  })
+}
+
+test "a SIGN that differed wasn't carried out, so it signs if it's sent again and matches" {
+  with_record(() => {
+    request = "SIGN c1 0 101-A en cy\n{senate}\nMAYOR DIAZ\n{bond}"
+    expect slashed(request)
+      == "differs / missing candidate MAYOR EVANS expected 2 / {shared_with_104}"
+    restart_on(without_evans())
+    expect slashed(request).starts_with("matches / ") and status("101-A en") == "signed by cy"
+  })
+}
