@@ -279,11 +279,11 @@ test "it does for hundreds of precincts and candidates too" {
 }
 
 // What the printer would tick off by hand: who last signed each ballot, and what it said then.
-// `heard` has each request that was carried out, and the ballots that were taken back after it.
+// `heard` has each request that was carried out.
 type Ledger {
   printed: List<Printed>,
   signed: Map<(Code, Code), (Text, Text)> = Map(),
-  heard: Map<Text, List<(Code, Code)>> = Map(),
+  heard: Set<Text> = Set(),
 }
 
 fn Ledger.state(self, own: Printed) -> Str {
@@ -292,22 +292,16 @@ fn Ledger.state(self, own: Printed) -> Str {
 }
 
 fn Ledger.sign(edit self, request: Str, own: Printed, signer: Str) {
-  taken_back = copy @heard.get_or_insert(request, [])
-  alike = @printed.filter(each => each.is_like(own))
-  if alike.any(each => taken_back.has((each.portion, each.language))) { return }
-  for each in alike.filter(each => @state(each) != "signed") {
+  if not @heard.add(request) { return }
+  for each in @printed.filter(each => each.is_like(own) and @state(each) != "signed") {
     @signed[(each.portion, each.language)] = (signer, each.text)
   }
 }
 
 fn Ledger.unsign(edit self, request: Str, own: Printed) {
-  if @heard.has(request) { return }
-  @heard[request] = []
-  alike = @printed.filter(each => each.is_like(own))
-  if alike.all(each => @state(each) == "unsigned") { return }
-  for each in alike {
+  if not @heard.add(request) { return }
+  for each in @printed.filter(each => each.is_like(own)) {
     @signed.swap_remove((each.portion, each.language))
-    for earlier in @heard.keys() { @heard[earlier].push((each.portion, each.language)) }
   }
 }
 

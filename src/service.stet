@@ -171,22 +171,21 @@ spec fn Service.is_unsigned_by(self, entry: Entry, code: Code, language: Code) -
 
 // Returns what has to be saved, and then added, before this datagram can be answered.
 pub fn Service.unsaved_in(self, datagram: [u8]) -> Entry? {
-  // Only an UNSIGN that isn't refused, or a SIGN that's to be told "matches", records anything. An
-  // UNSIGN does so once, and a SIGN never after a take-back has overruled it.
+  // Only an UNSIGN that isn't refused, or a SIGN that's to be told "matches", records anything, and
+  // a repeat of either never does.
   claim if result is some(entry) {
     datagram.size >= min_request_size
       and protocol.parse_request(datagram) returns request
       and @report(request.question) returns report
       and request.offset <= report.size
       and entry.request is some(fingerprint)
+      and not @has_heard(fingerprint)
       and match request.question {
         :sign(code, language, signer, proof) => report.starts_with("matches\n")
           and fingerprint == protocol.fingerprint(request.id, [code, language, signer], proof)
-          and not @has_overruled(fingerprint, Version { language, races: proof })
           and entry.change is not some(:take_back(_))
         :unsign(code, language) => fingerprint
             == protocol.fingerprint(request.id, [code, language], [])
-          and not @has_heard(fingerprint)
           and @is_unsigned_by(entry, code, language)
         else => false
       }
