@@ -1,10 +1,7 @@
 # Notes
 
 ## Open questions
-- **Is it right that a repeated SIGN or UNSIGN doesn't undo what came after it?** The ticket doesn't say,
-  but rule 5 needs it, since the network or a station's retry can deliver a request again. So a repeat gets
-  its report as before, and leaves the ballots as they are. The price is that a station must use a new ID
-  to sign or unsign again, and that a request with nothing to change is saved too.
+None.
 
 ## Rules that must always hold
 1. My ballot has every contest that I'm entitled to vote in, exactly once, and no other.
@@ -24,6 +21,7 @@
 13. Taking back one version leaves every other ballot as it stood.
 14. A new sign-off or take-back is only answered once it's saved in the folder that DIR leads to.
 15. If the server starts, there's a ballot to proof, and one in every declared language.
+16. A repeat never changes any ballot's STATUS, or TODO.
 
 ## Other rules that a user would notice
 - Eligibility follows from the portion alone. Voters of two kinds at the same addresses are two portions.

@@ -120,10 +120,11 @@ After a restart you may get `unknown_edition`, and have to begin again.
 If no reply comes, send the request again. Datagrams that aren't requests are ignored.
 
 **Give each SIGN and UNSIGN an ID of its own,** and keep it for retries and later pages. One that differs
-only in its offset or spacing from one that was carried out is a *repeat*, even after a restart. It gets its
-report again, but undoes nothing: a repeated UNSIGN changes nothing, and nor does a repeated SIGN once any
-ballot of its version has been taken back. SIGNs from before there was an UNSIGN weren't saved with their
-IDs, so a repeat of one of those counts as new.
+only in its offset or spacing from one that was carried out is a *repeat*, even after a restart. A repeat
+changes no ballot and adds nothing to the record, whatever has happened to the election's file. A repeated
+SIGN gets the report that a CHECK would get today, so `matches` needn't mean that the ballot is signed now.
+A SIGN that differed or was refused wasn't carried out, so it can still sign if it's sent again. SIGNs from
+before there was an UNSIGN weren't saved with their IDs, so a repeat of one of those counts as new.
 
 ## Sign-offs
 SIGN, UNSIGN, STATUS and TODO need `--record DIR`, and get `no_record` without it. **NAME is a code, and it's
@@ -187,9 +188,8 @@ can't open one that this one has added to.
   every other ballot with the one it had. One that's refused records nothing.
 - *Saving first.* A sign-off or a take-back only counts, and is only answered, once its save to disk has
   succeeded. What the save writes, and reading it back after a restart, are only tested.
-- *Repeats.* Once a request is recognized as a repeat, an UNSIGN changes nothing, and a SIGN undoes no later
-  take-back. Recognizing it is only tested. The rest of the rule that a repeat undoes nothing doesn't hold
-  yet: after a late change, a repeated SIGN can replace someone's later sign-off. See [REVIEWS.md](REVIEWS.md).
+- *Repeats.* Once a request is recognized as a repeat, it adds nothing to the record, and so changes no
+  ballot. Recognizing it, also after a restart, is only tested.
 - *Status.* A ballot is called signed just if its latest sign-off, for that portion and language, had
   exactly today's contests and candidate orders, and hasn't been taken back.
 - *What's left.* TODO has a line for every version with a ballot that isn't signed. That it has no line

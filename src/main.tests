@@ -906,11 +906,12 @@ test "a request isn't a repeat just because its ID was used before" {
     restart_on(without_evans())
     expect sign("101-A en", "ann").starts_with("matches") and status("101-A en") == "signed by ann"
 
-    // This one is the same to the byte, but nothing has been taken back since.
+    // This one is the same to the byte, so it is a repeat.
     restart_on(sample.alder())
     sign_as("2", "101-A en", "cy")
     restart_on(without_evans())
-    expect sign("101-A en", "ann").starts_with("matches") and status("101-A en") == "signed by ann"
+    expect sign("101-A en", "ann").starts_with("matches")
+    expect status("101-A en") == "changed since cy signed / extra candidate MAYOR EVANS found 2"
   })
 }
 

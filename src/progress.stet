@@ -175,8 +175,8 @@ pub fn Progress.unsigned_with(self, ballots: Catalog, version: Version) -> List<
     .filter(portion => not @record.is_signed(BallotId { portion, language }, version.races))
 }
 
-// Returns what a request to sign this version adds to the record. A repeat adds nothing, unless a
-// late change has left more to sign, and it never undoes a take-back.
+// Returns what a request to sign this version adds to the record. A repeat adds nothing, or it
+// could sign what nobody has proofed since a take-back or a late change.
 pub fn Progress.to_sign(
   self,
   ballots: Catalog,
@@ -184,12 +184,9 @@ pub fn Progress.to_sign(
   version: Version,
   signer: Code,
 ) -> Entry? {
+  if @record.has_heard(request) { return none }
   portions = @unsigned_with(ballots, version)
-  if portions.is_empty() {
-    return if @record.has_heard(request) { none } else { Entry { request, change: none } }
-  }
-
-  if @record.has_overruled(request, version.language, codes_with(ballots, version)) { return none }
+  if portions.is_empty() { return Entry { request, change: none } }
   Entry { request, change: :sign_off(SignOff { signer, version, portions }) }
 }
 
@@ -206,7 +203,7 @@ pub fn Progress.to_unsign(self, ballots: Catalog, request: Str, version: Version
   Entry { request, change: :take_back(TakeBack { language, portions }) }
 }
 
-pub fn codes_with(ballots: Catalog, version: Version) -> List<Code> {
+fn codes_with(ballots: Catalog, version: Version) -> List<Code> {
   claim every at, portion in ballots.portions {
     result.has(portion.code) == ballots.gets(at, version.language, version.races)
   }

@@ -68,14 +68,13 @@ pub spec fn is_signed_in(changes: [Change], id: BallotId, races: [Race]) -> Bool
 }
 
 // Changes are only ever added, so the first so many are the record as it once stood. `latest` has
-// the position of each ballot's latest one, and `heard_at` how many there were before each request.
+// the position of each ballot's latest one, and `heard` each request that was carried out.
 pub type Record {
   pub readonly changes: List<Change> = [],
   latest: Map<BallotId, Size> = Map(),
-  heard_at: Map<Text, Size> = Map(),
+  heard: Set<Text> = Set(),
 }
   claim every id: BallotId { @latest.get(id) == latest_for(@changes, id) }
-  claim every _, count in @heard_at { count <= @changes.size }
 
 pub fn Record.new() -> Record { Record {} }
 
@@ -84,12 +83,10 @@ pub fn Record.size(self) -> Size { @changes.size }
 pub fn Record.add(edit self, take entry: Entry) {
   claim @changes == old @changes + changes_in(old entry)
   claim every request: Text {
-    @heard_at.get(request)
-      == ((old @heard_at).get(request)
-        else if old entry.request == request { old @changes.size } else { none })
+    @heard.has(request) == ((old @heard).has(request) or old entry.request == request)
   }
 
-  if entry.request is some(request) { _ = @heard_at.get_or_insert(request, @changes.size) }
+  if entry.request is some(request) { @heard.add(request) }
   if take entry.change is some(change) { @apply(change) }
 }
 
@@ -152,21 +149,4 @@ fn Record.find_latest(self, id: BallotId, count: Size) -> Size? {
 // Returns each ballot that has a sign-off, once.
 pub fn Record.ballots(self) -> List<BallotId> { @latest.keys().filter(id => @has_sign_off(id)) }
 
-pub fn Record.has_heard(self, request: Str) -> Bool { @heard_at.has(request) }
-
-// Whether any of these ballots has been taken back since the request was first heard.
-pub fn Record.has_overruled(self, request: Str, language: Code, portions: [Code]) -> Bool {
-  claim result
-    == (@heard_at.get(request) is some(count) and any change in @changes[count..] {
-      change is :take_back(_)
-        and any portion in portions { is_about(change, BallotId { portion, language }) }
-    })
-
-  count = @heard_at.get(request) else return false
-  wanted = Set.of(portions)
-  @changes[count..].any(
-    change => change is :take_back(take_back)
-      and take_back.language == language
-      and take_back.portions.any(portion => wanted.has(portion))
-  )
-}
+pub fn Record.has_heard(self, request: Str) -> Bool { @heard.has(request) }

@@ -1,5 +1,5 @@
 // Turns a request into its reply. Only a SIGN or an UNSIGN changes anything, and a repeat of one
-// undoes nothing that came after it, so a station can always ask again.
+// changes nothing, so a station can always ask again.
 import json
 import ./ballot { Race }
 import ./catalog { Catalog, Version }
@@ -135,16 +135,6 @@ spec fn Service.has_signed(self, language: Code, races: [Race]) -> Bool {
   }
 }
 
-// A ballot of this version has been taken back since the SIGN first came.
-spec fn Service.has_overruled(self, fingerprint: Text, version: Version) -> Bool {
-  @progress is some(so_far)
-    and so_far.record.has_overruled(
-      fingerprint,
-      version.language,
-      progress.codes_with(@catalog, version),
-    )
-}
-
 spec fn Service.has_heard(self, fingerprint: Text) -> Bool {
   @progress is some(so_far) and so_far.record.has_heard(fingerprint)
 }
@@ -183,7 +173,8 @@ pub fn Service.unsaved_in(self, datagram: [u8]) -> Entry? {
       and match request.question {
         :sign(code, language, signer, proof) => report.starts_with("matches\n")
           and fingerprint == protocol.fingerprint(request.id, [code, language, signer], proof)
-          and entry.change is not some(:take_back(_))
+          and (entry.change is some(:sign_off(_))
+            or (entry.change is none and @has_signed(language, proof)))
         :unsign(code, language) => fingerprint
             == protocol.fingerprint(request.id, [code, language], [])
           and @is_unsigned_by(entry, code, language)
@@ -229,6 +220,11 @@ pub fn Service.add(edit self, take entry: Entry) {
   claim (old @progress) is some(before)
     and @progress is some(after)
     and after.record.changes == before.record.changes + record.changes_in(old entry)
+
+  // A sign-off leaves its whole version signed.
+  claim if (old entry).change is some(:sign_off(sign_off)) {
+    @has_signed(sign_off.version.language, sign_off.version.races)
+  }
 
   // A take-back leaves its own ballots with no sign-off, and every other ballot as it stood.
   claim if (old @progress) is some(before) and @progress is some(after) {
@@ -285,16 +281,12 @@ pub fn Service.reply_to(self, datagram: [u8]) -> List<u8>? {
     }
   }
 
-  // A SIGN is only told "matches" once its whole version is signed in the record, unless it's a
-  // repeat of one that has since been taken back.
+  // A SIGN is only told "matches" once it's in the record.
   claim if result is some(page) and page.starts_with("REPORT ") {
     if protocol.parse_request(datagram) returns request
         and request.question is :sign(code, language, signer, proof) {
       if @report(request.question) returns report and report.starts_with("matches\n") {
-        fingerprint = protocol.fingerprint(request.id, [code, language, signer], proof)
-        @has_heard(fingerprint)
-          and (@has_signed(language, proof)
-            or @has_overruled(fingerprint, Version { language, races: proof }))
+        @has_heard(protocol.fingerprint(request.id, [code, language, signer], proof))
       }
     }
   }

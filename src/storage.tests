@@ -56,6 +56,13 @@ test "a take-back is read back in its place, after a sign-off that's in the old 
     == [sign_off_by("ann"), take_back, sign_off_by("bob")]
 }
 
+// An older program saved a repeated SIGN again, if a late change had left it something to sign.
+test "a request that was saved twice counts both times" {
+  save_all(["ann", "bob", "ann"])
+  expect open("county/record", "General").1.changes
+    == [sign_off_by("ann"), sign_off_by("bob"), sign_off_by("ann")]
+}
+
 test "a record belongs to its election, even before anything is signed" {
   save_all(if each(true, false) { ["ann"] } else { [] })
   expect refusal(each("Primary", "general", "General ", "")) == "the record is for another election"
