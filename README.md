@@ -147,7 +147,8 @@ or changed. It's as if they had never had one: no earlier sign-off comes back, t
 
 A SIGN is only told `matches`, and an UNSIGN `unsigned`, once it's on disk, even if it had nothing to change.
 If it can't be saved, the server logs why and sends nothing. The same silence meets one while 1,024 others are
-waiting for the disk.
+waiting for the disk. **A SIGN that got no reply may show after a restart,** even if STATUS says `unsigned` now.
+If it was the wrong sheet, send an UNSIGN anyway.
 
 Nothing can be saved while DIR doesn't lead to the folder that the server opened, even if it leads to a copy,
 or while that folder lacks its `election` file or its last numbered file. Requests that need no save are still
@@ -159,8 +160,9 @@ The server creates DIR if need be. It exits with 2, and leaves the record alone,
 election with another `name`, is in use by another server, or can't be read. The folder has a file called
 `election`, and a numbered file for each of those requests, each with a checksum. Keep or copy them all together.
 A file that's damaged, or missing from before the last, stops the start. If the last ones are deleted,
-the record just looks older. Records from before there was an UNSIGN still open, but that older program
-can't open one that this one has added to.
+the record just looks older. **A record that has lost its last files has lost their take-backs too,** so a ballot
+may be signed again. Records from before there was an UNSIGN still open, but that older program can't open one
+that this one has added to.
 
 ## How sure it is
 **Proved,** for any election that the server accepts:
