@@ -183,9 +183,9 @@ that this one has added to.
   orders. `fits` lists just those whose ballot a wrong proof is.
 - *Versions.* Every version that's printed is listed once, with its first portion and its count, and
   nothing else is.
-- *Signing.* A SIGN has the report that a CHECK would. It only records anything if that's `matches` and
-  the offset exists. It then signs just the ballots of that version that aren't signed, with its own name
-  and proof. Unless it's a repeat, it's only told `matches` once they're all signed.
+- *Signing.* A SIGN has the report that a CHECK would. It only records anything if that's `matches`, the
+  offset exists and it isn't a repeat. It then signs just the ballots of that version that aren't signed,
+  with its own name and proof, which leaves them all signed. It's only told `matches` once it's in the record.
 - *Taking back.* An UNSIGN that isn't a repeat leaves the ballots of the named version with no sign-off, and
   every other ballot with the one it had. One that's refused records nothing.
 - *Saving first.* A sign-off or a take-back only counts, and is only answered, once its save to disk has
