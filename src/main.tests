@@ -1,46 +1,25 @@
 // These tests run the real main on a simulated network and clock.
-import server/scenarios {
-  checkpoint, kill, power_loss, read_file, remove_file, run_command, send_sigterm, set_disk_fault,
-  start, udp_connect_to, write_bytes, write_file,
-}
 import codec
 import file_details
 import io
 import json
 import sha256
 import tasks
-import ./sample
+import server/scenarios {
+  checkpoint, read_file, remove_file, run_command, send_sigterm, set_disk_fault, start, write_bytes,
+  write_file,
+}
+import ./sample {
+  alder_after, alder_json, bond, city_proof, city_proof_without_evans, senate, shared_with_104,
+  without_evans,
+}
+import ./scenes/steps {
+  Crash, ask_patiently, expect_no_start, files_in, launch, proof_of, report, restart_after,
+  restart_on, send, serve_with_record, sign, slashed, status, unsign, whats_left, with_machine,
+  with_record, with_server,
+}
 
 with scenarios
-
-fn with_server(scene: fn()) {
-  scenarios.run(
-    main,
-    settings: ["serve", "--listen", "127.0.0.1:8090", "--election", "alder.json"],
-    files: [("alder.json", sample.alder_json())],
-    () => {
-      udp_connect_to("station", 8090)
-      scene()
-    },
-  )
-}
-
-// Returns the reply, which is empty if none comes.
-fn send_unpadded(datagram: [u8]) -> Text {
-  reply = write_bytes("station", datagram, 1s).bytes()
-  expect reply.size <= datagram.size
-  reply.utf8_lossy()
-}
-
-fn send(request: Str, size: Size = 1200) -> Text { send_unpadded(request.pad_end(size)) }
-
-// Returns a report that fits on one page, without its header.
-fn report(request: Str) -> Text {
-  (header, rest) = send(request).cut('\n')
-  body = rest else panic("there's no header")
-  expect header.starts_with("REPORT ") and header.ends_with(" 0 {body.size}")
-  body
-}
 
 test "a ballot has the contests of its districts, once each even where they overlap" {
   with_server(() => {
@@ -108,10 +87,6 @@ test "a contest that's printed twice is extra once" {
       == "differs\nextra contest SENATE found 2\n"
   })
 }
-
-const senate: Str = "SENATE ADAMS BAKER CHEN"
-const bond: Str = "LIBRARY-BOND YES NO"
-const shared_with_104: Str = "shared precinct 104 portion 104-A"
 
 fn expect_differs(portion: Str, proof: [Str], lines: [Str]) {
   expect report("CHECK 1 0 {portion} en\n{proof.join("\n")}") == "differs\n{lines.join("\n")}\n"
@@ -199,8 +174,8 @@ test "a short request is asked for padding, if even that fits" {
   with_server(() => {
     expect send("BALLOT 1 0 101-A en", size: 255) == "PAD 256\n"
     expect send("BALLOT 1 0 101-A en", size: 256).starts_with("REPORT 1 ")
-    expect send_unpadded("BALLOT 1") == "PAD 256\n"
-    expect send_unpadded("BALLOT ") == ""
+    expect send("BALLOT 1", size: 0) == "PAD 256\n"
+    expect send("BALLOT ", size: 0) == ""
   })
 }
 
@@ -210,17 +185,6 @@ test "a datagram that isn't a request gets no reply" {
       == ""
     expect send("BALLOT 1 0 103-A en").starts_with("REPORT 1")
   })
-}
-
-// Asks until a reply comes, as a station does, and returns it. It's empty if none ever does.
-fn ask_patiently(station: Str, request: Str) -> Text {
-  udp_connect_to(station, 8090)
-  for _ in 0..5 {
-    reply = write_bytes(station, request.pad_end(1200), 1s).bytes()
-    if not reply.is_empty() { return reply.utf8_lossy() }
-  }
-
-  ""
 }
 
 const checks: List<Text> = [
@@ -243,7 +207,7 @@ test "faults may lose an answer, but never change it" {
     during = simulate(() => ask_patiently("unlucky", checks[1]))
     expect during == before or during == ""
 
-    start(["serve", "--listen", "127.0.0.1:8090", "--election", "alder.json"])
+    start([])
     expect send(checks[1]) == before
   })
 }
@@ -258,99 +222,92 @@ test "SIGTERM stops the server at once" {
 
 // A supervisor would take a 0 to mean that the server was told to stop, and wouldn't restart it.
 test "the server exits with 1 if its socket fails" {
-  scenarios.run(main, autostart: false, files: [("alder.json", sample.alder_json())], () => {
+  with_machine(() => {
     Udp.receive.answer_next(each(:closed, :malformed))
-    outcome = run_command("serve --listen 127.0.0.1:8090 --election alder.json")
+    outcome = run_command(steps.serve)
     expect outcome.exit_code == 1 and outcome.stderr == "ballots: the socket failed\n"
   })
 }
 
-// Restarts the server on this election, and returns the edition that a station is then told.
-fn edition_serving(election: Str) -> Text {
-  send_sigterm()
-  write_file("alder.json", election)
-  start(["serve", "--listen", "127.0.0.1:8090", "--election", "alder.json"])
+// Restarts the server on a file with these contents, and returns the edition that it then gives.
+fn edition_serving(contents: Str) -> Text {
+  write_file("alder.json", contents)
+  launch(steps.serve)
   send("VERSIONS 1 0").words().get(2) else panic("there's no header")
 }
 
 test "a station can tell that a portion has moved to another district between two pages" {
   with_server(() => {
-    before = edition_serving(sample.alder_json())
-    expect edition_serving(sample.alder_json().replace("\n", "\n ")) == before
+    before = edition_serving(alder_json())
+    expect edition_serving(alder_json().replace("\n", "\n ")) == before
 
-    moved = sample.alder_json().replace(`"EAST", "SCHOOL"]`, `"EAST", "CITY"]`)
+    moved = alder_json().replace(`"EAST", "SCHOOL"]`, `"EAST", "CITY"]`)
     expect edition_serving(moved) != before
   })
 }
 
-// Starts the server on the sample election with a piece of its text replaced.
-fn expect_refused(before: Str, after: Str, message: Str) {
-  scenarios.run(main, autostart: false, () => {
-    write_file("bad.json", sample.alder_json().replace(before, after))
-    outcome = run_command("serve --listen 127.0.0.1:8090 --election bad.json")
-    expect outcome.exit_code == 2 and outcome.stdout == ""
-    expect outcome.stderr.starts_with("ballots: {message}")
-  })
-}
-
 test "the server doesn't start on an election with a mistake" {
-  expect_refused(`"CHEN"`, `"ADAMS"`, "contest SENATE lists candidate ADAMS twice\n")
-  expect_refused(`"languages": ["en"]`, `"languages": []`, "portion 102-A has no language\n")
-}
-
-fn expect_refused_exactly(election: Election, message: Str) {
-  scenarios.run(main, autostart: false, files: [("bad.json", json.encode(election))], () => {
-    outcome = run_command("serve --listen 127.0.0.1:8090 --election bad.json")
-    expect outcome.exit_code == 2 and outcome.stdout == ""
-    expect outcome.stderr == "ballots: {message}\n"
+  with_machine(() => {
+    expect_no_start(
+      alder_json().replace(`"CHEN"`, `"ADAMS"`),
+      "contest SENATE lists candidate ADAMS twice",
+    )
+    expect_no_start(
+      alder_json().replace(`"languages": ["en"]`, `"languages": []`),
+      "portion 102-A has no language",
+    )
   })
 }
 
 test "the server doesn't start if a precinct has no portion, until it's left out too" {
-  var election = sample.alder()
-  election.portions.retain(portion => portion.code != "102-A")
-  expect_refused_exactly(election, "precinct 102 has no portion")
+  with_machine(() => {
+    var election = sample.alder()
+    election.portions.retain(portion => portion.code != "102-A")
+    expect_no_start(json.encode(election), "precinct 102 has no portion")
 
-  election.precincts.retain(precinct => precinct != "102")
-  with_server(() => {
-    _ = edition_serving(json.encode(election))
+    election.precincts.retain(precinct => precinct != "102")
+    restart_on(election, steps.serve)
     expect report("BALLOT 1 0 103-A en") == "SENATE BAKER CHEN ADAMS\nROAD-LEVY YES NO\n"
   })
 }
 
 test "the server doesn't start if a portion has no contests, though a precinct is named first" {
-  var election = sample.alder()
-  election.portions[4].districts = ["WEST"]
-  expect_refused_exactly(election, "portion 103-F has no contests")
+  with_machine(() => {
+    var election = sample.alder()
+    election.portions[4].districts = ["WEST"]
+    expect_no_start(json.encode(election), "portion 103-F has no contests")
 
-  election.portions.retain(portion => portion.code != "102-A")
-  expect_refused_exactly(election, "precinct 102 has no portion")
+    election.portions.retain(portion => portion.code != "102-A")
+    expect_no_start(json.encode(election), "precinct 102 has no portion")
+  })
 }
 
 test "the server doesn't start if a language is on nobody's ballot, until it's left out too" {
-  var election = sample.alder()
-  for edit portion in election.portions { portion.languages = ["en"] }
-  expect_refused_exactly(election, "language es is on nobody's ballot")
+  with_machine(() => {
+    var election = sample.alder()
+    for edit portion in election.portions { portion.languages = ["en"] }
+    expect_no_start(json.encode(election), "language es is on nobody's ballot")
 
-  election.languages = ["zh", "en", "es"]
-  expect_refused_exactly(election, "language zh is on nobody's ballot")
+    election.languages = ["zh", "en", "es"]
+    expect_no_start(json.encode(election), "language zh is on nobody's ballot")
 
-  portions = election.portions.filter(portion => portion.code != "102-A")
-  expect_refused_exactly(Election { ..election, portions }, "precinct 102 has no portion")
+    portions = election.portions.filter(portion => portion.code != "102-A")
+    expect_no_start(json.encode(Election { ..election, portions }), "precinct 102 has no portion")
 
-  election.languages = ["en"]
-  with_server(() => {
+    election.languages = ["en"]
     restart_on(election)
     expect whats_left().starts_with("signed 0 of 5 versions / ")
   })
 }
 
 test "the server doesn't start on an election with no precincts" {
-  var election = Election { ..sample.alder(), precincts: [], portions: [], contests: [] }
-  expect_refused_exactly(election, "the election has no precincts")
+  with_machine(() => {
+    var election = Election { ..sample.alder(), precincts: [], portions: [], contests: [] }
+    expect_no_start(json.encode(election), "the election has no precincts")
 
-  election.languages.clear()
-  expect_refused_exactly(election, "the election has no precincts")
+    election.languages.clear()
+    expect_no_start(json.encode(election), "the election has no precincts")
+  })
 }
 
 test "a portion with no voters is still a portion, and its precinct takes its turn" {
@@ -361,31 +318,36 @@ test "a portion with no voters is still a portion, and its precinct takes its tu
   )
   with_server(() => {
     before = requests.map(request => report(request))
-    _ = edition_serving(json.encode(election))
+    restart_on(election, steps.serve)
     expect requests.map(request => report(request)) == before
   })
 }
 
 test "the server doesn't start on a code that isn't one word" {
-  reason = "must be 1 to 32 letters, digits, dots, dashes or underscores"
-  expect_refused(`"es"`, `"es MX"`, "bad.json:3: \"languages[1]\": {reason}")
+  with_machine(() => {
+    reason = "must be 1 to 32 letters, digits, dots, dashes or underscores"
+    expect_no_start(
+      alder_json().replace(`"es"`, `"es MX"`),
+      "alder.json:3: \"languages[1]\": {reason}",
+    )
+  })
 }
 
 test "the server doesn't start on a misspelled field" {
-  expect_refused(
-    `"name"`,
-    `"nmae"`,
-    `bad.json:2: line 2: nmae isn't allowed here. Did you mean name?`,
-  )
+  with_machine(() => {
+    expect_no_start(
+      alder_json().replace(`"name"`, `"nmae"`),
+      `alder.json:2: line 2: nmae isn't allowed here. Did you mean name?`,
+    )
+  })
 }
 
 // Other Stet programs take this variable as leave to skip unknown fields. Skipping this one would
 // put the road levy on the city's ballots.
 test "no environment variable lets a misspelled field through" {
-  scenarios.run(main, autostart: false, () => {
-    write_file("bad.json", sample.alder_json().replace(`"except"`, `"excepts"`))
-    command = "serve --listen 127.0.0.1:8090 --election bad.json"
-    server = scenarios.start_command("STET_UNKNOWN_KEYS=warn {command}")
+  with_machine(() => {
+    write_file("alder.json", alder_json().replace(`"except"`, `"excepts"`))
+    server = scenarios.start_command("STET_UNKNOWN_KEYS=warn {steps.serve}")
     expect server.wait_for_exit(5s) == 2
   })
 }
@@ -398,27 +360,38 @@ test "the server doesn't start if a field is left out" {
     (23, "contests[0]", "open_to", `["resident", "federal-only"],`),
     (27, "contests[2]", "candidates", `["YES", "NO"],`),
   )
-  expect_refused("\"{field}\": {value}", "", "bad.json:{line}: \"{owner}.{field}\": is needed")
+  with_machine(() => {
+    expect_no_start(
+      alder_json().replace("\"{field}\": {value}", ""),
+      "alder.json:{line}: \"{owner}.{field}\": is needed",
+    )
+  })
 }
 
 test "the server doesn't start on a file that's absent, cut short or ambiguous" {
-  expect_refused("\n}", "", "bad.json:32: must be JSON, but ends too soon")
-  twice = `"except": [], "except"`
-  expect_refused(`"except"`, twice, `bad.json:29: "contests[3].except": appears twice`)
-  scenarios.run(main, autostart: false, () => {
-    outcome = run_command("serve --listen 127.0.0.1:8090 --election absent.json")
-    expect outcome.exit_code == 2
-    expect outcome.stderr == "ballots: \"absent.json\": no such file or folder\n"
+  with_machine(() => {
+    expect_no_start(
+      alder_json().replace("\n}", ""),
+      "alder.json:32: must be JSON, but ends too soon",
+    )
+    expect_no_start(
+      alder_json().replace(`"except"`, `"except": [], "except"`),
+      `alder.json:29: "contests[3].except": appears twice`,
+    )
+    expect_no_start(
+      alder_json(),
+      `"absent.json": no such file or folder`,
+      steps.serve.replace("alder.json", "absent.json"),
+    )
   })
 }
 
 test "an invented election can be served" {
-  scenarios.run(main, autostart: false, () => {
+  with_machine(() => {
     invented = run_command("invent --seed 7 --precincts 12")
     expect invented.exit_code == 0
-    write_file("invented.json", invented.stdout)
-    start(["serve", "--listen", "127.0.0.1:8090", "--election", "invented.json"])
-    udp_connect_to("station", 8090)
+    write_file("alder.json", invented.stdout)
+    launch(steps.serve)
     expect report("BALLOT 1 0 0012-1 en").starts_with("SENATE ")
 
     expect run_command("invent --precincts 0").exit_code == 2
@@ -427,56 +400,27 @@ test "an invented election can be served" {
 }
 
 test "the election that README.md invents stays the same, to the byte" {
-  scenarios.run(main, autostart: false, () => {
+  with_machine(() => {
     expect codec.hex(sha256.sha256(run_command("invent --seed 1 --precincts 300").stdout))
       == "33e850ae3cff651110c0b590ac701706bf3ea272d477445c9ae7354f09bcaea9"
   })
 }
 
-const serve_with_record: Str = "serve --listen 127.0.0.1:8090 --election alder.json --record record"
-
-// Restarts the server on this election, with the record that it had.
-fn restart_on(election: Election) {
-  send_sigterm()
-  write_file("alder.json", json.encode(election))
-  start(serve_with_record.words().map(word => Text(word)))
-}
-
-fn with_record(scene: fn()) {
-  with_server(() => {
-    restart_on(sample.alder())
-    scene()
-  })
-}
-
-fn expect_no_start(message: Str) {
-  outcome = run_command(serve_with_record)
-  expect outcome.exit_code == 2 and outcome.stdout == ""
-  expect outcome.stderr == "ballots: {message}\n"
-}
-
 test "the server doesn't start on a record that's in use, another election's or unreadable" {
   with_record(() => {
-    expect_no_start("the record is in use by another server")
+    expect_no_start(alder_json(), "the record is in use by another server", serve_with_record)
 
     send_sigterm()
-    write_file("alder.json", sample.alder_json().replace("General Election", "Primary"))
-    expect_no_start("the record is for another election")
+    primary = alder_json().replace("General Election", "Primary")
+    expect_no_start(primary, "the record is for another election", serve_with_record)
 
     write_file("record/election", "")
-    expect_no_start("the record can't be read: record/election is damaged")
+    expect_no_start(
+      primary,
+      "the record can't be read: record/election is damaged",
+      serve_with_record,
+    )
   })
-}
-
-const city_proof: Str = "{senate}\nMAYOR DIAZ EVANS\n{bond}"
-
-// Returns a report as the ticket writes it, with a slash between lines.
-fn slashed(request: Str) -> Text { report(request).lines().join(" / ") }
-
-fn status(ballot: Str) -> Text { slashed("STATUS 1 0 {ballot}") }
-
-fn sign(ballot: Str, signer: Str) -> Text {
-  slashed("SIGN 1 0 {ballot} {signer}\n{report("BALLOT 1 0 {ballot}")}")
 }
 
 test "a SIGN gets just what a CHECK would" {
@@ -545,10 +489,11 @@ test "a STATUS has BALLOT's errors" {
 
 test "a sign-off covers the shared ballots, keeps its signer and outlasts the server" {
   with_record(() => {
-    expect sign("101-A en", "ann") == "matches / shared precinct 104 portion 104-A"
-    expect sign("104-A en", "bob") == "matches / shared precinct 101 portion 101-A"
-    if each(true, false) { kill() } else { power_loss() }
-    start([])
+    expect slashed("SIGN 1 0 101-A en ann\n{city_proof}")
+      == "matches / shared precinct 104 portion 104-A"
+    expect slashed("SIGN 1 0 104-A en bob\n{city_proof}")
+      == "matches / shared precinct 101 portion 101-A"
+    restart_after(each(Crash.all))
     expect status("101-A en") == "signed by ann" and status("104-A en") == "signed by ann"
     expect status("101-A es") == "unsigned" and status("102-A en") == "unsigned"
   })
@@ -556,7 +501,7 @@ test "a sign-off covers the shared ballots, keeps its signer and outlasts the se
 
 test "a ballot whose candidates have only been rotated has changed" {
   with_record(() => {
-    _ = sign("103-F en", "ann")
+    sign("1", "103-F en", "ann", proof_of("103-F en"))
     restart_on(Election { ..sample.alder(), rotation: :fixed })
     expect status("103-F en")
       == "changed since ann signed / misplaced candidate SENATE CHEN expected 3 found 1"
@@ -599,10 +544,9 @@ test "whatever fails, a sign-off that was answered survives, and none is half sa
 
     // What a failed save left behind mustn't pass for saved, or spoil the next one.
     ballot = each("101-A en", "103-F en", "102-A en")
-    expect sign(ballot, "di").starts_with("matches")
+    sign("1", ballot, "di", proof_of(ballot))
     signer = status(ballot)
-    power_loss()
-    start([])
+    restart_after(:power_cut)
     expect signer.starts_with("signed by ") and status(ballot) == signer
     for at, was_answered in were_answered {
       if was_answered { expect status(signs[at].0) == before[at] }
@@ -613,18 +557,10 @@ test "whatever fails, a sign-off that was answered survives, and none is half sa
 test "a first start that's cut short leaves a record that can be used" {
   with_server(() => {
     send_sigterm()
-    simulate(() => start(serve_with_record.words().map(word => Text(word))))
+    simulate(() => launch(serve_with_record))
     start([])
-    expect sign("102-A en", "ann") == "matches"
+    expect slashed("SIGN 1 0 102-A en ann\n{proof_of("102-A en")}") == "matches"
   })
-}
-
-fn whats_left() -> Text { slashed("TODO 1 0") }
-
-fn alder_after(change: fn(edit Election)) -> Election {
-  var election = sample.alder()
-  change(edit election)
-  election
 }
 
 fn expect_nothing_signed_by_mistake() {
@@ -651,15 +587,15 @@ fn sign_everything() {
   reply = send("SIGN 1 0 101-A en ann\n{city_proof}")
   expect reply.ends_with("\nmatches\n{shared_with_104}\n")
   expect send("SIGN 1 0 101-A en ann\n{city_proof}") == reply
-  expect sign("104-A en", "bob") == "matches / shared precinct 101 portion 101-A"
-  kill()
-  start([])
+  expect slashed("SIGN 1 0 104-A en bob\n{city_proof}")
+    == "matches / shared precinct 101 portion 101-A"
+  restart_after(:killed)
   expect status("104-A en") == "signed by ann" and status("101-A es") == "unsigned"
   expect whats_left().starts_with("signed 1 of 8 versions / 101-A es 1 unsigned / ")
   for ballot in [
     "101-A es", "101-B en", "101-B es", "102-A en", "103-A en", "103-A es", "103-F en",
   ] {
-    expect sign(ballot, "bob") == "matches"
+    expect slashed("SIGN 1 0 {ballot} bob\n{proof_of(ballot)}") == "matches"
   }
 
   expect whats_left() == "signed 8 of 8 versions"
@@ -716,11 +652,10 @@ fn drop_two_ballots() {
 
 fn start_without_the_record() {
   send_sigterm()
-  write_file("alder.json", json.encode(alder_after(e => e.name = "Alder County Primary")))
-  expect_no_start("the record is for another election")
+  primary = json.encode(alder_after(e => e.name = "Alder County Primary"))
+  expect_no_start(primary, "the record is for another election", serve_with_record)
 
-  write_file("alder.json", sample.alder_json())
-  start(["serve", "--listen", "127.0.0.1:8090", "--election", "alder.json"])
+  restart_on(sample.alder(), steps.serve)
   expect send("TODO 1 0") == "ERROR 1 no_record\n"
 }
 
@@ -738,12 +673,6 @@ test "one record follows an election through its late changes" {
   })
 }
 
-fn unsign(id: Str, ballot: Str) { expect report("UNSIGN {id} 0 {ballot}") == "unsigned\n" }
-
-fn sign_as(id: Str, ballot: Str, signer: Str, proof: Str = city_proof) {
-  expect report("SIGN {id} 0 {ballot} {signer}\n{proof}").starts_with("matches\n")
-}
-
 const only_spanish_signed: Str = """
   signed 1 of 8 versions
   101-A en 2 unsigned
@@ -757,8 +686,8 @@ const only_spanish_signed: Str = """
   """
 
 fn take_back_a_shared_version() {
-  sign_as("a", "101-A en", "ann")
-  sign_as("b", "101-A es", "ann")
+  sign("a", "101-A en", "ann")
+  sign("b", "101-A es", "ann")
   unsign("c", "104-A en")
   expect status("101-A en") == "unsigned" and status("104-A en") == "unsigned"
   expect status("101-A es") == "signed by ann"
@@ -766,13 +695,12 @@ fn take_back_a_shared_version() {
 }
 
 fn sign_it_again() {
-  kill()
-  start([])
+  restart_after(:killed)
   expect report("TODO 1 0") == only_spanish_signed
-  sign_as("d", "101-A en", "ann")
+  sign("d", "101-A en", "ann")
   expect status("104-A en") == "signed by ann"
   unsign("e", "101-A en")
-  sign_as("f", "101-A en", "bob")
+  sign("f", "101-A en", "bob")
   expect status("104-A en") == "signed by bob"
   expect whats_left().starts_with("signed 2 of 8 versions / 101-B en 1 unsigned / ")
 }
@@ -785,16 +713,13 @@ fn take_back_nothing() {
   expect send("UNSIGN j 999 101-A en") == "ERROR j bad_offset\n"
   expect send("TODO 1 0") == before
 
-  send_sigterm()
-  start(["serve", "--listen", "127.0.0.1:8090", "--election", "alder.json"])
+  launch(steps.serve)
   expect send("UNSIGN k 0 101-A en") == "ERROR k no_record\n"
 }
 
-fn without_evans() -> Election { alder_after(e => e.contests[1].candidates = ["DIAZ"]) }
-
 fn take_back_a_later_sign_off() {
   restart_on(without_evans())
-  sign_as("l", "101-A en", "cy", "{senate}\nMAYOR DIAZ\n{bond}")
+  sign("l", "101-A en", "cy", city_proof_without_evans)
   unsign("m", "101-A en")
   restart_on(sample.alder())
   expect status("101-A en") == "unsigned" and status("104-A en") == "unsigned"
@@ -832,7 +757,7 @@ test "an UNSIGN is refused as a STATUS is, and then changes nothing" {
     for rest in refused { expect send("UNSIGN 1 {rest}") == send("STATUS 1 {rest}") }
 
     restart_on(sample.alder())
-    sign_as("a", "101-A en", "ann")
+    sign("a", "101-A en", "ann")
     for rest in refused { expect send("UNSIGN 1 {rest}") == send("STATUS 1 {rest}") }
     expect send("UNSIGN 1 10 101-A en") == "ERROR 1 bad_offset\n"
     expect send("UNSIGN 1 0 101-A en 0123456789abcdef") == "ERROR 1 bad_request\n"
@@ -843,7 +768,7 @@ test "an UNSIGN is refused as a STATUS is, and then changes nothing" {
 
 test "an UNSIGN that can't be saved isn't answered until it can be" {
   with_record(() => {
-    sign_as("a", "101-A en", "ann")
+    sign("a", "101-A en", "ann")
     since = checkpoint()
     set_disk_fault(each(:full, :error))
     expect send("UNSIGN b 0 101-A en") == ""
@@ -856,13 +781,13 @@ test "an UNSIGN that can't be saved isn't answered until it can be" {
   })
 }
 
-// Nothing happens, the server crashes, or it restarts after a change to some other ballot.
-fn interrupt(how: Int) {
-  if how == 1 {
-    power_loss()
-    start([])
-  } else if how == 2 {
-    restart_on(alder_after(e => e.contests[3].candidates.reverse()))
+type Interruption = nothing | power_cut | change_to_another_ballot
+
+fn interrupt(how: Interruption) {
+  match how {
+    :nothing => {}
+    :power_cut => restart_after(:power_cut)
+    :change_to_another_ballot => restart_on(alder_after(e => e.contests[3].candidates.reverse()))
   }
 }
 
@@ -870,7 +795,7 @@ test "a repeated SIGN doesn't undo a take-back, even if it had nothing to sign" 
   with_record(() => {
     requests = ["ann", "bob"].map(signer => "SIGN a 0 101-A en {signer}\n{city_proof}")
     reports = requests.map(request => report(request))
-    how = each(0..3)
+    how = each(Interruption.all)
     interrupt(how)
     unsign("b", "104-A en")
     interrupt(how)
@@ -882,11 +807,11 @@ test "a repeated SIGN doesn't undo a take-back, even if it had nothing to sign" 
 
 test "a repeated UNSIGN doesn't take back a later sign-off, even if it had nothing to take back" {
   with_record(() => {
-    if each(true, false) { sign_as("a", "101-A en", "ann") }
+    if each(true, false) { sign("a", "101-A en", "ann") }
     unsign("b", "101-A en")
-    how = each(0..3)
+    how = each(Interruption.all)
     interrupt(how)
-    sign_as("c", "101-A en", "ann")
+    sign("c", "101-A en", "ann")
     interrupt(how)
     unsign("b", "101-A en")
     expect status("101-A en") == "signed by ann" and status("104-A en") == "signed by ann"
@@ -895,22 +820,23 @@ test "a repeated UNSIGN doesn't take back a later sign-off, even if it had nothi
 
 test "a request isn't a repeat just because its ID was used before" {
   with_record(() => {
-    sign_as("1", "101-A en", "ann")
+    sign("1", "101-A en", "ann")
     unsign("1", "101-A en")
-    sign_as("1", "101-A en", "bob")
+    sign("1", "101-A en", "bob")
     expect status("101-A en") == "signed by bob"
 
     unsign("1", "104-A en")
     expect status("101-A en") == "unsigned"
 
     restart_on(without_evans())
-    expect sign("101-A en", "ann").starts_with("matches") and status("101-A en") == "signed by ann"
+    sign("1", "101-A en", "ann", city_proof_without_evans)
+    expect status("101-A en") == "signed by ann"
 
     // This one is the same to the byte, so it is a repeat.
     restart_on(sample.alder())
-    sign_as("2", "101-A en", "cy")
+    sign("2", "101-A en", "cy")
     restart_on(without_evans())
-    expect sign("101-A en", "ann").starts_with("matches")
+    sign("1", "101-A en", "ann", city_proof_without_evans)
     expect status("101-A en") == "changed since cy signed / extra candidate MAYOR EVANS found 2"
   })
 }
@@ -922,10 +848,12 @@ fn try_unsigning(at: Int) -> Bool {
 
 test "whatever fails, a take-back that was answered survives, and other ballots stay signed" {
   with_record(() => {
-    for ballot in ["101-A en", "101-A es", "103-F en"] { _ = sign(ballot, "ann") }
+    for ballot in ["101-A en", "101-A es", "103-F en"] {
+      sign("1", ballot, "ann", proof_of(ballot))
+    }
+
     were_answered = simulate(() => tasks.map_index(3, try_unsigning))
-    power_loss()
-    start([])
+    restart_after(:power_cut)
     for at, was_answered in were_answered {
       if was_answered { expect status(signs[at].0) == "unsigned" }
     }
@@ -939,26 +867,24 @@ test "a SIGN that went unanswered doesn't come back after an UNSIGN" {
   with_record(() => {
     _ = simulate(() => try_signing(0))
     unsign("b", "101-A en")
-    if each(true, false) { kill() } else { power_loss() }
-    start([])
+    restart_after(each(Crash.all))
     expect status("101-A en") == "unsigned"
   })
 }
 
 test "an UNSIGN that went unanswered doesn't come back after a SIGN" {
   with_record(() => {
-    sign_as("a", "101-A en", "ann")
+    sign("a", "101-A en", "ann")
     _ = simulate(() => try_unsigning(0))
-    sign_as("b", "101-A en", "ann")
-    if each(true, false) { kill() } else { power_loss() }
-    start([])
+    sign("b", "101-A en", "ann")
+    restart_after(each(Crash.all))
     expect status("101-A en") == "signed by ann"
   })
 }
 
 test "stations that sign and unsign at once are all answered, and leave a version all one way" {
   with_record(() => {
-    _ = sign("103-F en", "ann")
+    sign("1", "103-F en", "ann", proof_of("103-F en"))
     were_answered = simulate(only: [], () => tasks.map_index(4, at => if at < 2 {
       try_signing(at)
     } else {
@@ -970,16 +896,10 @@ test "stations that sign and unsign at once are all answered, and leave a versio
     expect status("104-A en") == outcome
     expect whats_left().starts_with("signed {if outcome == "unsigned" { 1 } else { 2 }} of 8 ")
 
-    kill()
-    start([])
+    restart_after(:killed)
     expect status("101-A en") == outcome and status("104-A en") == outcome
     expect status("103-F en") == "signed by ann"
   })
-}
-
-// Returns the name and the contents of each file.
-fn files_in(folder: Path) -> List<(Text, Text)> {
-  io.list_names(folder).sorted().map(name => (name, io.read_text("{folder}/{name}")))
 }
 
 fn copy_folder(from: Path, to: Path) {
@@ -995,7 +915,7 @@ fn expect_not_saved(request: Str, kind: Str) {
 
 test "nothing is saved while a copy stands in for the record's folder" {
   with_record(() => {
-    sign_as("a", "101-A en", "ann")
+    sign("a", "101-A en", "ann")
     before = files_in("record")
     io.rename("record", "moved")
     copy_folder("moved", "record")
@@ -1005,7 +925,7 @@ test "nothing is saved while a copy stands in for the record's folder" {
     // These need no save.
     expect status("101-A en") == "signed by ann"
     expect report("CHECK c 0 101-A en\n{city_proof}").starts_with("matches\n")
-    sign_as("a", "101-A en", "ann")
+    sign("a", "101-A en", "ann")
 
     io.remove_tree("record")
     io.rename("moved", "record")
@@ -1017,7 +937,7 @@ test "nothing is saved while a copy stands in for the record's folder" {
 
 test "nothing is saved while the record lacks its election file or its last file" {
   with_record(() => {
-    sign_as("a", "101-A en", "ann")
+    sign("a", "101-A en", "ann")
     copy_folder("record", "backup")
     deleted: List<Text> = each(["election", "sign-off-1"], ["election"], ["sign-off-1"])
     for name in deleted { remove_file("record/{name}") }
@@ -1026,21 +946,21 @@ test "nothing is saved while the record lacks its election file or its last file
     expect status("101-A es") == "unsigned" and files_in("record") == left
 
     copy_folder("backup", "record")
-    sign_as("b", "101-A es", "bob")
+    sign("b", "101-A es", "bob")
     start([])
     expect status("101-A es") == "signed by bob"
   })
 }
 
 test "a record can be reached by a link, be backed up and hold other files" {
-  with_server(() => {
+  with_machine(() => {
     io.make_folders("linked")
     file_details.make_symlink("linked", at: "record")
-    restart_on(sample.alder())
-    sign_as("a", "101-A en", "ann")
+    launch(serve_with_record)
+    sign("a", "101-A en", "ann")
     copy_folder("linked", "backup")
     write_file("linked/notes.txt", "Backed up on Friday.")
-    sign_as("b", "101-A es", "bob")
+    sign("b", "101-A es", "bob")
     start([])
     expect whats_left().starts_with("signed 2 of 8 versions / ")
   })
@@ -1049,7 +969,7 @@ test "a record can be reached by a link, be backed up and hold other files" {
 // Each sync takes 2 s, and a save has one for its file and then one for the folder.
 test "a change isn't answered if the folder is swapped or emptied while it's being saved" {
   with_record(() => {
-    sign_as("a", "101-A en", "ann")
+    sign("a", "101-A en", "ann")
     copy_folder("record", "backup")
     delay = each(1s, 3s)
     is_swapped = each(true, false)
@@ -1078,7 +998,7 @@ test "a change isn't answered if the folder is swapped or emptied while it's bei
       copy_folder("backup", "record")
     }
 
-    sign_as("c", "101-A es", "bob")
+    sign("c", "101-A es", "bob")
     start([])
     expect status("101-A en") == "signed by ann" and status("101-A es") == "signed by bob"
   })
@@ -1089,7 +1009,7 @@ test "a repeated SIGN doesn't replace a later sign-off, once the file has change
     request = "SIGN a1 0 101-A en ann\n{city_proof}"
     _ = send(request)
     restart_on(without_evans())
-    sign_as("b1", "101-A en", "bob", "{senate}\nMAYOR DIAZ\n{bond}")
+    sign("b1", "101-A en", "bob", city_proof_without_evans)
     restart_on(sample.alder())
     before = files_in("record")
     expect slashed(request) == "matches / {shared_with_104}"
@@ -1098,7 +1018,7 @@ test "a repeated SIGN doesn't replace a later sign-off, once the file has change
       == "changed since bob signed / missing candidate MAYOR EVANS expected 2"
     expect whats_left().starts_with("signed 0 of 8 versions / 101-A en 2 changed / ")
 
-    sign_as("a2", "101-A en", "ann")
+    sign("a2", "101-A en", "ann")
     expect status("101-A en") == "signed by ann"
   })
 }
@@ -1116,7 +1036,7 @@ test "a repeated SIGN doesn't sign a portion that has joined its version since" 
 
 test "a SIGN that differed wasn't carried out, so it signs if it's sent again and matches" {
   with_record(() => {
-    request = "SIGN c1 0 101-A en cy\n{senate}\nMAYOR DIAZ\n{bond}"
+    request = "SIGN c1 0 101-A en cy\n{city_proof_without_evans}"
     expect slashed(request)
       == "differs / missing candidate MAYOR EVANS expected 2 / {shared_with_104}"
     restart_on(without_evans())
