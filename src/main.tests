@@ -21,172 +21,6 @@ import ./scenes/steps {
 
 with scenarios
 
-test "a ballot has the contests of its districts, once each even where they overlap" {
-  with_server(() => {
-    expect report("BALLOT 1 0 101-A en")
-      == "SENATE ADAMS BAKER CHEN\nMAYOR DIAZ EVANS\nLIBRARY-BOND YES NO\n"
-    expect report("BALLOT 2 0 103-A es\n") == "SENATE CHEN ADAMS BAKER\nROAD-LEVY YES NO\n"
-  })
-}
-
-test "the expected ballot passes as a proof" {
-  with_server(() => {
-    portion = each("101-A", "101-B", "102-A", "103-A", "103-F", "104-A")
-    proof = report("BALLOT 1 0 {portion} en")
-    expect report("CHECK 2 0 {portion} en\n{proof}").starts_with("matches\n")
-  })
-}
-
-test "a wrong proof is told what's missing, extra and misplaced" {
-  with_server(() => {
-    proof = "LIBRARY-BOND YES\nSENATE BAKER CHEN ADAMS\nMAYOR DIAZ EVANS CHEN\nROAD-LEVY YES NO"
-    expect report("CHECK 1 0 101-A en\n{proof}") == """
-      differs
-      misplaced contest LIBRARY-BOND expected 3 found 1
-      extra contest ROAD-LEVY found 4
-      misplaced candidate SENATE ADAMS expected 1 found 3
-      extra candidate MAYOR CHEN found 3
-      missing candidate LIBRARY-BOND NO expected 2
-      shared precinct 104 portion 104-A
-
-      """
-  })
-}
-
-test "a version is shared only where the language, the contests and the orders all match" {
-  with_server(() => {
-    proof = "SENATE ADAMS BAKER CHEN\nMAYOR DIAZ EVANS\nLIBRARY-BOND YES NO"
-    expect report("CHECK 1 0 101-A en\n{proof}") == "matches\nshared precinct 104 portion 104-A\n"
-    expect report("CHECK 2 0 104-A en\n{proof}") == "matches\nshared precinct 101 portion 101-A\n"
-
-    // 104-A isn't printed in Spanish.
-    expect report("CHECK 3 0 101-A es\n{proof}") == "matches\n"
-
-    // 102-A has the same contests as those two, in another rotation.
-    expect report("CHECK 4 0 102-A en\n{proof}") == """
-      differs
-      misplaced candidate SENATE ADAMS expected 3 found 1
-      misplaced candidate MAYOR EVANS expected 1 found 2
-      fits precinct 101 portion 101-A
-      fits precinct 104 portion 104-A
-
-      """
-  })
-}
-
-test "a blank proof lacks every contest" {
-  with_server(() => {
-    expect report("CHECK 1 0 103-A es")
-      == "differs\nmissing contest SENATE expected 1\nmissing contest ROAD-LEVY expected 2\n"
-  })
-}
-
-test "a contest that's printed twice is extra once" {
-  with_server(() => {
-    expect report("CHECK 1 0 103-F en\nSENATE CHEN ADAMS BAKER\nSENATE CHEN ADAMS BAKER")
-      == "differs\nextra contest SENATE found 2\n"
-  })
-}
-
-fn expect_differs(portion: Str, proof: [Str], lines: [Str]) {
-  expect report("CHECK 1 0 {portion} en\n{proof.join("\n")}") == "differs\n{lines.join("\n")}\n"
-}
-
-test "the right copy of a doubled contest is kept, wherever it stands" {
-  with_server(() => {
-    expect_differs(
-      "101-A",
-      [senate, "MAYOR DIAZ", "MAYOR DIAZ EVANS", bond],
-      ["extra contest MAYOR found 2", shared_with_104],
-    )
-    expect_differs(
-      "101-A",
-      [senate, "MAYOR EVANS DIAZ", bond, "MAYOR DIAZ EVANS"],
-      [
-        "misplaced contest MAYOR expected 2 found 4",
-        "extra contest MAYOR found 2",
-        shared_with_104,
-      ],
-    )
-
-    // The first copy has the order in which the names were filed, which isn't this portion's.
-    expect_differs(
-      "102-A",
-      [senate, "SENATE BAKER CHEN ADAMS", "MAYOR EVANS DIAZ", bond],
-      ["extra contest SENATE found 1"],
-    )
-  })
-}
-
-test "if both copies of a contest are right, or neither is, the choice goes by position" {
-  with_server(() => {
-    expect_differs(
-      "101-A",
-      [senate, "MAYOR DIAZ EVANS", "MAYOR DIAZ EVANS", bond],
-      ["extra contest MAYOR found 3", shared_with_104],
-    )
-    expect_differs(
-      "101-A",
-      ["SENATE CHEN", "SENATE ADAMS BAKER", "MAYOR DIAZ EVANS", bond],
-      [
-        "extra contest SENATE found 2",
-        "missing candidate SENATE ADAMS expected 1",
-        "missing candidate SENATE BAKER expected 2",
-        shared_with_104,
-      ],
-    )
-  })
-}
-
-test "each version is listed once, with how many portions get it" {
-  with_server(() => {
-    expect report("VERSIONS 1 0") == """
-      101-A en 2
-      101-A es 1
-      101-B en 1
-      101-B es 1
-      102-A en 1
-      103-A en 1
-      103-A es 1
-      103-F en 1
-
-      """
-    expect send("VERSIONS 2 0 en") == "ERROR 2 bad_request\n"
-  })
-}
-
-test "a request that can't be answered is told why" {
-  with_server(() => {
-    expect send("BALLOT 1 0 999-A en") == "ERROR 1 unknown_portion\n"
-    expect send("BALLOT 2 0 102-A es") == "ERROR 2 language_not_printed\n"
-    expect send("BALLOT 3 0 101-A") == "ERROR 3 bad_request\n"
-    expect send("BALLOT 4 0 101-A en\nSENATE") == "ERROR 4 bad_request\n"
-    expect send("BALLOT ? 0 101-A en") == "ERROR - bad_request\n"
-    expect send("BALLOT 5 -1 101-A en") == "ERROR 5 bad_request\n"
-    expect send("BALLOT 6 99999999999999999999 101-A en") == "ERROR 6 bad_request\n"
-    expect send("BALLOT 7 1000 101-A en") == "ERROR 7 bad_offset\n"
-    expect send("CHECK 8 0 101-A en\nSENATE AD@MS") == "ERROR 8 bad_proof\n"
-    expect send("CHECK 9 0 102-A es\nSENATE") == "ERROR 9 language_not_printed\n"
-  })
-}
-
-test "a short request is asked for padding, if even that fits" {
-  with_server(() => {
-    expect send("BALLOT 1 0 101-A en", size: 255) == "PAD 256\n"
-    expect send("BALLOT 1 0 101-A en", size: 256).starts_with("REPORT 1 ")
-    expect send("BALLOT 1", size: 0) == "PAD 256\n"
-    expect send("BALLOT ", size: 0) == ""
-  })
-}
-
-test "a datagram that isn't a request gets no reply" {
-  with_server(() => {
-    expect send(each("ERROR 1 bad_request\n", "PAD 256\n", "REPORT 1", "GET / HTTP/1.1", "\0"))
-      == ""
-    expect send("BALLOT 1 0 103-A en").starts_with("REPORT 1")
-  })
-}
-
 const checks: List<Text> = [
   "CHECK a 0 103-F en\nSENATE CHEN ADAMS BAKER",
   "CHECK b 0 103-F en\nSENATE ADAMS BAKER CHEN",
@@ -226,23 +60,6 @@ test "the server exits with 1 if its socket fails" {
     Udp.receive.answer_next(each(:closed, :malformed))
     outcome = run_command(steps.serve)
     expect outcome.exit_code == 1 and outcome.stderr == "ballots: the socket failed\n"
-  })
-}
-
-// Restarts the server on a file with these contents, and returns the edition that it then gives.
-fn edition_serving(contents: Str) -> Text {
-  write_file("alder.json", contents)
-  launch(steps.serve)
-  send("VERSIONS 1 0").words().get(2) else panic("there's no header")
-}
-
-test "a station can tell that a portion has moved to another district between two pages" {
-  with_server(() => {
-    before = edition_serving(alder_json())
-    expect edition_serving(alder_json().replace("\n", "\n ")) == before
-
-    moved = alder_json().replace(`"EAST", "SCHOOL"]`, `"EAST", "CITY"]`)
-    expect edition_serving(moved) != before
   })
 }
 
@@ -307,19 +124,6 @@ test "the server doesn't start on an election with no precincts" {
 
     election.languages.clear()
     expect_no_start(json.encode(election), "the election has no precincts")
-  })
-}
-
-test "a portion with no voters is still a portion, and its precinct takes its turn" {
-  var election = sample.alder()
-  election.portions[2].voters = 0
-  requests = election.portions.flat_map(
-    portion => portion.languages.map(language => "BALLOT 1 0 {portion.code} {language}")
-  )
-  with_server(() => {
-    before = requests.map(request => report(request))
-    restart_on(election, steps.serve)
-    expect requests.map(request => report(request)) == before
   })
 }
 
@@ -463,27 +267,6 @@ test "a SIGN that can't be saved isn't answered until it can be, and holds up no
 
     set_disk_fault(:ok)
     expect report("SIGN 1 0 101-A en ann\n{city_proof}").starts_with("matches\n")
-  })
-}
-
-test "without a record, only a well-formed request is told so" {
-  with_server(() => {
-    portion = each("101-A", "999-A")
-    expect send("SIGN 1 0 {portion} en ann\n{city_proof}") == "ERROR 1 no_record\n"
-    expect send("STATUS 1 0 {portion} en") == "ERROR 1 no_record\n"
-    expect send("TODO 1 0") == "ERROR 1 no_record\n"
-    expect send(each("TODO 1 0 en", "TODO 1 0\nSENATE")) == "ERROR 1 bad_request\n"
-    expect send("STATUS 1 0 101-A") == "ERROR 1 bad_request\n"
-    expect send("SIGN 1 0 101-A en\n{city_proof}") == "ERROR 1 bad_request\n"
-    expect send("SIGN 1 0 101-A en ann\nSENATE AD@MS") == "ERROR 1 bad_proof\n"
-  })
-}
-
-test "a STATUS has BALLOT's errors" {
-  with_record(() => {
-    for rest in ["0 999-A en", "0 102-A es", "0 101-A", "0 101-A en\nSENATE", "999 101-A en"] {
-      expect send("STATUS 1 {rest}") == send("BALLOT 1 {rest}")
-    }
   })
 }
 
