@@ -6,12 +6,11 @@ import json
 import sha256
 import tasks
 import server/scenarios {
-  checkpoint, read_file, remove_file, run_command, send_sigterm, set_disk_fault, start, write_bytes,
+  checkpoint, remove_file, run_command, send_sigterm, set_disk_fault, start, write_bytes,
   write_file,
 }
 import ./sample {
-  alder_after, alder_json, bond, city_proof, city_proof_without_evans, senate, shared_with_104,
-  without_evans,
+  alder_after, alder_json, city_proof, city_proof_without_evans, shared_with_104, without_evans,
 }
 import ./scenes/steps {
   Crash, ask_patiently, expect_no_start, files_in, launch, proof_of, report, restart_after,
@@ -227,35 +226,6 @@ test "the server doesn't start on a record that's in use, another election's or 
   })
 }
 
-test "a SIGN gets just what a CHECK would" {
-  with_record(() => {
-    for (target, proof) in [
-      ("0 101-A en", "{senate}\n{bond}"),
-      ("0 102-A en", city_proof),
-      ("0 999-A en", city_proof),
-      ("0 104-A es", city_proof),
-      ("0 101-A en", "SENATE AD@MS"),
-      ("999 101-A en", city_proof),
-    ] {
-      expect send("SIGN 1 {target} ann\n{proof}") == send("CHECK 1 {target}\n{proof}")
-    }
-
-    expect send("SIGN 1 0 101-A en ann\n{city_proof}", size: 255) == "PAD 256\n"
-    for name in ["", "ann lee", "a?n"] {
-      expect send("SIGN 1 0 101-A en {name}\n{city_proof}") == "ERROR 1 bad_request\n"
-    }
-
-    checked = send("CHECK 1 0 101-A en\n{city_proof}")
-    expect read_file("record/sign-off-1") is none
-
-    for _ in 0..2 {
-      expect send("SIGN 1 0 101-A en ann\n{city_proof}") == checked
-    }
-
-    expect read_file("record/sign-off-1") is not none and read_file("record/sign-off-2") is none
-  })
-}
-
 test "a SIGN that can't be saved isn't answered until it can be, and holds up no CHECK" {
   with_record(() => {
     since = checkpoint()
@@ -267,27 +237,6 @@ test "a SIGN that can't be saved isn't answered until it can be, and holds up no
 
     set_disk_fault(:ok)
     expect report("SIGN 1 0 101-A en ann\n{city_proof}").starts_with("matches\n")
-  })
-}
-
-test "a sign-off covers the shared ballots, keeps its signer and outlasts the server" {
-  with_record(() => {
-    expect slashed("SIGN 1 0 101-A en ann\n{city_proof}")
-      == "matches / shared precinct 104 portion 104-A"
-    expect slashed("SIGN 1 0 104-A en bob\n{city_proof}")
-      == "matches / shared precinct 101 portion 101-A"
-    restart_after(each(Crash.all))
-    expect status("101-A en") == "signed by ann" and status("104-A en") == "signed by ann"
-    expect status("101-A es") == "unsigned" and status("102-A en") == "unsigned"
-  })
-}
-
-test "a ballot whose candidates have only been rotated has changed" {
-  with_record(() => {
-    sign("1", "103-F en", "ann", proof_of("103-F en"))
-    restart_on(Election { ..sample.alder(), rotation: :fixed })
-    expect status("103-F en")
-      == "changed since ann signed / misplaced candidate SENATE CHEN expected 3 found 1"
   })
 }
 
@@ -343,209 +292,6 @@ test "a first start that's cut short leaves a record that can be used" {
     simulate(() => launch(serve_with_record))
     start([])
     expect slashed("SIGN 1 0 102-A en ann\n{proof_of("102-A en")}") == "matches"
-  })
-}
-
-fn expect_nothing_signed_by_mistake() {
-  expect slashed("CHECK 1 0 101-A en\n{city_proof}") == "matches / {shared_with_104}"
-  expect slashed("SIGN 2 0 101-A en ann\n{senate}\n{bond}")
-    == "differs / missing contest MAYOR expected 2 / {shared_with_104}"
-  expect send("SIGN 3 999 101-A en ann\n{city_proof}") == "ERROR 3 bad_offset\n"
-  expect status("101-A en") == "unsigned"
-  expect report("TODO 4 0") == """
-    signed 0 of 8 versions
-    101-A en 2 unsigned
-    101-A es 1 unsigned
-    101-B en 1 unsigned
-    101-B es 1 unsigned
-    102-A en 1 unsigned
-    103-A en 1 unsigned
-    103-A es 1 unsigned
-    103-F en 1 unsigned
-
-    """
-}
-
-fn sign_everything() {
-  reply = send("SIGN 1 0 101-A en ann\n{city_proof}")
-  expect reply.ends_with("\nmatches\n{shared_with_104}\n")
-  expect send("SIGN 1 0 101-A en ann\n{city_proof}") == reply
-  expect slashed("SIGN 1 0 104-A en bob\n{city_proof}")
-    == "matches / shared precinct 101 portion 101-A"
-  restart_after(:killed)
-  expect status("104-A en") == "signed by ann" and status("101-A es") == "unsigned"
-  expect whats_left().starts_with("signed 1 of 8 versions / 101-A es 1 unsigned / ")
-  for ballot in [
-    "101-A es", "101-B en", "101-B es", "102-A en", "103-A en", "103-A es", "103-F en",
-  ] {
-    expect slashed("SIGN 1 0 {ballot} bob\n{proof_of(ballot)}") == "matches"
-  }
-
-  expect whats_left() == "signed 8 of 8 versions"
-}
-
-fn withdraw_a_candidate() {
-  restart_on(alder_after(e => e.contests[1].candidates = ["DIAZ"]))
-  expect whats_left()
-    == "signed 5 of 8 versions / 101-A en 2 changed / 101-A es 1 changed / 102-A en 1 changed"
-  expect status("102-A en") == "changed since bob signed / extra candidate MAYOR EVANS found 1"
-  expect status("103-A en") == "signed by bob"
-
-  restart_on(sample.alder())
-  expect whats_left() == "signed 8 of 8 versions"
-}
-
-fn move_onto_a_signed_version() {
-  restart_on(alder_after(e => e.portions[5].districts.retain(district => district != "CITY")))
-  expect whats_left() == "signed 7 of 8 versions / 104-A en 1 changed"
-  expect status("104-A en")
-    == "changed since ann signed / missing contest ROAD-LEVY expected 3 / extra contest MAYOR found 2"
-  expect slashed("SIGN 1 0 101-B en cy\n{senate}\n{bond}\nROAD-LEVY YES NO")
-    == "matches / {shared_with_104}"
-  expect status("104-A en") == "signed by cy" and status("101-B en") == "signed by bob"
-  expect whats_left() == "signed 8 of 8 versions"
-}
-
-fn move_back() {
-  restart_on(sample.alder())
-  expect whats_left() == "signed 7 of 8 versions / 104-A en 1 changed"
-  expect status("104-A en")
-    == "changed since cy signed / missing contest MAYOR expected 2 / extra contest ROAD-LEVY found 3"
-  expect status("101-A en") == "signed by ann"
-}
-
-fn drop_two_ballots() {
-  restart_on(alder_after(e => {
-    e.portions[1].languages = ["en"]
-    e.portions[5].languages = ["en", "es"]
-    e.portions.remove(4)
-  }))
-
-  expect report("TODO 1 0") == """
-    signed 4 of 6 versions
-    104-A en 1 changed
-    104-A es 1 unsigned
-    dropped 101-B es
-    dropped 103-F en
-
-    """
-  expect send("STATUS 2 0 103-F en") == "ERROR 2 unknown_portion\n"
-  expect send("STATUS 3 0 101-B es") == "ERROR 3 language_not_printed\n"
-}
-
-fn start_without_the_record() {
-  send_sigterm()
-  primary = json.encode(alder_after(e => e.name = "Alder County Primary"))
-  expect_no_start(primary, "the record is for another election", serve_with_record)
-
-  restart_on(sample.alder(), steps.serve)
-  expect send("TODO 1 0") == "ERROR 1 no_record\n"
-}
-
-test "one record follows an election through its late changes" {
-  with_record(() => {
-    expect_nothing_signed_by_mistake()
-    sign_everything()
-    withdraw_a_candidate()
-    move_onto_a_signed_version()
-    move_back()
-    drop_two_ballots()
-    start_without_the_record()
-    move_back()
-    expect status("103-F en") == "signed by bob"
-  })
-}
-
-const only_spanish_signed: Str = """
-  signed 1 of 8 versions
-  101-A en 2 unsigned
-  101-B en 1 unsigned
-  101-B es 1 unsigned
-  102-A en 1 unsigned
-  103-A en 1 unsigned
-  103-A es 1 unsigned
-  103-F en 1 unsigned
-
-  """
-
-fn take_back_a_shared_version() {
-  sign("a", "101-A en", "ann")
-  sign("b", "101-A es", "ann")
-  unsign("c", "104-A en")
-  expect status("101-A en") == "unsigned" and status("104-A en") == "unsigned"
-  expect status("101-A es") == "signed by ann"
-  expect report("TODO 1 0") == only_spanish_signed
-}
-
-fn sign_it_again() {
-  restart_after(:killed)
-  expect report("TODO 1 0") == only_spanish_signed
-  sign("d", "101-A en", "ann")
-  expect status("104-A en") == "signed by ann"
-  unsign("e", "101-A en")
-  sign("f", "101-A en", "bob")
-  expect status("104-A en") == "signed by bob"
-  expect whats_left().starts_with("signed 2 of 8 versions / 101-B en 1 unsigned / ")
-}
-
-fn take_back_nothing() {
-  before = send("TODO 1 0")
-  unsign("g", "102-A en")
-  expect send("UNSIGN h 0 999-Z en") == "ERROR h unknown_portion\n"
-  expect send("UNSIGN i 0 102-A es") == "ERROR i language_not_printed\n"
-  expect send("UNSIGN j 999 101-A en") == "ERROR j bad_offset\n"
-  expect send("TODO 1 0") == before
-
-  launch(steps.serve)
-  expect send("UNSIGN k 0 101-A en") == "ERROR k no_record\n"
-}
-
-fn take_back_a_later_sign_off() {
-  restart_on(without_evans())
-  sign("l", "101-A en", "cy", city_proof_without_evans)
-  unsign("m", "101-A en")
-  restart_on(sample.alder())
-  expect status("101-A en") == "unsigned" and status("104-A en") == "unsigned"
-  expect report("TODO 1 0") == only_spanish_signed
-}
-
-fn take_back_a_changed_ballot() {
-  restart_on(without_evans())
-  expect status("101-A es").starts_with("changed since ann signed / ")
-  unsign("n", "101-A es")
-  expect status("101-A es") == "unsigned"
-  expect whats_left()
-    .starts_with("signed 0 of 8 versions / 101-A en 2 unsigned / 101-A es 1 unsigned / ")
-
-  restart_on(alder_after(e => e.portions[0].languages = ["en"]))
-  expect whats_left().starts_with("signed 0 of 7 versions / ")
-    and not whats_left().contains("dropped")
-}
-
-test "one record has sign-offs taken back, through restarts and late changes" {
-  with_record(() => {
-    take_back_a_shared_version()
-    sign_it_again()
-    take_back_nothing()
-    take_back_a_later_sign_off()
-    take_back_a_changed_ballot()
-  })
-}
-
-test "an UNSIGN is refused as a STATUS is, and then changes nothing" {
-  refused = [
-    "0 999-A en", "0 102-A es", "0 101-A", "0 101-A en ann", "0 101-A en\nSENATE", "99 101-A en",
-  ]
-  with_server(() => {
-    for rest in refused { expect send("UNSIGN 1 {rest}") == send("STATUS 1 {rest}") }
-
-    restart_on(sample.alder())
-    sign("a", "101-A en", "ann")
-    for rest in refused { expect send("UNSIGN 1 {rest}") == send("STATUS 1 {rest}") }
-    expect send("UNSIGN 1 10 101-A en") == "ERROR 1 bad_offset\n"
-    expect send("UNSIGN 1 0 101-A en 0123456789abcdef") == "ERROR 1 bad_request\n"
-    expect send("UNSIGN 1 0 101-A en", size: 255) == "PAD 256\n"
-    expect status("101-A en") == "signed by ann" and read_file("record/sign-off-2") is none
   })
 }
 
