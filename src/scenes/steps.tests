@@ -74,17 +74,6 @@ pub fn send(request: Str, size: Size = 1200, station: Str = "station") -> Text {
   reply.utf8_lossy()
 }
 
-// Asks until a reply comes, as a station does, and returns it. It's empty if none ever does.
-pub fn ask_patiently(station: Str, request: Str) -> Text {
-  udp_connect_to(station, 8090)
-  for _ in 0..5 {
-    reply = send(request, station: station)
-    if not reply.is_empty() { return reply }
-  }
-
-  ""
-}
-
 // Returns a report that fits on one page, without its header.
 pub fn report(request: Str) -> Text {
   (header, rest) = send(request).cut('\n')
