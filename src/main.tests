@@ -81,7 +81,7 @@ test "the server doesn't start on a code that isn't one word" {
     reason = "must be 1 to 32 letters, digits, dots, dashes or underscores"
     expect_no_start(
       alder_json().replace(`"es"`, `"es MX"`),
-      "alder.json:3: \"languages[1]\": {reason}",
+      "election.json:3: \"languages[1]\": {reason}",
     )
   })
 }
@@ -90,7 +90,7 @@ test "the server doesn't start on a misspelled field" {
   with_machine(() => {
     expect_no_start(
       alder_json().replace(`"name"`, `"nmae"`),
-      `alder.json:2: line 2: nmae isn't allowed here. Did you mean name?`,
+      `election.json:2: line 2: nmae isn't allowed here. Did you mean name?`,
     )
   })
 }
@@ -99,7 +99,7 @@ test "the server doesn't start on a misspelled field" {
 // put the road levy on the city's ballots.
 test "no environment variable lets a misspelled field through" {
   with_machine(() => {
-    write_file("alder.json", alder_json().replace(`"except"`, `"excepts"`))
+    write_file("election.json", alder_json().replace(`"except"`, `"excepts"`))
     server = scenarios.start_command("STET_UNKNOWN_KEYS=warn {steps.serve}")
     expect server.wait_for_exit(5s) == 2
   })
@@ -116,7 +116,7 @@ test "the server doesn't start if a field is left out" {
   with_machine(() => {
     expect_no_start(
       alder_json().replace("\"{field}\": {value}", ""),
-      "alder.json:{line}: \"{owner}.{field}\": is needed",
+      "election.json:{line}: \"{owner}.{field}\": is needed",
     )
   })
 }
@@ -125,16 +125,16 @@ test "the server doesn't start on a file that's absent, cut short or ambiguous" 
   with_machine(() => {
     expect_no_start(
       alder_json().replace("\n}", ""),
-      "alder.json:32: must be JSON, but ends too soon",
+      "election.json:32: must be JSON, but ends too soon",
     )
     expect_no_start(
       alder_json().replace(`"except"`, `"except": [], "except"`),
-      `alder.json:29: "contests[3].except": appears twice`,
+      `election.json:29: "contests[3].except": appears twice`,
     )
     expect_no_start(
       alder_json(),
       `"absent.json": no such file or folder`,
-      steps.serve.replace("alder.json", "absent.json"),
+      steps.serve.replace("election.json", "absent.json"),
     )
   })
 }
@@ -177,7 +177,7 @@ test "an invented election can be served" {
   with_machine(() => {
     invented = run_command("invent --seed 7 --precincts 12")
     expect invented.exit_code == 0
-    write_file("alder.json", invented.stdout)
+    write_file("election.json", invented.stdout)
     launch(steps.serve)
     expect report("BALLOT 1 0 0012-1 en").starts_with("SENATE ")
 

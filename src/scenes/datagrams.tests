@@ -60,7 +60,7 @@ test "a datagram that isn't a request gets no reply" {
 
 // Restarts the server on a file with these contents, and returns the edition that it then gives.
 fn edition_serving(contents: Str) -> Text {
-  write_file("alder.json", contents)
+  write_file("election.json", contents)
   launch(serve)
   send("VERSIONS 1 0").words().get(2) else panic("there's no header")
 }

@@ -9,7 +9,7 @@ import ../election { Election }
 import ../main
 import ../sample
 
-pub const serve: Str = "serve --listen 127.0.0.1:8090 --election alder.json"
+pub const serve: Str = "serve --listen 127.0.0.1:8090 --election election.json"
 pub const serve_with_record: Str = "{serve} --record record"
 
 // Runs the scene on a machine that has the sample election, and no server yet. A scene that calls
@@ -25,7 +25,7 @@ fn run_scene(command: Str?, scene: fn()) {
     main.main,
     autostart: command is not none,
     settings: (command else "").words().list(),
-    files: [("alder.json", sample.alder_json())],
+    files: [("election.json", sample.alder_json())],
     () => {
       udp_connect_to("station", 8090)
       scene()
@@ -38,7 +38,7 @@ pub fn launch(command: Str) { start(command.words().map(word => Text(word))) }
 
 // Changes the election's file, and restarts the server on it.
 pub fn restart_on(election: Election, command: Str = serve_with_record) {
-  write_file("alder.json", json.encode(election))
+  write_file("election.json", json.encode(election))
   launch(command)
 }
 
@@ -55,7 +55,7 @@ pub fn restart_after(crash: Crash) {
 
 // Gives the election's file these contents, and expects the server to refuse to start.
 pub fn expect_no_start(contents: Str, message: Str, command: Str = serve) {
-  write_file("alder.json", contents)
+  write_file("election.json", contents)
   outcome = run_command(command)
   expect outcome.exit_code == 2 and outcome.stdout == ""
   expect outcome.stderr == "ballots: {message}\n"
