@@ -1,10 +1,11 @@
 // The commands: what keeps the server from starting, how it stops, and what `invent` prints. The
 // scenes about a server that's running are in scenes/, with a file for each subject.
 import codec
+import io
 import json
 import sha256
 import server/scenarios { checkpoint, run_command, send_sigterm, write_file }
-import ./sample { alder_json }
+import ./sample { alder_after, alder_json }
 import ./scenes/steps {
   expect_no_start, launch, report, restart_on, serve_with_record, whats_left, with_machine,
   with_record, with_server,
@@ -153,6 +154,37 @@ test "the server doesn't start on a record that's in use, another election's or 
       "the record can't be read: record/election is damaged",
       serve_with_record,
     )
+  })
+}
+
+test "the election is checked first, then the record, and then the port" {
+  // The server that this starts has no record, and only keeps the port in use.
+  with_server(() => {
+    without_102 = alder_after(e => e.portions.retain(portion => portion.code != "102-A"))
+    expect_no_start(json.encode(without_102), "precinct 102 has no portion", serve_with_record)
+    expect io.stat("record") is none
+
+    write_file("election.json", alder_json())
+    expect run_command(serve_with_record).exit_code == 1
+    expect io.list_names("record") == ["election"]
+
+    primary = alder_after(e => e.name = "Primary")
+    expect_no_start(json.encode(primary), "the record is for another election", serve_with_record)
+  })
+}
+
+test "a ballot that's too long is reported after a repeated code, and ahead of an empty precinct" {
+  with_machine(() => {
+    var election = sample.alder()
+    election.portions.retain(portion => portion.code != "102-A")
+    for number in 0..6500 { election.contests[0].candidates.push(number.zero_pad(9)) }
+    expect_no_start(
+      json.encode(election),
+      "portion 101-A's ballot is 65061 bytes, which is too long for a datagram",
+    )
+
+    election.contests[3].candidates.push("NO")
+    expect_no_start(json.encode(election), "contest ROAD-LEVY lists candidate NO twice")
   })
 }
 

@@ -1,7 +1,8 @@
 // Requests that are refused or ignored, padding, and editions.
+import io
 import server/scenarios { write_file }
 import ../sample { alder_json, city_proof }
-import ./steps { launch, send, serve, with_record, with_server }
+import ./steps { files_in, launch, send, serve, sign, status, unsign, with_record, with_server }
 
 with scenarios
 
@@ -58,6 +59,13 @@ test "a datagram that isn't a request gets no reply" {
   })
 }
 
+test "a SIGN that doesn't begin as a request does is ignored, though its words are right" {
+  with_record(() => {
+    expect send("{each(" SIGN ", "SIGN\t")}a 0 101-A en ann\n{city_proof}") == ""
+    expect status("101-A en") == "unsigned" and files_in("record").size == 1
+  })
+}
+
 // Restarts the server on a file with these contents, and returns the edition that it then gives.
 fn edition_serving(contents: Str) -> Text {
   write_file("election.json", contents)
@@ -72,5 +80,18 @@ test "a station can tell that a portion has moved to another district between tw
 
     moved = alder_json().replace(`"EAST", "SCHOOL"]`, `"EAST", "CITY"]`)
     expect edition_serving(moved) != before
+  })
+}
+
+// The last checksum covers every byte of every file.
+test "editions and the record's files stay the same, to the byte" {
+  with_record(() => {
+    sign("a", "101-A en", "ann")
+    unsign("b", "104-A en")
+    unsign("c", "102-A en")
+    expect send("VERSIONS 1 0").starts_with("REPORT 1 55fea3a35dfb2bb7 ")
+    expect send("TODO 1 0").starts_with("REPORT 1 92c5fdec180d8d77 ")
+    expect io.read_text("record/sign-off-3")
+      .starts_with("bf72759a8a0fbcdd8fd1116142adb38cda062dd5ae40cbac542fee60e90965fb\n")
   })
 }

@@ -43,6 +43,15 @@ test "an UNSIGN that can't be saved isn't answered until it can be" {
   })
 }
 
+test "a request with nothing to change still needs a save, and is logged as its own kind" {
+  with_record(() => {
+    sign("a", "101-A en", "ann")
+    io.rename("record", "moved")
+    expect_not_saved("UNSIGN b 0 102-A en", "take-back")
+    expect_not_saved("SIGN c 0 104-A en bob\n{city_proof}", "sign-off")
+  })
+}
+
 fn copy_folder(from: Path, to: Path) {
   io.make_folders(to)
   for (name, contents) in files_in(from) { io.save("{to}/{name}", contents) }

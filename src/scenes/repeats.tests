@@ -1,5 +1,5 @@
 // A SIGN or an UNSIGN that arrives again after it was carried out.
-import server/scenarios
+import server/scenarios { start }
 import ../sample {
   alder_after, city_proof, city_proof_without_evans, shared_with_104, without_evans,
 }
@@ -74,6 +74,18 @@ test "a repeated SIGN doesn't sign a portion that has joined its version since" 
     expect slashed(request) == "matches / shared precinct 101 portion 101-B / {shared_with_104}"
     expect status("101-B en") == "unsigned" and status("101-A en") == "signed by ann"
     expect whats_left().starts_with("signed 0 of 6 versions / 101-B en 1 unsigned / ")
+  })
+}
+
+test "a repeat may differ in its spacing, its line ends and its padding" {
+  with_record(() => {
+    sign("a", "101-A en", "ann")
+    unsign("b", "101-A en")
+    start([])
+    before = files_in("record")
+    respaced = "SIGN a 0 101-A en ann\n\n{city_proof}\n".replace(" ", "  ").replace("\n", "\r\n")
+    expect send(respaced, size: 256).ends_with(" 0 42\nmatches\n{shared_with_104}\n")
+    expect files_in("record") == before and status("101-A en") == "unsigned"
   })
 }
 

@@ -1,6 +1,8 @@
 // UNSIGN, through restarts and late changes to the election.
 import server/scenarios { read_file }
-import ../sample { alder_after, city_proof_without_evans, without_evans }
+import ../sample {
+  alder_after, city_proof, city_proof_without_evans, shared_with_104, without_evans,
+}
 import ./steps {
   launch, report, restart_after, restart_on, send, serve, sign, status, unsign, whats_left,
   with_record, with_server,
@@ -22,6 +24,29 @@ test "an UNSIGN is refused as a STATUS is, and then changes nothing" {
     expect send("UNSIGN 1 0 101-A en 0123456789abcdef") == "ERROR 1 bad_request\n"
     expect send("UNSIGN 1 0 101-A en", size: 255) == "PAD 256\n"
     expect status("101-A en") == "signed by ann" and read_file("record/sign-off-2") is none
+  })
+}
+
+test "a SIGN or an UNSIGN acts at any offset that its report has" {
+  with_record(() => {
+    expect send("SIGN a 8 101-A en ann\n{city_proof}").ends_with(" 8 42\n{shared_with_104}\n")
+    expect status("104-A en") == "signed by ann"
+    expect send("UNSIGN b 9 101-A en").ends_with(" 9 9\n")
+    expect status("104-A en") == "unsigned"
+  })
+}
+
+test "a renamed portion is unsigned, and its old code is dropped and can't be taken back" {
+  with_record(() => {
+    sign("a", "103-F en", "ann", "SENATE CHEN ADAMS BAKER")
+    restart_on(alder_after(e => e.portions[4].code = "103-G"))
+    expect send("UNSIGN b 0 103-F en") == "ERROR b unknown_portion\n"
+    unsign("c", "103-G en")
+    expect whats_left().starts_with("signed 0 of 8 versions / ")
+    expect whats_left().ends_with(" / 103-G en 1 unsigned / dropped 103-F en")
+
+    restart_on(sample.alder())
+    expect status("103-F en") == "signed by ann"
   })
 }
 
