@@ -2,10 +2,11 @@
 // are compared with it, from datagram to datagram.
 import random
 import ./ballot { Race }
+import ./driver { Driver, edition_in, report_in, with_record, without_record }
 import ./election { Code, Contest, Election, Portion, Scheme }
 import ./invent
 import ./printer
-import ./record { Entry, Record }
+import ./record { Entry }
 import ./sample
 import ./service { Service }
 
@@ -84,11 +85,6 @@ fn Printed.races(self) -> List<Race> {
   })
 }
 
-fn ask(service: Service, request: Str) -> Text {
-  reply = service.reply_to(request.pad_end(4000)) else panic("there's no reply")
-  reply.utf8_lossy().cut('\n').1 else panic("there's no header")
-}
-
 fn all_printed(election: Election) -> List<Printed> {
   var printed = List<Printed>()
   for portion in election.portions {
@@ -102,30 +98,31 @@ fn all_printed(election: Election) -> List<Printed> {
 }
 
 fn expect_agreement(election: Election) {
-  service = Service(election)
+  server = without_record(election)
   printed = all_printed(election)
   var versions = ""
   for at, own in printed {
-    expect ask(service, "BALLOT 1 0 {own.portion} {own.language}") == own.text
+    expect report_in(server.send("BALLOT 1 0 {own.portion} {own.language}")) == own.text
     alike = printed.filter(each => each.is_like(own))
     if alike[0] == own { versions.add("{own.portion} {own.language} {alike.size}\n") }
 
     shared = lines("shared", alike.filter(each => each.portion != own.portion))
     check = "CHECK 1 0 {own.portion} {own.language}\n"
-    expect ask(service, "{check}{own.text}").lines().join("\n") == (["matches"] + shared).join("\n")
+    expect report_in(server.send("{check}{own.text}")).lines().join("\n")
+      == (["matches"] + shared).join("\n")
 
     // The printer mixes this ballot up with its neighbor.
     mixed_up = Printed { ..own, text: printed[(at + 1) % printed.size].text }
     if mixed_up.text == own.text { continue }
     fits = lines("fits", printed.filter(each => each.is_like(mixed_up)))
-    report = ask(service, "{check}{mixed_up.text}").lines().map(line => Text(line))
+    report = report_in(server.send("{check}{mixed_up.text}")).lines().map(line => Text(line))
     expect report[0] == "differs" and report.size > 1 + shared.size + fits.size
     expect report.filter(line => line.starts_with("shared") or line.starts_with("fits"))
       == shared + fits
     expect printer.mend(mixed_up.races(), report.join("\n"), own.races()) == own.races()
   }
 
-  expect ask(service, "VERSIONS 1 0") == versions
+  expect report_in(server.send("VERSIONS 1 0")) == versions
 }
 
 // Leaves out whatever takes no part in the election, and expects each to be refused in its turn.
@@ -271,9 +268,9 @@ test "rotating by voters agrees with the model, for precincts of any size" (
 test "it does for hundreds of precincts and candidates too" {
   var rng = random.new(1)
   election = election_by_voters(List.filled_by(600, _ => u32(rng.below(1 << 32))), 270)
-  service = Service(election)
+  server = without_record(election)
   for at in 0..election.portions.size by 37 {
-    expect ask(service, "BALLOT 1 0 PORTION-{at} en")
+    expect report_in(server.send("BALLOT 1 0 PORTION-{at} en"))
       == ballot_text(election, election.portions[at])
   }
 }
@@ -305,10 +302,10 @@ fn Ledger.unsign(edit self, request: Str, own: Printed) {
   }
 }
 
-fn Ledger.status(self, service: Service, own: Printed) -> Text {
+fn Ledger.status(self, server: Driver, own: Printed) -> Text {
   (signer, text) = @signed.get((own.portion, own.language)) else return "unsigned\n"
   if text == own.text { return "signed by {signer}\n" }
-  findings = ask(service, "CHECK 1 0 {own.portion} {own.language}\n{text}")
+  findings = report_in(server.send("CHECK 1 0 {own.portion} {own.language}\n{text}"))
     .lines()
     .filter(line => line.contains(" contest ") or line.contains(" candidate "))
     .join("\n")
@@ -339,23 +336,6 @@ fn Ledger.to_do(self) -> Text {
   "signed {done} of {total} versions\n{text}"
 }
 
-fn restarted(election: Election, saved: [Entry]) -> Service {
-  var service = Service(election), loaded = Record()
-  for entry in saved { loaded.add(entry) }
-  service.keep(loaded)
-  service
-}
-
-// Does what the server does with a request, and returns its report.
-fn carry_out(edit service: Service, edit saved: List<Entry>, request: Str) -> Text {
-  if service.unsaved_in(request.pad_end(4000)) is some(entry) {
-    saved.push(entry)
-    service.add(entry)
-  }
-
-  ask(service, request)
-}
-
 // A mixed-up SIGN has the next ballot's proof by mistake. A repeat is of any earlier request.
 type Action = sign(is_mixed_up: Bool) | unsign | repeat
 
@@ -375,17 +355,17 @@ fn next_request(printed: [Printed], sent: [Sent], choice: Int, action: Action) -
   }
 }
 
-fn send_to_both(edit service: Service, edit saved: List<Entry>, edit ledger: Ledger, sent: Sent) {
+fn send_to_both(edit server: Driver, edit ledger: Ledger, sent: Sent) {
   target = "{sent.id} 0 {sent.portion} {sent.language}"
   own = ledger.printed.first_where(
     each => each.portion == sent.portion and each.language == sent.language
   ) else return
   if sent.proof is some(proof) {
     request = "SIGN {target} signer-{sent.id}\n{proof}"
-    expect carry_out(edit service, edit saved, request) == ask(service, "CHECK {target}\n{proof}")
+    expect server.carry_out(request) == server.send("CHECK {target}\n{proof}")
     if proof == own.text { ledger.sign(request, own, "signer-{sent.id}") }
   } else {
-    expect carry_out(edit service, edit saved, "UNSIGN {target}") == "unsigned\n"
+    expect report_in(server.carry_out("UNSIGN {target}")) == "unsigned\n"
     ledger.unsign("UNSIGN {target}", own)
   }
 }
@@ -408,26 +388,22 @@ test "sign-offs and take-backs agree with the model, through late changes and at
     election = trimmed(sketched(rotation, places, offices)) else continue
     printed = all_printed(election)
     ledger.printed = printed
-    var service = restarted(election, saved), answers = List<(Text, Text)>()
+    var server = with_record(election, saved), answers = List<(Text, Text)>()
     for (choice, action) in run.steps {
       next = next_request(printed, sent, choice, action)
-      send_to_both(edit service, edit saved, edit ledger, next)
+      send_to_both(edit server, edit ledger, next)
       sent.push(next)
 
       statuses =
-        printed.map(own => ("STATUS 1 0 {own.portion} {own.language}", ledger.status(service, own)))
-      edition = edition_of_todo(service)
+        printed.map(own => ("STATUS 1 0 {own.portion} {own.language}", ledger.status(server, own)))
+      edition = edition_in(server.send("TODO 1 0"))
       for (request, answer) in statuses + [("TODO 1 0", ledger.to_do())] {
-        expect ask(service, request) == answer
+        expect report_in(server.send(request)) == answer
         answers.push(("{request} {edition}", answer))
       }
     }
 
-    for (request, answer) in answers { expect ask(service, request) == answer }
+    for (request, answer) in answers { expect report_in(server.send(request)) == answer }
+    saved = server.saved
   }
-}
-
-fn edition_of_todo(service: Service) -> Text {
-  reply = service.reply_to("TODO 1 0".pad_end(256)) else panic("there's no reply")
-  reply.utf8_lossy().words().get(2) else panic("there's no header")
 }

@@ -1,10 +1,7 @@
+import ./driver { Driver, edition_in, with_record, without_record }
 import ./election { Portion }
 import ./record { SignOff }
 import ./sample
-
-fn Service.send(self, request: Str, size: Size = 1200) -> Text {
-  (@reply_to(request.pad_end(size)) else panic("there's no reply")).utf8_lossy()
-}
 
 // The sample, with so many candidates for the Senate that a ballot takes several pages.
 fn crowded_alder() -> Election {
@@ -14,21 +11,21 @@ fn crowded_alder() -> Election {
 }
 
 test "pages of any size join up to the whole report" {
-  service = Service(crowded_alder())
-  whole = service.report(:ballot("101-A", "en"))
+  server = without_record(crowded_alder())
+  whole = server.service.report(:ballot("101-A", "en"))
   size = each(256, 257, 1200, 65_507)
   id = "i".repeat(32)
 
   var joined = ""
   while joined.size < whole.size {
-    page = service.send("BALLOT {id} {joined.size} 101-A en", size)
-    header = "REPORT {id} {service.edition} {joined.size} {whole.size}\n"
+    page = server.send("BALLOT {id} {joined.size} 101-A en", size)
+    header = "REPORT {id} {server.service.edition} {joined.size} {whole.size}\n"
     joined.add(page.strip_prefix(header) else panic("the header is wrong"))
     expect page.size == size or joined.size == whole.size
   }
 
   expect joined == whole
-  expect service.send("BALLOT 1 {whole.size + 1} 101-A en") == "ERROR 1 bad_offset\n"
+  expect server.send("BALLOT 1 {whole.size + 1} 101-A en") == "ERROR 1 bad_offset\n"
 }
 
 test "the edition changes when the election does, and only then" {
@@ -86,10 +83,10 @@ fn alder_with_ballot_of(size: Size) -> Election {
 }
 
 test "the longest ballot that's allowed can be checked, and a longer one is refused at the start" {
-  service = Service(alder_with_ballot_of(65_000))
-  request = "CHECK {"i".repeat(32)} 0 101-A en\n{service.report(:ballot("101-A", "en"))}"
+  server = without_record(alder_with_ballot_of(65_000))
+  request = "CHECK {"i".repeat(32)} 0 101-A en\n{server.service.report(:ballot("101-A", "en"))}"
   expect 65_000 < request.size <= 65_507
-  expect service.send(request).contains("\nmatches\n")
+  expect server.send(request).contains("\nmatches\n")
 
   expect Service(alder_with_ballot_of(65_001)) fails validate.Mistake {
     message: "portion 101-A's ballot is 65001 bytes, which is too long for a datagram",
@@ -120,9 +117,10 @@ test "a repeated or undeclared code is reported ahead of voters who have no ball
 test "a contest with no candidates is enough for a ballot, which a blank proof doesn't match" {
   var election = sample.alder()
   election.contests[0].candidates.clear()
-  service = Service(election)
-  expect service.report(:check("103-F", "en", [])) == "differs\nmissing contest SENATE expected 1\n"
-  expect service.send("CHECK 1 0 103-F en\nSENATE").ends_with("\nmatches\n")
+  server = without_record(election)
+  expect server.service.report(:check("103-F", "en", []))
+    == "differs\nmissing contest SENATE expected 1\n"
+  expect server.send("CHECK 1 0 103-F en\nSENATE").ends_with("\nmatches\n")
 }
 
 test "a damaged request gets a report, a refusal or nothing" (damage: List<(u8, u8)>) {
@@ -130,7 +128,7 @@ test "a damaged request gets a report, a refusal or nothing" (damage: List<(u8, 
     "CHECK 1 0 101-A en\nSENATE BAKER ADAMS\nMAYOR DIAZ EVANS\n".pad_end(256).into_bytes()
   for (at, byte) in damage { datagram[at % 64] = byte }
 
-  reply = Service(sample.alder()).reply_to(datagram) else {
+  reply = without_record(sample.alder()).reply_to(datagram) else {
     expect not datagram.starts_with("CHECK ")
     return
   }
@@ -139,93 +137,78 @@ test "a damaged request gets a report, a refusal or nothing" (damage: List<(u8, 
   expect reply.is_ascii() and not protocol.is_request(reply)
 }
 
-fn with_record(election: Election, saved: Record = Record()) -> Service {
-  var service = Service(election)
-  service.keep(saved)
-  service
+fn sign(edit server: Driver, portion: Code, language: Code) {
+  request = "SIGN 1 0 {portion} {language} ann\n{server.service.report(:ballot(portion, language))}"
+  expect server.carry_out(request).contains("\nmatches\n")
 }
-
-fn Service.carry_out(edit self, request: Str) -> Text {
-  if @unsaved_in(request.pad_end(1200)) is some(entry) { @add(entry) }
-  @send(request)
-}
-
-fn Service.sign(edit self, portion: Code, language: Code) {
-  request = "SIGN 1 0 {portion} {language} ann\n{@report(:ballot(portion, language))}"
-  expect @carry_out(request).contains("\nmatches\n")
-}
-
-fn Service.saved(self) -> Record { (@progress else panic("there's no record")).record }
-
-fn edition_in(page: Str) -> Text { page.words().get(2) else panic("there's no header") }
 
 test "an edition gives the report as it stood, whatever has been signed since" {
   var before_change = with_record(sample.alder())
-  before_change.sign("101-A", "en")
-  var service = with_record(crowded_alder(), before_change.saved())
+  sign(edit before_change, "101-A", "en")
+  var server = with_record(crowded_alder(), before_change.saved)
   request = each("TODO 1 0", "TODO 1 20", "STATUS 1 0 104-A en", "STATUS 1 3 103-F en")
 
-  var pages: List<Text> = [service.send(request)]
-  for listing in service.catalog.listings() {
-    service.sign(listing.portion, listing.language)
-    pages.push(service.send(request))
+  var pages: List<Text> = [server.send(request)]
+  for listing in server.service.catalog.listings() {
+    sign(edit server, listing.portion, listing.language)
+    pages.push(server.send(request))
   }
 
   expect Set.of(pages.map(page => edition_in(page))).size == pages.size
-  for page in pages { expect service.send("{request} {edition_in(page)}") == page }
+  for page in pages { expect server.send("{request} {edition_in(page)}") == page }
 }
 
 test "a take-back reopens its version in its place, and earlier editions stay as they were" {
-  var service = with_record(sample.alder())
-  nothing_signed = service.report(:todo(none))
-  service.sign("101-A", "en")
-  signed = service.send("TODO 1 0")
-  _ = service.carry_out("UNSIGN 1 0 104-A en")
-  expect service.report(:todo(none)) == nothing_signed
-  expect service.send("TODO 1 0 {edition_in(signed)}") == signed
+  var server = with_record(sample.alder())
+  nothing_signed = server.service.report(:todo(none))
+  sign(edit server, "101-A", "en")
+  signed = server.send("TODO 1 0")
+  _ = server.carry_out("UNSIGN 1 0 104-A en")
+  expect server.service.report(:todo(none)) == nothing_signed
+  expect server.send("TODO 1 0 {edition_in(signed)}") == signed
 }
 
 test "an edition from before a restart is only known if nothing has changed since" {
-  var service = with_record(sample.alder())
-  service.sign("101-A", "en")
+  var server = with_record(sample.alder())
+  sign(edit server, "101-A", "en")
   request = each("TODO 1 0", "STATUS 1 0 101-A en")
-  page = service.send(request)
+  page = server.send(request)
   again = "{request} {edition_in(page)}"
-  expect with_record(sample.alder(), service.saved()).send(again) == page
-  expect with_record(crowded_alder(), service.saved()).send(again) == "ERROR 1 unknown_edition\n"
+  expect with_record(sample.alder(), server.saved).send(again) == page
+  expect with_record(crowded_alder(), server.saved).send(again) == "ERROR 1 unknown_edition\n"
 
   var other = with_record(sample.alder())
-  other.sign("103-F", "en")
+  sign(edit other, "103-F", "en")
   expect other.send(again) == "ERROR 1 unknown_edition\n"
 
-  service.sign("103-F", "en")
-  expect with_record(sample.alder(), service.saved()).send(again) == "ERROR 1 unknown_edition\n"
-  expect service.send("{again} {edition_in(page)}") == "ERROR 1 bad_request\n"
-  expect service.send("{again}0") == "ERROR 1 bad_request\n"
+  sign(edit server, "103-F", "en")
+  expect with_record(sample.alder(), server.saved).send(again) == "ERROR 1 unknown_edition\n"
+  expect server.send("{again} {edition_in(page)}") == "ERROR 1 bad_request\n"
+  expect server.send("{again}0") == "ERROR 1 bad_request\n"
 }
 
 test "signing changes no reply to the old requests, or to a SIGN" {
-  var service = with_record(sample.alder())
-  service.sign("103-F", "en")
-  service.sign("101-A", "en")
-  plain = Service(sample.alder())
+  var server = with_record(sample.alder())
+  sign(edit server, "103-F", "en")
+  sign(edit server, "101-A", "en")
+  plain = without_record(sample.alder())
   check = "CHECK 1 0 103-F en\nSENATE CHEN ADAMS BAKER"
   for request in ["VERSIONS 1 0", "BALLOT 1 0 101-A en", check] {
-    expect service.send(request) == plain.send(request)
+    expect server.send(request) == plain.send(request)
   }
 
-  expect service.carry_out("SIGN 1 0 103-F en bob\nSENATE CHEN ADAMS BAKER") == plain.send(check)
+  expect server.carry_out("SIGN 1 0 103-F en bob\nSENATE CHEN ADAMS BAKER") == plain.send(check)
 }
 
 test "dropped ballots are sorted by the bytes of the portion, and then of the language" {
-  var saved = Record()
+  var saved = List<Entry>()
   for language in ["es", "ZH"] {
     version = Version { language: Code(language), races: [] }
     sign_off = SignOff { signer: "ann", version, portions: ["a", "B-1", "9", "B", "10"] }
-    saved.add(Entry { request: none, change: :sign_off(sign_off) })
+    saved.push(Entry { request: none, change: :sign_off(sign_off) })
   }
 
-  report = with_record(sample.alder(), saved).report(:todo(none))
+  report = with_record(sample.alder(), saved).service.report(:todo(none))
   expect report.lines().filter_map(line => line.strip_prefix("dropped ")).join(", ")
     == "10 ZH, 10 es, 9 ZH, 9 es, B ZH, B es, B-1 ZH, B-1 es, a ZH, a es"
 }
@@ -235,36 +218,35 @@ test "a damaged request signs nothing but a right proof" (damage: List<(u8, u8)>
   var datagram = request[verb % 3].pad_end(256).into_bytes()
   for (at, byte) in damage { datagram[at % 64] = byte }
 
-  var service = with_record(sample.alder())
-  if service.unsaved_in(datagram) is some(entry) {
+  var server = with_record(sample.alder())
+  if server.save_for(datagram) {
     expect datagram.utf8_lossy().words().list()[6..].join(" ") == "SENATE CHEN ADAMS BAKER"
-    expect service.reply_to(datagram) is none
-    service.add(entry)
   }
 
-  expect (service.reply_to(datagram) is not none) == protocol.is_request(datagram)
+  expect (server.reply_to(datagram) is not none) == protocol.is_request(datagram)
 }
 
 test "a damaged UNSIGN takes back nothing but the ballot that it names" (damage: List<(u8, u8)>) {
   var datagram = "UNSIGN 1 0 103-F en".pad_end(256).into_bytes()
   for (at, byte) in damage { datagram[at % 64] = byte }
 
-  var service = with_record(sample.alder())
-  service.sign("103-F", "en")
-  if service.unsaved_in(datagram) is some(entry) { service.add(entry) }
-  expect (service.reply_to(datagram) is not none) == protocol.is_request(datagram)
-  if service.report(:status("103-F", "en", none)) != "signed by ann\n" {
+  var server = with_record(sample.alder())
+  sign(edit server, "103-F", "en")
+  _ = server.save_for(datagram)
+  expect (server.reply_to(datagram) is not none) == protocol.is_request(datagram)
+  if server.service.report(:status("103-F", "en", none)) != "signed by ann\n" {
     words = datagram.utf8_lossy().words().map(word => Text(word))
     expect words[0] == "UNSIGN" and words[3..].join(" ") == "103-F en"
   }
 }
 
 test "the longest ballot that's allowed can be signed, under the longest name" {
-  var service = with_record(alder_with_ballot_of(65_000))
+  var server = with_record(alder_with_ballot_of(65_000))
   name = "n".repeat(32)
-  request = "SIGN {"i".repeat(32)} 0 101-A en {name}\n{service.report(:ballot("101-A", "en"))}"
+  request =
+    "SIGN {"i".repeat(32)} 0 101-A en {name}\n{server.service.report(:ballot("101-A", "en"))}"
   expect 65_000 < request.size <= 65_507
-  service.add(service.unsaved_in(request) else panic("there's nothing to save"))
-  expect service.send(request).contains("\nmatches\n")
-  expect service.report(:status("101-A", "en", none)) == "signed by {name}\n"
+  expect server.save_for(request)
+  expect server.send(request).contains("\nmatches\n")
+  expect server.service.report(:status("101-A", "en", none)) == "signed by {name}\n"
 }

@@ -1,6 +1,7 @@
 // Requests that are refused or ignored, padding, and editions.
 import io
 import server/scenarios { write_file }
+import ../driver { edition_in }
 import ../sample { alder_json, city_proof }
 import ./steps { files_in, launch, send, serve, sign, status, unsign, with_record, with_server }
 
@@ -70,7 +71,7 @@ test "a SIGN that doesn't begin as a request does is ignored, though its words a
 fn edition_serving(contents: Str) -> Text {
   write_file("election.json", contents)
   launch(serve)
-  send("VERSIONS 1 0").words().get(2) else panic("there's no header")
+  edition_in(send("VERSIONS 1 0"))
 }
 
 test "a station can tell that a portion has moved to another district between two pages" {
@@ -89,8 +90,8 @@ test "editions and the record's files stay the same, to the byte" {
     sign("a", "101-A en", "ann")
     unsign("b", "104-A en")
     unsign("c", "102-A en")
-    expect send("VERSIONS 1 0").starts_with("REPORT 1 55fea3a35dfb2bb7 ")
-    expect send("TODO 1 0").starts_with("REPORT 1 92c5fdec180d8d77 ")
+    expect edition_in(send("VERSIONS 1 0")) == "55fea3a35dfb2bb7"
+    expect edition_in(send("TODO 1 0")) == "92c5fdec180d8d77"
     expect io.read_text("record/sign-off-3")
       .starts_with("bf72759a8a0fbcdd8fd1116142adb38cda062dd5ae40cbac542fee60e90965fb\n")
   })

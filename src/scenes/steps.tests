@@ -5,6 +5,7 @@ import server/scenarios {
 }
 import io
 import json
+import ../driver { report_in }
 import ../election { Election }
 import ../main
 import ../sample
@@ -74,13 +75,7 @@ pub fn send(request: Str, size: Size = 1200, station: Str = "station") -> Text {
   reply.utf8_lossy()
 }
 
-// Returns a report that fits on one page, without its header.
-pub fn report(request: Str) -> Text {
-  (header, rest) = send(request).cut('\n')
-  body = rest else panic("there's no header")
-  expect header.starts_with("REPORT ") and header.ends_with(" 0 {body.size}")
-  body
-}
+pub fn report(request: Str) -> Text { report_in(send(request)) }
 
 // Returns a report on one line, with a slash between its own lines.
 pub fn slashed(request: Str) -> Text { report(request).lines().join(" / ") }
