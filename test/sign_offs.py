@@ -2,50 +2,18 @@
 """Runs the built server with a record, and the example station, on real sockets and a real disk."""
 import concurrent.futures
 import contextlib
-import json
 import os
 import pathlib
-import select
 import shutil
-import subprocess
 import sys
 import threading
 import time
 
-EXAMPLES = pathlib.Path(__file__).resolve().parent.parent / "examples"
 sys.dont_write_bytecode = True
-sys.path.insert(0, str(EXAMPLES))
-from station import NoReport, Station
+from harness import (ALDER, BALLOT, HOST, Interrupted, NoReport, Station, alder, invent, run_station,
+                     serving, station_at, switch_to, try_to_serve, write_election)
 
-PROGRAM = os.environ["PROGRAM"]
-HOST = "127.0.0.1"
-ALDER = EXAMPLES / "alder.json"
-OLD_RECORD = EXAMPLES.parent / "test" / "old_record"  # from before there was an UNSIGN
-BALLOT = "SENATE CHEN ADAMS BAKER\n"  # of portion 103-F
-
-
-def serve_command(election, record):
-    command = [PROGRAM, "serve", "--listen", f"{HOST}:0", "--election", election]
-    return command + ["--record", record] if record else command
-
-
-@contextlib.contextmanager
-def serving(election, record):
-    """Yields the server's port, and ends it with SIGKILL."""
-    server = subprocess.Popen(serve_command(election, record), stdout=subprocess.PIPE, text=True)
-    try:
-        assert select.select([server.stdout], [], [], 40)[0], "it should start in seconds"
-        yield int(server.stdout.readline().rpartition(":")[2])
-        assert server.poll() is None
-    finally:
-        server.kill()
-        server.wait()
-
-
-def run_station(port, words, proof=""):
-    command = [sys.executable, EXAMPLES / "station.py", f"{HOST}:{port}", *words.split()]
-    outcome = subprocess.run(command, input=proof, capture_output=True, text=True, timeout=60)
-    return outcome.returncode, outcome.stdout
+OLD_RECORD = pathlib.Path(__file__).resolve().parent / "old_record"  # from before there was an UNSIGN
 
 
 def sign(station, ballot, signer):
@@ -54,16 +22,11 @@ def sign(station, ballot, signer):
 
 
 def first_ballots(port):
-    return [line.split()[:2] for line in Station(HOST, port, timeout=5).ask("VERSIONS").splitlines()]
-
-
-def write_election(name, election):
-    pathlib.Path(name).write_text(json.dumps(election))
-    return name
+    return [line.split()[:2] for line in station_at(port).ask("VERSIONS").splitlines()]
 
 
 def check_exit_codes():
-    with serving(ALDER, None) as port:
+    with serving(ALDER) as port:
         for words in ["sign 103-F en ann", "unsign 103-F en", "status 103-F en", "todo"]:
             assert run_station(port, words, BALLOT) == (2, "")
 
@@ -76,10 +39,10 @@ def check_exit_codes():
         assert run_station(port, "status 103-F en") == (0, "signed by ann\n")
         assert run_station(port, "todo")[0] == 1
         for ballot in first_ballots(port):
-            sign(Station(HOST, port, timeout=5), ballot, "bob")
+            sign(station_at(port), ballot, "bob")
         assert run_station(port, "todo") == (0, "signed 8 of 8 versions\n")
 
-    election = json.loads(ALDER.read_text())
+    election = alder()
     del election["portions"][4]
     with serving(write_election("fewer.json", election), "records/alder") as port:
         assert run_station(port, "todo") == (0, "signed 7 of 7 versions\ndropped 103-F en\n")
@@ -129,17 +92,17 @@ def check_refused(election, record, message):
                 for path in [pathlib.Path(record), *pathlib.Path(record).glob("*")]}
 
     before = contents()
-    outcome = subprocess.run(serve_command(election, record), capture_output=True, text=True, timeout=20)
+    outcome = try_to_serve(election, record)
     assert (outcome.returncode, outcome.stdout, outcome.stderr) == (2, "", f"ballots: {message}\n"), outcome
     assert contents() == before
 
 
 def check_unusable_records():
     with serving(ALDER, "kept") as port:
-        sign(Station(HOST, port, timeout=5), ["103-F", "en"], "ann")
+        sign(station_at(port), ["103-F", "en"], "ann")
         check_refused(ALDER, "kept", "the record is in use by another server")
 
-    primary = write_election("primary.json", json.loads(ALDER.read_text()) | {"name": "Primary"})
+    primary = write_election("primary.json", alder() | {"name": "Primary"})
     check_refused(primary, "kept", "the record is for another election")
     check_refused(ALDER, primary, 'the record can\'t be read: "primary.json": it isn\'t a folder')
 
@@ -170,35 +133,22 @@ def check_swapped_folder():
         assert run_station(port, "status 103-F en") == (1, "unsigned\n")
 
 
-class Interrupted(Station):
-    """Calls `interrupt` before it asks for a second page."""
-
-    def __init__(self, port, interrupt):
-        super().__init__(HOST, port, timeout=5)
-        self.interrupts = [interrupt]
-
-    def page(self, verb, offset, operands, proof):
-        if offset > 0 and self.interrupts:
-            self.interrupts.pop()(self)
-        return super().page(verb, offset, operands, proof)
-
-
 def check_long_status():
     """A STATUS of many pages arrives whole, though its ballot is signed or the server restarts."""
     with serving(ALDER, "crowded") as port:
-        sign(Station(HOST, port, timeout=5), ["103-F", "en"], "ann")
+        sign(station_at(port), ["103-F", "en"], "ann")
 
-    election = json.loads(ALDER.read_text())
+    election = alder()
     election["contests"][0]["candidates"] += [f"HOPEFUL-{number}" for number in range(200)]
     with serving(write_election("crowded.json", election), "crowded") as port:
-        whole = Station(HOST, port, timeout=5).ask("STATUS", ["103-F", "en"])
+        whole = station_at(port).ask("STATUS", ["103-F", "en"])
         assert whole.count("missing candidate") == 200
 
         with serving(ALDER, "restarted") as later_port:
-            moved = Interrupted(port, lambda station: station.socket.connect((HOST, later_port)))
+            moved = Interrupted(port, switch_to(later_port))
             assert moved.ask("STATUS", ["103-F", "en"]) == "unsigned\n"
 
-        other = Station(HOST, port, timeout=5)
+        other = station_at(port)
         overtaken = Interrupted(port, lambda _: sign(other, ["103-F", "en"], "bob"))
         assert overtaken.ask("STATUS", ["103-F", "en"]) == whole
         assert overtaken.ask("STATUS", ["103-F", "en"]) == "signed by bob\n"
@@ -206,10 +156,10 @@ def check_long_status():
 
 def check_long_sign():
     """Fetching the rest of a SIGN's report doesn't sign again, after a take-back."""
-    election = json.loads(ALDER.read_text())
+    election = alder()
     election["portions"] += [election["portions"][4] | {"code": f"F-{number}"} for number in range(200)]
     with serving(write_election("alike.json", election), "alike") as port:
-        other = Station(HOST, port, timeout=5)
+        other = station_at(port)
         overtaken = Interrupted(port, lambda _: other.ask("UNSIGN", ["F-0", "en"]))
         assert overtaken.ask("SIGN", ["103-F", "en", "ann"], BALLOT.encode()).count("shared") == 200
         assert other.ask("STATUS", ["103-F", "en"]) == "unsigned\n"
@@ -218,12 +168,11 @@ def check_long_sign():
 
 def check_todo_while_signing():
     """The largest invented election, with a station that signs its versions in order, without a pause."""
-    invented = subprocess.check_output([PROGRAM, "invent", "--seed", "7", "--precincts", "20000"])
-    pathlib.Path("invented.json").write_bytes(invented)
+    write_election("invented.json", invent("--seed", "7", "--precincts", "20000"))
     signed, has_begun, should_stop = [], threading.Event(), threading.Event()
 
     def keep_signing(port, ballots):
-        station = Station(HOST, port, timeout=5)
+        station = station_at(port)
         for ballot in ballots:
             if should_stop.is_set():
                 break
@@ -257,7 +206,7 @@ def check_todo_while_signing():
         assert signed_count(run_station(port, "todo")[1], ballots) == len(signed)
 
         # A take-back doesn't disturb a fetch that has begun, and shows in the next.
-        other = Station(HOST, port, timeout=5)
+        other = station_at(port)
         overtaken = Interrupted(port, lambda _: other.ask("UNSIGN", signed[-1]))
         assert signed_count(overtaken.ask("TODO"), ballots) == len(signed)
         assert signed_count(overtaken.ask("TODO"), ballots) == len(signed) - 1

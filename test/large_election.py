@@ -3,28 +3,21 @@
 import collections
 import concurrent.futures
 import itertools
-import json
 import os
-import pathlib
-import select
 import socket
-import subprocess
 import sys
 import threading
 
 sys.dont_write_bytecode = True
-sys.path.insert(0, str(pathlib.Path(__file__).resolve().parent.parent / "examples"))
-from station import Station
+from harness import HOST, Station, invent, server_process, station_at, write_election
 
-PROGRAM = os.environ["PROGRAM"]
 PRECINCTS = os.environ.get("PRECINCTS", "5000")
-HOST = "127.0.0.1"
 LARGEST_DATAGRAM = 65507
 
 
 def check_versions(port, listings):
     """Each version passes as its own proof, and fails without its first candidate."""
-    station = Station(HOST, port, timeout=5)
+    station = station_at(port)
     ballots = []
     for portion, language, count in listings:
         proof = station.ask("BALLOT", [portion, language])
@@ -41,7 +34,7 @@ def check_versions(port, listings):
 
 def check_largest_proofs(port):
     """Fills a datagram with one-letter codes, as extra contests and then as extra candidates."""
-    station = Station(HOST, port, timeout=5)
+    station = station_at(port)
     count = (LARGEST_DATAGRAM - 100) // 2
     for proof, line in [(b"x\n" * count, "extra contest x "),
                         (b"SENATE" + b" x" * count, "extra candidate SENATE x ")]:
@@ -53,7 +46,7 @@ def check_largest_proofs(port):
 
 def check_most_copies(port):
     """Fills a datagram with wrong copies of the first contest, and ends it with the right ballot."""
-    station = Station(HOST, port, timeout=5)
+    station = station_at(port)
     ballot = station.ask("BALLOT", ["0001-1", "en"]).encode()
     count = (LARGEST_DATAGRAM - 100 - len(ballot)) // len(b"SENATE\n")
     report = station.ask("CHECK", ["0001-1", "en"], b"SENATE\n" * count + ballot).splitlines()
@@ -96,25 +89,20 @@ def check_stop_under_flood(server, port):
     thread.join()
 
 
-def write_election():
+def large_election():
     """Adds county-wide contests that rotate by precinct, which are the most work to plan."""
-    election = json.loads(subprocess.check_output([PROGRAM, "invent", "--precincts", PRECINCTS]))
+    election = invent("--precincts", PRECINCTS)
     election["contests"] += [
         {"code": f"JUDGE-{seat}", "districts": ["COUNTY"], "open_to": ["resident"],
          "candidates": ["A", "B"], "rotation": "by_precinct"}
         for seat in range(40)
     ]
-    pathlib.Path("election.json").write_text(json.dumps(election))
+    return election
 
 
 def main():
-    write_election()
-    command = [PROGRAM, "serve", "--listen", f"{HOST}:0", "--election", "election.json"]
-    server = subprocess.Popen(command, stdout=subprocess.PIPE, text=True)
-    try:
-        assert select.select([server.stdout], [], [], 20)[0], "it should start in about a second"
-        port = int(server.stdout.readline().rpartition(":")[2])
-        versions = Station(HOST, port, timeout=5).ask("VERSIONS")
+    with server_process(write_election("election.json", large_election())) as (server, port):
+        versions = station_at(port).ask("VERSIONS")
         listings = [line.split() for line in versions.splitlines()]
         with concurrent.futures.ThreadPoolExecutor(8) as pool:
             shares = pool.map(lambda first: check_versions(port, listings[first::8]), range(8))
@@ -128,9 +116,6 @@ def main():
         check_largest_proofs(port)
         check_most_copies(port)
         check_stop_under_flood(server, port)
-    finally:
-        server.kill()
-        server.wait()
 
 
 main()
