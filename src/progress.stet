@@ -180,27 +180,27 @@ pub fn Progress.unsigned_with(self, ballots: Catalog, version: Version) -> List<
 pub fn Progress.to_sign(
   self,
   ballots: Catalog,
-  request: Str,
+  fingerprint: Str,
   version: Version,
   signer: Code,
 ) -> Entry? {
-  if @record.has_heard(request) { return none }
+  if @record.has_heard(fingerprint) { return none }
   portions = @unsigned_with(ballots, version)
-  if portions.is_empty() { return Entry { request, change: none } }
-  Entry { request, change: :sign_off(SignOff { signer, version, portions }) }
+  if portions.is_empty() { return Entry { fingerprint, change: none } }
+  Entry { fingerprint, change: :sign_off(SignOff { signer, version, portions }) }
 }
 
 // Returns what a request to unsign this version adds to the record. A repeat adds nothing, or it
 // could take back a later sign-off.
-pub fn Progress.to_unsign(self, ballots: Catalog, request: Str, version: Version) -> Entry? {
-  if @record.has_heard(request) { return none }
+pub fn Progress.to_unsign(self, ballots: Catalog, fingerprint: Str, version: Version) -> Entry? {
+  if @record.has_heard(fingerprint) { return none }
   language = version.language
   portions = codes_with(ballots, version)
   if not portions.any(portion => @record.has_sign_off(BallotId { portion, language })) {
-    return Entry { request, change: none }
+    return Entry { fingerprint, change: none }
   }
 
-  Entry { request, change: :take_back(TakeBack { language, portions }) }
+  Entry { fingerprint, change: :take_back(TakeBack { language, portions }) }
 }
 
 fn codes_with(ballots: Catalog, version: Version) -> List<Code> {
@@ -252,9 +252,9 @@ pub fn Progress.add(edit self, ballots: Catalog, take entry: Entry) {
   claim if (old self).misses_nothing(ballots) { @misses_nothing(ballots) }
   claim @version_count == old @version_count
   claim @record.changes == old @record.changes + record.changes_in(old entry)
-  claim every request: Text {
-    @record.has_heard(request)
-      == ((old @record).has_heard(request) or (old entry).request == request)
+  claim every fingerprint: Text {
+    @record.has_heard(fingerprint)
+      == ((old @record).has_heard(fingerprint) or (old entry).fingerprint == fingerprint)
   }
 
   spec before = self

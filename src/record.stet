@@ -21,9 +21,12 @@ pub Change is Json
 
 // What's saved of one SIGN or UNSIGN: its fingerprint, which old records lack, and any change that
 // it made. One that changed nothing is kept too, since a repeat of it might come when it would.
-pub data Entry { request: Text?, change: Change? }
+pub data Entry { fingerprint: Text?, change: Change? }
 
-pub Entry is Json { is_saved = true }
+pub Entry is Json {
+  is_saved = true
+  fingerprint as "request"
+}
 
 pub fn Change.language(self) -> read Code {
   match self {
@@ -68,7 +71,8 @@ pub spec fn is_signed_in(changes: [Change], id: BallotId, races: [Race]) -> Bool
 }
 
 // Changes are only ever added, so the first so many are the record as it once stood. `latest` has
-// the position of each ballot's latest one, and `heard` each request that was carried out.
+// the position of each ballot's latest one, and `heard` the fingerprint of each request that was
+// carried out.
 pub type Record {
   pub readonly changes: List<Change> = [],
   latest: Map<BallotId, Size> = Map(),
@@ -82,11 +86,12 @@ pub fn Record.size(self) -> Size { @changes.size }
 
 pub fn Record.add(edit self, take entry: Entry) {
   claim @changes == old @changes + changes_in(old entry)
-  claim every request: Text {
-    @heard.has(request) == ((old @heard).has(request) or old entry.request == request)
+  claim every fingerprint: Text {
+    @heard.has(fingerprint)
+      == ((old @heard).has(fingerprint) or old entry.fingerprint == fingerprint)
   }
 
-  if entry.request is some(request) { @heard.add(request) }
+  if entry.fingerprint is some(fingerprint) { @heard.add(fingerprint) }
   if take entry.change is some(change) { @apply(change) }
 }
 
@@ -149,4 +154,4 @@ fn Record.find_latest(self, id: BallotId, count: Size) -> Size? {
 // Returns each ballot that has a sign-off, once.
 pub fn Record.ballots(self) -> List<BallotId> { @latest.keys().filter(id => @has_sign_off(id)) }
 
-pub fn Record.has_heard(self, request: Str) -> Bool { @heard.has(request) }
+pub fn Record.has_heard(self, fingerprint: Str) -> Bool { @heard.has(fingerprint) }

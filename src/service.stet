@@ -168,7 +168,7 @@ pub fn Service.unsaved_in(self, datagram: [u8]) -> Entry? {
       and protocol.parse_request(datagram) returns request
       and @report(request.question) returns report
       and request.offset <= report.size
-      and entry.request is some(fingerprint)
+      and entry.fingerprint is some(fingerprint)
       and not @has_heard(fingerprint)
       and match request.question {
         :sign(code, language, signer, proof) => report.starts_with("matches\n")
@@ -243,7 +243,7 @@ pub fn Service.add(edit self, take entry: Entry) {
   // A request is heard once its entry is added, and is never forgotten.
   claim every fingerprint: Text {
     @has_heard(fingerprint)
-      == ((old self).has_heard(fingerprint) or (old entry).request == fingerprint)
+      == ((old self).has_heard(fingerprint) or (old entry).fingerprint == fingerprint)
   }
 
   edit so_far = @progress else panic("without a record, nothing is unsaved")

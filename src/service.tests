@@ -205,7 +205,7 @@ test "dropped ballots are sorted by the bytes of the portion, and then of the la
   for language in ["es", "ZH"] {
     version = Version { language: Code(language), races: [] }
     sign_off = SignOff { signer: "ann", version, portions: ["a", "B-1", "9", "B", "10"] }
-    saved.push(Entry { request: none, change: :sign_off(sign_off) })
+    saved.push(Entry { fingerprint: none, change: :sign_off(sign_off) })
   }
 
   report = with_record(sample.alder(), saved).service.report(:todo(none))

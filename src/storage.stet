@@ -84,7 +84,7 @@ fn Storage.load(edit self, election_name: Str) -> Record fails Unusable | io.Err
 // Files from before there were take-backs hold a bare sign-off.
 fn decode_entry(body: [u8]) -> Entry fails json.Error {
   json.decode_strict<Entry>(body) catch _ {
-    Entry { request: none, change: :sign_off(json.decode_strict<SignOff>(body)) }
+    Entry { fingerprint: none, change: :sign_off(json.decode_strict<SignOff>(body)) }
   }
 }
 

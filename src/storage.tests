@@ -16,7 +16,7 @@ fn sign_off_by(signer: Code) -> Change {
 fn save_all(signers: [Code]) {
   var storage = open("county/record", "General").0
   for signer in signers {
-    storage.save(Entry { request: signer, change: sign_off_by(signer) })
+    storage.save(Entry { fingerprint: signer, change: sign_off_by(signer) })
   }
 }
 
@@ -48,7 +48,7 @@ test "a take-back is read back in its place, after a sign-off that's in the old 
   _ = take storage
 
   storage = open("county/record", "General").0
-  storage.save(Entry { request: "undo", change: take_back })
+  storage.save(Entry { fingerprint: "undo", change: take_back })
   _ = take storage
 
   save_all(["bob"])
@@ -148,7 +148,7 @@ fn changes_after_restart() -> List<Change> {
 fn try_saving(edit storage: Storage, edit saved: List<Change>) -> Bool {
   change = sign_off_by("signer-{saved.size}")
   before = copy Fs.files
-  storage.save(Entry { request: none, change }) catch _ {
+  storage.save(Entry { fingerprint: none, change }) catch _ {
     expect Fs.files == before
     return false
   }
