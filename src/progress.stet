@@ -30,12 +30,12 @@ fn History.left_after(self, count: Int) -> read Outstanding {
 type VersionKey = (Size, Code)
 
 // The line for this names a portion that gets the version, and it counts the ballot.
-pub spec fn Outstanding.accounts_for(self, ballots: Catalog, id: BallotId, races: [Race]) -> Bool {
+pub spec fn Outstanding.accounts_for(self, catalog: Catalog, id: BallotId, races: [Race]) -> Bool {
   @language == id.language
     and @portions.has(id.portion)
     and @portions.first() is some(named)
-    and any at, portion in ballots.portions {
-      portion.code == named and ballots.gets(at, id.language, races)
+    and any at, portion in catalog.portions {
+      portion.code == named and catalog.gets(at, id.language, races)
     }
 }
 
@@ -58,41 +58,41 @@ pub type Progress {
   }
 
 // At each moment since the start, each ballot is signed or is in what's left of its version.
-pub spec fn Progress.misses_nothing(self, ballots: Catalog) -> Bool {
+pub spec fn Progress.misses_nothing(self, catalog: Catalog) -> Bool {
   every count in @count_at_start..=@record.changes.size {
-    every at, portion in ballots.portions {
-      every language in portion.languages { @keeps_track_of(ballots, count, at, language) }
+    every at, portion in catalog.portions {
+      every language in portion.languages { @keeps_track_of(catalog, count, at, language) }
     }
   }
 }
 
 pub spec fn Progress.keeps_track_of(
   self,
-  ballots: Catalog,
+  catalog: Catalog,
   count: Int,
   at: Int,
   language: Code,
 ) -> Bool {
-  portion = ballots.portions.get(at) else return false
+  portion = catalog.portions.get(at) else return false
   id = BallotId { portion: portion.code, language }
-  races = ballot.races_for(portion, ballots.contests)
+  races = ballot.races_for(portion, catalog.contests)
   0 <= count <= @record.changes.size
     and (record.is_signed_in(@record.changes[..count], id, races)
-      or (@versions.get((ballots.style_of[at], language)) is some(history)
-        and history.left_after(count).accounts_for(ballots, id, races)))
+      or (@versions.get((catalog.style_of[at], language)) is some(history)
+        and history.left_after(count).accounts_for(catalog, id, races)))
 }
 
-pub fn Progress.new(ballots: Catalog, take saved: Record, election: Edition) -> Progress {
-  claim result.misses_nothing(ballots)
+pub fn Progress.new(catalog: Catalog, take saved: Record, election_edition: Edition) -> Progress {
+  claim result.misses_nothing(catalog)
   claim result.record.changes == old saved.changes
-  claim result.version_count == ballots.listings().size
+  claim result.version_count == catalog.listings().size
 
-  var edition = copy election
+  var edition = copy election_edition
   for change in saved.changes { edition = edition_after(edition, change) }
   Progress {
-    version_count: ballots.listings().size,
-    dropped: dropped_from(ballots, saved),
-    versions: histories_from(ballots, saved),
+    version_count: catalog.listings().size,
+    dropped: dropped_from(catalog, saved),
+    versions: histories_from(catalog, saved),
     count_at_start: saved.size(),
     editions: [edition],
     record: saved,
@@ -103,38 +103,38 @@ fn edition_after(before: Edition, change: Change) -> Edition {
   protocol.edition_of("{before}{json.encode(change)}")
 }
 
-fn histories_from(ballots: Catalog, saved: Record) -> Map<VersionKey, History> {
-  claim are_grouped(result, ballots)
-  claim every at, portion in ballots.portions {
-    every language in portion.languages { is_placed(result, ballots, saved, at, language) }
+fn histories_from(catalog: Catalog, saved: Record) -> Map<VersionKey, History> {
+  claim are_grouped(result, catalog)
+  claim every at, portion in catalog.portions {
+    every language in portion.languages { is_placed(result, catalog, saved, at, language) }
   }
 
   // Signed ballots make an entry too, since a version's place goes by its first portion.
   var versions = Map<VersionKey, History>()
-  for at, portion in ballots.portions {
-    invariant are_grouped(versions, ballots)
+  for at, portion in catalog.portions {
+    invariant are_grouped(versions, catalog)
     invariant every earlier in 0..at {
-      every each in ballots.portions[earlier].languages {
-        is_placed(versions, ballots, saved, earlier, each)
+      every each in catalog.portions[earlier].languages {
+        is_placed(versions, catalog, saved, earlier, each)
       }
     }
 
     for done, language in portion.languages {
-      invariant are_grouped(versions, ballots)
+      invariant are_grouped(versions, catalog)
       invariant every earlier in 0..at {
-        every each in ballots.portions[earlier].languages {
-          is_placed(versions, ballots, saved, earlier, each)
+        every each in catalog.portions[earlier].languages {
+          is_placed(versions, catalog, saved, earlier, each)
         }
       }
 
       invariant every each in portion.languages[..done] {
-        is_placed(versions, ballots, saved, at, each)
+        is_placed(versions, catalog, saved, at, each)
       }
 
       empty = History { at_start: Outstanding { language } }
-      edit version = versions.get_or_insert((ballots.style_of[at], language), empty).at_start
+      edit version = versions.get_or_insert((catalog.style_of[at], language), empty).at_start
       id = BallotId { portion: portion.code, language }
-      standing = saved.standing(id, ballots.races_at(at), saved.size())
+      standing = saved.standing(id, catalog.races_at(at), saved.size())
       if standing is not :signed(_) { version.portions.push(portion.code) }
       if standing is :changed(_) { version.is_changed = true }
     }
@@ -143,22 +143,22 @@ fn histories_from(ballots: Catalog, saved: Record) -> Map<VersionKey, History> {
   versions
 }
 
-fn dropped_from(ballots: Catalog, saved: Record) -> List<BallotId> {
-  printed = Set.of(ballots.portions.flat_map(portion => portion.languages.map(language => BallotId {
+fn dropped_from(catalog: Catalog, saved: Record) -> List<BallotId> {
+  printed = Set.of(catalog.portions.flat_map(portion => portion.languages.map(language => BallotId {
     portion: portion.code,
     language,
   })))
 
-  saved.ballots()
+  saved.ballots_with_sign_off()
     .filter(id => not printed.has(id))
     .sorted_by(id => (id.portion[..], id.language[..]))
 }
 
 // Returns the portions that get this version and aren't signed. The others keep their signers.
-pub fn Progress.unsigned_with(self, ballots: Catalog, version: Version) -> List<Code> {
-  claim every at, portion in ballots.portions {
+pub fn Progress.unsigned_with(self, catalog: Catalog, version: Version) -> List<Code> {
+  claim every at, portion in catalog.portions {
     result.has(portion.code)
-      == (ballots.gets(at, version.language, version.races)
+      == (catalog.gets(at, version.language, version.races)
         and not record.is_signed_in(
           @record.changes,
           BallotId { portion: portion.code, language: version.language },
@@ -167,11 +167,11 @@ pub fn Progress.unsigned_with(self, ballots: Catalog, version: Version) -> List<
   }
 
   claim every code in result {
-    any portion in ballots.portions { portion.code == code }
+    any portion in catalog.portions { portion.code == code }
   }
 
   language = version.language
-  codes_with(ballots, version)
+  codes_with(catalog, version)
     .filter(portion => not @record.is_signed(BallotId { portion, language }, version.races))
 }
 
@@ -179,23 +179,23 @@ pub fn Progress.unsigned_with(self, ballots: Catalog, version: Version) -> List<
 // could sign what nobody has proofed since a take-back or a late change.
 pub fn Progress.to_sign(
   self,
-  ballots: Catalog,
+  catalog: Catalog,
   fingerprint: Str,
   version: Version,
   signer: Code,
 ) -> Entry? {
   if @record.has_heard(fingerprint) { return none }
-  portions = @unsigned_with(ballots, version)
+  portions = @unsigned_with(catalog, version)
   if portions.is_empty() { return Entry { fingerprint, change: none } }
   Entry { fingerprint, change: :sign_off(SignOff { signer, version, portions }) }
 }
 
 // Returns what a request to unsign this version adds to the record. A repeat adds nothing, or it
 // could take back a later sign-off.
-pub fn Progress.to_unsign(self, ballots: Catalog, fingerprint: Str, version: Version) -> Entry? {
+pub fn Progress.to_unsign(self, catalog: Catalog, fingerprint: Str, version: Version) -> Entry? {
   if @record.has_heard(fingerprint) { return none }
   language = version.language
-  portions = codes_with(ballots, version)
+  portions = codes_with(catalog, version)
   if not portions.any(portion => @record.has_sign_off(BallotId { portion, language })) {
     return Entry { fingerprint, change: none }
   }
@@ -203,37 +203,37 @@ pub fn Progress.to_unsign(self, ballots: Catalog, fingerprint: Str, version: Ver
   Entry { fingerprint, change: :take_back(TakeBack { language, portions }) }
 }
 
-fn codes_with(ballots: Catalog, version: Version) -> List<Code> {
-  claim every at, portion in ballots.portions {
-    result.has(portion.code) == ballots.gets(at, version.language, version.races)
+fn codes_with(catalog: Catalog, version: Version) -> List<Code> {
+  claim every at, portion in catalog.portions {
+    result.has(portion.code) == catalog.gets(at, version.language, version.races)
   }
 
   claim every code in result {
-    any portion in ballots.portions { portion.code == code }
+    any portion in catalog.portions { portion.code == code }
   }
 
-  ballots.portions_with(version).map(at => ballots.portions[at].code)
+  catalog.portions_with(version).map(at => catalog.portions[at].code)
 }
 
 // A sign-off is for just its version's ballots that aren't signed, and a take-back is for them all.
-fn Progress.is_for_a_version(self, ballots: Catalog, change: Change) -> Bool {
+fn Progress.is_for_a_version(self, catalog: Catalog, change: Change) -> Bool {
   match change {
-    :sign_off(sign_off) => sign_off.portions == @unsigned_with(ballots, sign_off.version)
-    :take_back(take_back) => ballots.version_for(
-      first_position(ballots, change),
+    :sign_off(sign_off) => sign_off.portions == @unsigned_with(catalog, sign_off.version)
+    :take_back(take_back) => catalog.version_for(
+      first_position(catalog, change),
       take_back.language,
-    ) is some(version) and take_back.portions == codes_with(ballots, version)
+    ) is some(version) and take_back.portions == codes_with(catalog, version)
   }
 }
 
-fn first_position(ballots: Catalog, change: Change) -> Size {
+fn first_position(catalog: Catalog, change: Change) -> Size {
   first = change.portions()[0]
-  ballots.portions.find_where(portion => portion.code == first)
+  catalog.portions.find_where(portion => portion.code == first)
     else panic("a new change is for portions of this election")
 }
 
-fn key_for(ballots: Catalog, change: Change) -> VersionKey {
-  (ballots.style_of[first_position(ballots, change)], change.language())
+fn key_for(catalog: Catalog, change: Change) -> VersionKey {
+  (catalog.style_of[first_position(catalog, change)], change.language())
 }
 
 // Returns what's left of a version just after this change to it.
@@ -247,9 +247,9 @@ fn left_by(change: Change) -> Outstanding {
   }
 }
 
-pub fn Progress.add(edit self, ballots: Catalog, take entry: Entry) {
-  require if entry.change is some(change) { @is_for_a_version(ballots, change) }
-  claim if (old self).misses_nothing(ballots) { @misses_nothing(ballots) }
+pub fn Progress.add(edit self, catalog: Catalog, take entry: Entry) {
+  require if entry.change is some(change) { @is_for_a_version(catalog, change) }
+  claim if (old self).misses_nothing(catalog) { @misses_nothing(catalog) }
   claim @version_count == old @version_count
   claim @record.changes == old @record.changes + record.changes_in(old entry)
   claim every fingerprint: Text {
@@ -259,13 +259,13 @@ pub fn Progress.add(edit self, ballots: Catalog, take entry: Entry) {
 
   spec before = self
   change = entry.change else return @record.add(entry)
-  key = key_for(ballots, change)
-  prove every at, portion in ballots.portions {
+  key = key_for(catalog, change)
+  prove every at, portion in catalog.portions {
     every language in portion.languages {
-      is_settled(ballots, @record.changes, change, key, left_by(change), at, language)
+      is_settled(catalog, @record.changes, change, key, left_by(change), at, language)
     }
   } by {
-    @settles_ballot(ballots, change, key, at, language)
+    @settles_ballot(catalog, change, key, at, language)
   }
 
   edition = edition_after(@latest_edition(), change)
@@ -274,7 +274,7 @@ pub fn Progress.add(edit self, ballots: Catalog, take entry: Entry) {
   @editions.push(edition)
   spec added = change
   @record.add(entry)
-  proof still_misses_nothing(before, self, ballots, added, key, left_by(added))
+  proof still_misses_nothing(before, self, catalog, added, key, left_by(added))
 }
 
 pub fn Progress.latest_edition(self) -> Edition { @editions[@editions.size - 1] }

@@ -151,7 +151,9 @@ fn Record.find_latest(self, id: BallotId, count: Size) -> Size? {
   if at < count { at } else { @changes[..count].find_last_where(each => each.covers(id)) }
 }
 
-// Returns each ballot that has a sign-off, once.
-pub fn Record.ballots(self) -> List<BallotId> { @latest.keys().filter(id => @has_sign_off(id)) }
+// Each is listed once, whether it's signed, changed or no longer printed.
+pub fn Record.ballots_with_sign_off(self) -> List<BallotId> {
+  @latest.keys().filter(id => @has_sign_off(id))
+}
 
 pub fn Record.has_heard(self, fingerprint: Str) -> Bool { @heard.has(fingerprint) }

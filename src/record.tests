@@ -30,7 +30,7 @@ test "only a ballot's latest sign-off counts, as of the moment that's asked abou
   expect record.describe("B", "en", filed, 2) == "signed ann"
   expect record.describe("A", "en", filed, 1) == "signed ann"
   expect record.describe("A", "en", filed, 0) == "unsigned"
-  expect record.ballots().map(id => id.portion) == ["A", "B"]
+  expect record.ballots_with_sign_off().map(id => id.portion) == ["A", "B"]
 }
 
 test "a take-back is for its own portions and language, and brings back no earlier sign-off" {
@@ -41,7 +41,7 @@ test "a take-back is for its own portions and language, and brings back no earli
   record.apply(:take_back(TakeBack { language: "en", portions: ["A", "C"] }))
   expect record.describe(each("A", "C"), "en", each(filed, rotated), 4) == "unsigned"
   expect record.describe("B", "en", filed, 4) == "signed ann"
-  expect record.ballots().map(id => id.portion) == ["B"]
+  expect record.ballots_with_sign_off().map(id => id.portion) == ["B"]
 
   record.sign("bob", rotated, ["A"])
   expect [3, 4, 5].map(count => record.describe("A", "en", rotated, count))

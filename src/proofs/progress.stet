@@ -2,12 +2,12 @@
 part of progress
 
 // Each entry has only portions that get its version.
-spec fn are_grouped(versions: Map<VersionKey, History>, ballots: Catalog) -> Bool {
+spec fn are_grouped(versions: Map<VersionKey, History>, catalog: Catalog) -> Bool {
   every key, history in versions {
     version = history.at_start
     history.stages.is_empty() and version.language == key.1 and every code in version.portions {
-      any at, portion in ballots.portions {
-        portion.code == code and ballots.style_of[at] == key.0 and portion.languages.has(key.1)
+      any at, portion in catalog.portions {
+        portion.code == code and catalog.style_of[at] == key.0 and portion.languages.has(key.1)
       }
     }
   }
@@ -16,15 +16,15 @@ spec fn are_grouped(versions: Map<VersionKey, History>, ballots: Catalog) -> Boo
 // The ballot is signed, or it's in its version's entry.
 spec fn is_placed(
   versions: Map<VersionKey, History>,
-  ballots: Catalog,
+  catalog: Catalog,
   saved: Record,
   at: Int,
   language: Code,
 ) -> Bool {
-  portion = ballots.portions.get(at) else return false
+  portion = catalog.portions.get(at) else return false
   id = BallotId { portion: portion.code, language }
-  record.is_signed_in(saved.changes, id, ballot.races_for(portion, ballots.contests))
-    or (versions.get((ballots.style_of[at], language)) is some(history)
+  record.is_signed_in(saved.changes, id, ballot.races_for(portion, catalog.contests))
+    or (versions.get((catalog.style_of[at], language)) is some(history)
       and history.at_start.portions.has(portion.code))
 }
 
@@ -50,7 +50,7 @@ spec fn is_step(
 // If the ballot is of this key's version, the change leaves it signed or in `left`. If not, the
 // change isn't about it.
 spec fn is_settled(
-  ballots: Catalog,
+  catalog: Catalog,
   changes: [Change],
   change: Change,
   key: VersionKey,
@@ -58,60 +58,60 @@ spec fn is_settled(
   at: Int,
   language: Code,
 ) -> Bool {
-  portion = ballots.portions.get(at) else return false
+  portion = catalog.portions.get(at) else return false
   id = BallotId { portion: portion.code, language }
-  races = ballot.races_for(portion, ballots.contests)
-  if (ballots.style_of[at], language) != key { return not record.is_about(change, id) }
-  record.is_signed_in(changes + [change], id, races) or left.accounts_for(ballots, id, races)
+  races = ballot.races_for(portion, catalog.contests)
+  if (catalog.style_of[at], language) != key { return not record.is_about(change, id) }
+  record.is_signed_in(changes + [change], id, races) or left.accounts_for(catalog, id, races)
 }
 
 proof fn Progress.settles_ballot(
   self,
-  ballots: Catalog,
+  catalog: Catalog,
   change: Change,
   key: VersionKey,
   at: Int,
   language: Code,
 ) {
-  require @is_for_a_version(ballots, change) and key == key_for(ballots, change)
-  require 0 <= at < ballots.portions.size and ballots.portions[at].languages.has(language)
-  claim is_settled(ballots, @record.changes, change, key, left_by(change), at, language)
+  require @is_for_a_version(catalog, change) and key == key_for(catalog, change)
+  require 0 <= at < catalog.portions.size and catalog.portions[at].languages.has(language)
+  claim is_settled(catalog, @record.changes, change, key, left_by(change), at, language)
 
-  first = first_position(ballots, change)
-  ballots.styles_differ(first, at)
+  first = first_position(catalog, change)
+  catalog.styles_differ(first, at)
 }
 
 proof fn still_misses_nothing(
   before: Progress,
   after: Progress,
-  ballots: Catalog,
+  catalog: Catalog,
   change: Change,
   key: VersionKey,
   left: Outstanding,
 ) {
   require is_step(before, after, change, key, left)
-  require every at, portion in ballots.portions {
+  require every at, portion in catalog.portions {
     every language in portion.languages {
-      is_settled(ballots, before.record.changes, change, key, left, at, language)
+      is_settled(catalog, before.record.changes, change, key, left, at, language)
     }
   }
 
-  claim if before.misses_nothing(ballots) { after.misses_nothing(ballots) }
+  claim if before.misses_nothing(catalog) { after.misses_nothing(catalog) }
 
-  if not before.misses_nothing(ballots) { return }
+  if not before.misses_nothing(catalog) { return }
   prove every count in after.count_at_start..=after.record.changes.size {
-    every at, portion in ballots.portions {
-      every language in portion.languages { after.keeps_track_of(ballots, count, at, language) }
+    every at, portion in catalog.portions {
+      every language in portion.languages { after.keeps_track_of(catalog, count, at, language) }
     }
   } by {
-    still_tracked(before, after, ballots, change, key, left, count, at, language)
+    still_tracked(before, after, catalog, change, key, left, count, at, language)
   }
 }
 
 proof fn still_tracked(
   before: Progress,
   after: Progress,
-  ballots: Catalog,
+  catalog: Catalog,
   change: Change,
   key: VersionKey,
   left: Outstanding,
@@ -120,8 +120,8 @@ proof fn still_tracked(
   language: Code,
 ) {
   require is_step(before, after, change, key, left)
-  require is_settled(ballots, before.record.changes, change, key, left, at, language)
+  require is_settled(catalog, before.record.changes, change, key, left, at, language)
   require 0 <= count <= after.record.changes.size
-  require before.keeps_track_of(ballots, min(count, before.record.changes.size), at, language)
-  claim after.keeps_track_of(ballots, count, at, language)
+  require before.keeps_track_of(catalog, min(count, before.record.changes.size), at, language)
+  claim after.keeps_track_of(catalog, count, at, language)
 }
