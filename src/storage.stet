@@ -9,7 +9,9 @@ import system
 import ./record { Entry, Record, SignOff }
 
 const title_file: Str = "election"
-const sign_off_prefix: Str = "sign-off-"
+
+// A take-back's file has this name too, since records that are on disk already do.
+const entry_prefix: Str = "sign-off-"
 
 data Title { name: Text }
 
@@ -42,7 +44,7 @@ pub type Storage {
   path: Path,
   folder: io.Folder,
   lock: io.Lock,
-  file_count: Size = 0,
+  entry_count: Size = 0,
   checksum: Text = "",
 }
 
@@ -61,18 +63,20 @@ pub fn open(path: Path, election_name: Str) -> (Storage, Record) fails Unusable 
 
 fn Storage.load(edit self, election_name: Str) -> Record fails Unusable | io.Error {
   names = @folder.list_names()
-  last = names.filter_map(name => sign_off_number(name)).max()
+  last = names.filter_map(name => entry_number(name)).max()
   if last is none and not names.has(title_file) {
     @checksum = @write(title_file, json.encode(Title { name: election_name }))
     return Record()
   }
 
-  title = @read(title_file, body => json.decode_strict<Title>(body))
+  (title, title_checksum) = @read(title_file, body => json.decode_strict<Title>(body))
   if title.name != election_name { fail Unusable.other_election }
+  @checksum = title_checksum
   var record = Record()
-  while @file_count < (last else 0) {
-    record.add(@read(@next_file(), decode_entry))
-    @file_count += 1
+  while @entry_count < (last else 0) {
+    (entry, checksum) = @read(@next_file(), decode_entry)
+    record.add(entry)
+    @count_entry(checksum)
   }
 
   // The last server may have been killed partway through a save. Its file now counts, so it has to
@@ -100,8 +104,14 @@ pub fn Storage.save(edit self, entry: Entry) fails Moved | io.Error {
 
   // The folder may have been moved or emptied during the write, too.
   @check_in_place([title_file, @last_file(), file])
+  @count_entry(checksum)
+}
+
+// Makes the next file, which has this checksum, the last. `read` and `write` leave that to their
+// callers, since a file that was written may still not count.
+fn Storage.count_entry(edit self, take checksum: Text) {
   @checksum = checksum
-  @file_count += 1
+  @entry_count += 1
 }
 
 // An open folder can be written to wherever it has gone, but the next start will go by the path.
@@ -116,12 +126,12 @@ fn Storage.check_in_place(self, files: [Str]) fails Moved | io.Error {
 }
 
 fn Storage.last_file(self) -> Text {
-  if @file_count == 0 { title_file } else { "{sign_off_prefix}{@file_count}" }
+  if @entry_count == 0 { title_file } else { "{entry_prefix}{@entry_count}" }
 }
 
-fn Storage.next_file(self) -> Text { "{sign_off_prefix}{@file_count + 1}" }
+fn Storage.next_file(self) -> Text { "{entry_prefix}{@entry_count + 1}" }
 
-fn sign_off_number(file: Str) -> Int? { (try file.strip_prefix(sign_off_prefix)).to_int() }
+fn entry_number(file: Str) -> Int? { (try file.strip_prefix(entry_prefix)).to_int() }
 
 fn Storage.next_checksum(self, body: [u8]) -> Text {
   codec.hex(sha256.sha256(concat([@checksum, body])))
@@ -135,12 +145,14 @@ fn Storage.write(self, file: Str, contents: Str) -> Text fails io.Error {
   checksum
 }
 
-fn Storage.read<T: Owned>(edit self, file: Str, decode: fn([u8]) -> T fails json.Error) -> T
+// Returns what the file holds, and its checksum.
+fn Storage.read<T: Owned>(self, file: Str, decode: fn([u8]) -> T fails json.Error) -> (T, Text)
     fails Unusable | io.Error {
   contents = @folder.read(file)
-  (checksum, rest) = contents.cut('\n')
+  (first_line, rest) = contents.cut('\n')
   body = rest else []
-  @checksum = @next_checksum(body)
-  if checksum != @checksum.bytes { fail Unusable.damaged(@folder.name_of(file)) }
-  decode(body) catch _ { fail Unusable.damaged(@folder.name_of(file)) }
+  checksum = @next_checksum(body)
+  if first_line != checksum.bytes { fail Unusable.damaged(@folder.name_of(file)) }
+  value = decode(body) catch _ { fail Unusable.damaged(@folder.name_of(file)) }
+  (value, checksum)
 }

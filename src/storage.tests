@@ -103,13 +103,13 @@ test "a file can't be lost from before the last, or take another's place" {
 // The server is given county/record, which is a link to disk/kept.
 type Place = above_link | link | above_folder | folder | title | last_file
 
-fn Place.path(self, file_count: Size) -> Path {
+fn Place.path(self, entry_count: Size) -> Path {
   match self {
     :above_link => "county"
     :link => "county/record"
     :above_folder => "disk"
     :folder => "disk/kept"
-    :last_file if file_count > 0 => "disk/kept/sign-off-{file_count}"
+    :last_file if entry_count > 0 => "disk/kept/sign-off-{entry_count}"
     :title | :last_file => "disk/kept/election"
   }
 }
