@@ -14,7 +14,7 @@ pub fn without_record(election: Election) -> Driver { Driver { service: Service(
 pub fn with_record(election: Election, saved: [Entry] = []) -> Driver {
   var service = Service(election), loaded = Record()
   for entry in saved { loaded.add(entry) }
-  service.keep(loaded)
+  service.keep_record(loaded)
   Driver { service, saved }
 }
 

@@ -20,7 +20,7 @@ const max_requests_at_once = 64
 
 // While this many SIGNs and UNSIGNs are waiting for the disk, another is dropped, and its station
 // asks again.
-const max_waiting_signs = 1024
+const max_waiting_saves = 1024
 
 // Only `handle_datagram` sends anything.
 claim never uses Udp except [Udp.listen, Udp.receive, Udp.close, handle_datagram]
@@ -124,18 +124,18 @@ fn save_and_handle(socket: net.Socket, edit files: Storage, datagram: Datagram) 
 }
 
 fn save_later(
-  signs: fn(take queue.Request<Datagram>) -> queue.Response<Datagram>,
+  waiting: fn(take queue.Request<Datagram>) -> queue.Response<Datagram>,
   take datagram: Datagram,
 ) {
-  _ = queue.try_put(signs, datagram)
+  _ = queue.try_put(waiting, datagram)
 }
 
 // Returns true if it was canceled, and false if the socket failed. One task saves the entries, in
 // turn, so that no other request waits for the disk.
 fn answer_requests(socket: net.Socket, edit files: Storage?) -> Bool {
-  queue.Queue<Datagram>.new(max_waiting_signs).with_handle(
-    signs => tasks.cancel_when(
-      () => while queue.pop(signs) is :ok(datagram) {
+  queue.Queue<Datagram>.new(max_waiting_saves).with_handle(
+    waiting => tasks.cancel_when(
+      () => while queue.pop(waiting) is :ok(datagram) {
         edit open = files else panic("without a record, nothing is unsaved")
         save_and_handle(socket, edit open, datagram)
       },
@@ -149,7 +149,7 @@ fn answer_requests(socket: net.Socket, edit files: Storage?) -> Bool {
           if Desk.unsaved_in(datagram.bytes) is none {
             handle_datagram(socket, datagram)
           } else {
-            save_later(signs, datagram)
+            save_later(waiting, datagram)
           }
         },
       ),
@@ -175,7 +175,7 @@ fn serve(address: net.Address, file: Path, record_folder: cli.File?) -> u8 {
     }
 
     files = opened
-    service.keep(saved)
+    service.keep_record(saved)
   }
 
   _serving = serving.begin()

@@ -27,8 +27,11 @@ test "a code may have every letter, digit, dot, dash and underscore, and no othe
   }
 }
 
-test "only a check has lines after its first" {
-  expect parse_request("{each("VERSIONS 1 0", "BALLOT 1 0 P en")}\nSENATE") fails :bad_request
+test "only a CHECK or a SIGN has lines after its first" {
+  without_proof =
+    each("VERSIONS 1 0", "BALLOT 1 0 P en", "UNSIGN 1 0 P en", "STATUS 1 0 P en", "TODO 1 0")
+  expect parse_request("{without_proof}\nSENATE") fails :bad_request
+  expect parse_request("{each("CHECK 1 0 P en", "SIGN 1 0 P en ann")}\nSENATE") succeeds
 }
 
 test "a fingerprint is made as it was for the records that hold it" {

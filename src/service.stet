@@ -119,7 +119,8 @@ fn check_coverage(catalog: Catalog, election: Election) fails validate.NoBallot 
   }
 }
 
-pub fn Service.keep(edit self, take saved: Record) {
+// Until it has a record, the service refuses the requests about sign-offs.
+pub fn Service.keep_record(edit self, take saved: Record) {
   @progress = Progress(@catalog, saved, @edition)
 }
 

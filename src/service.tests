@@ -187,7 +187,7 @@ test "an edition from before a restart is only known if nothing has changed sinc
   expect server.send("{again}0") == "ERROR 1 bad_request\n"
 }
 
-test "signing changes no reply to the old requests, or to a SIGN" {
+test "signing changes no reply to a VERSIONS, a BALLOT, a CHECK or a SIGN" {
   var server = with_record(sample.alder())
   sign(edit server, "103-F", "en")
   sign(edit server, "101-A", "en")
