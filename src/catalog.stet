@@ -28,20 +28,16 @@ pub type Catalog {
     ballot.is_complete(@styles.key_at(style), @portions[at], @contests)
   }
 
-pub fn Catalog.new(election: Election) -> Catalog fails validate.Mistake {
-  claim succeeds == validate.is_valid(election)
-  claim if succeeds {
-    result.portions == election.portions
-      and result.contests.map(planned => planned.contest) == election.contests
+// The server gets its catalog from `validate.checked_catalog`.
+pub fn Catalog.new(election: Election) -> Catalog {
+  proved require validate.is_valid(election)
+  claim result.portions == election.portions
+    and result.contests.map(planned => planned.contest) == election.contests
+
+  claim every at, contest in election.contests {
+    identical(result.contests[at], rotation.plan(election, contest))
   }
 
-  claim if succeeds {
-    every at, contest in election.contests {
-      identical(result.contests[at], rotation.plan(election, contest))
-    }
-  }
-
-  validate.check_election(election)
   contests = election.contests.map(contest => rotation.plan(election, contest))
   var styles = Set<List<Race>>(), style_of = List<Size>()
   for portion in election.portions {

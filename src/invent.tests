@@ -1,5 +1,5 @@
-import ./catalog { Catalog }
 import ./service { Service }
+import ./validate
 
 expect PrecinctCount.of(20_000) is not none
 
@@ -24,7 +24,7 @@ test "a seed gives the same election each time, and another seed doesn't" {
 
 test "300 precincts give split precincts and hundreds of versions, some of them shared" {
   invented = invent(1, 300)
-  listings = Catalog(invented).listings()
+  listings = validate.checked_catalog(invented).listings()
   expect invented.portions.size > 400 and 200 <= listings.size < 1000
   expect listings.any(listing => listing.portion_count > 5)
 }

@@ -35,7 +35,7 @@ spec fn counts_off(turns: Map<Code, Size>, places: [Code]) -> Bool {
     and every place, count in turns { places.get(count) == place }
 }
 
-// The election has to have passed `validate.check_election`.
+// The election has to have passed `validate.check_declarations`.
 pub fn plan(election: Election, contest: Contest) -> PlannedContest {
   claim result.contest == contest
   claim result.scheme == (contest.rotation else election.rotation)

@@ -18,20 +18,20 @@ pub type Service {
   progress: Progress? = none,
 }
   claim @version_list == protocol.format_listings(@catalog.listings())
-  claim are_none_blank(@catalog)
+  claim validate.are_none_blank(@catalog)
   claim if @progress is some(so_far) {
     so_far.misses_nothing(@catalog) and so_far.version_count == @catalog.listings().size
   }
 
-pub fn Service.new(election: Election) -> Service fails validate.Mistake | validate.NoBallot {
+pub fn Service.new(election: Election) -> Service fails validate.Mistake {
   claim if succeeds {
     validate.is_valid(election)
       and result.catalog.portions == election.portions
       and result.catalog.contests.map(planned => planned.contest) == election.contests
   }
 
-  claim if Catalog(election) returns derived {
-    succeeds == (are_sendable(derived) and covers_everyone(derived, election))
+  claim if validate.is_valid(election) and Catalog(election) returns derived {
+    succeeds == (validate.are_sendable(derived) and validate.covers_everyone(derived, election))
       and if succeeds { identical(result.catalog, derived) }
   }
 
@@ -54,69 +54,9 @@ pub fn Service.new(election: Election) -> Service fails validate.Mistake | valid
   }
 
   edition = protocol.edition_of(json.encode(election))
-  catalog = Catalog(election)
-  check_proof_sizes(catalog)
-  check_coverage(catalog, election)
+  catalog = validate.checked_catalog(election)
   version_list = protocol.format_listings(catalog.listings())
   Service { catalog, edition, version_list }
-}
-
-spec fn are_sendable(catalog: Catalog) -> Bool {
-  every portion in catalog.portions {
-    protocol.format_races(ballot.races_for(portion, catalog.contests)).size
-      <= protocol.max_proof_size
-  }
-}
-
-// No station could check a ballot that's too long to send, so the operator is told at the start.
-fn check_proof_sizes(catalog: Catalog) fails validate.Mistake {
-  claim succeeds == are_sendable(catalog)
-
-  for at, portion in catalog.portions {
-    size = protocol.format_races(catalog.races_at(at)).size
-    if size > protocol.max_proof_size {
-      fail validate.Mistake {
-        message: "portion {portion.code}'s ballot is {size} bytes, which is too long for a datagram",
-      }
-    }
-  }
-}
-
-spec fn covers_everyone(catalog: Catalog, election: Election) -> Bool {
-  are_none_blank(catalog)
-    and election.precincts.size > 0
-    and (every precinct in election.precincts {
-      any portion in catalog.portions { portion.precinct == precinct }
-    })
-    and every language in election.languages {
-      any portion in catalog.portions { portion.languages.has(language) }
-    }
-}
-
-spec fn are_none_blank(catalog: Catalog) -> Bool {
-  every portion in catalog.portions { ballot.races_for(portion, catalog.contests).size > 0 }
-}
-
-// A precinct with no portion would go unproofed, and shift the rotation of those after it. For a
-// portion with no contests, a blank proof would pass. With no precincts, or none that prints a
-// language, TODO would say that all is signed though ballots have fallen out of the file.
-fn check_coverage(catalog: Catalog, election: Election) fails validate.NoBallot {
-  claim succeeds == covers_everyone(catalog, election)
-
-  covered = Set.of(catalog.portions.map(portion => portion.precinct))
-  if election.precincts.first_where(each => not covered.has(each)) is some(precinct) {
-    fail :no_portion(precinct)
-  }
-
-  for at, portion in catalog.portions {
-    if catalog.races_at(at).is_empty() { fail :no_contests(portion.code) }
-  }
-
-  if election.precincts.is_empty() { fail :no_precincts }
-  printed = Set.of(catalog.portions.flat_map(portion => portion.languages))
-  if election.languages.first_where(each => not printed.has(each)) is some(language) {
-    fail :unused_language(language)
-  }
 }
 
 // Until it has a record, the service refuses the requests about sign-offs.

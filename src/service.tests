@@ -93,27 +93,6 @@ test "the longest ballot that's allowed can be checked, and a longer one is refu
   }
 }
 
-test "a repeated or undeclared code is reported ahead of voters who have no ballot" {
-  var election = sample.alder()
-  if each(true, false) {
-    election.precincts.insert(0, "100")
-  } else {
-    election.portions[0].districts.clear()
-  }
-
-  expect Service(election) fails validate.NoBallot(_)
-
-  election.contests[3].candidates.push("NO")
-  expect Service(election) fails validate.Mistake {
-    message: "contest ROAD-LEVY lists candidate NO twice",
-  }
-
-  election.contests[3].except.push("CTY")
-  expect Service(election) fails validate.Mistake {
-    message: "contest ROAD-LEVY names district CTY, which isn't declared",
-  }
-}
-
 test "a contest with no candidates is enough for a ballot, which a blank proof doesn't match" {
   var election = sample.alder()
   election.contests[0].candidates.clear()

@@ -1,7 +1,10 @@
 // Finds the mistakes in an election's file. A misspelled district would otherwise leave a contest
 // off some ballots, and every proof that lacked it would pass.
 import system
+import ./ballot
+import ./catalog { Catalog }
 import ./election { Code, Contest, Election, Portion }
+import ./protocol
 
 pub data Mistake { message: Text }
 
@@ -9,22 +12,20 @@ pub Mistake is Shown {
   fn text(self) -> LogLine { system.unquoted_line(@message) }
 }
 
-// A mistake that would leave some voters without a ballot.
-pub type NoBallot =
-  | no_portion(precinct: Code)
-  | no_contests(portion: Code)
-  | no_precincts
-  | unused_language(language: Code)
-
-pub NoBallot is Shown {
-  fn text(self) -> LogLine {
-    match self {
-      :no_portion(precinct) => "precinct {precinct} has no portion"
-      :no_contests(portion) => "portion {portion} has no contests"
-      :no_precincts => "the election has no precincts"
-      :unused_language(language) => "language {language} is on nobody's ballot"
-    }
+// Makes every check of an election, and fails with the first mistake. The last two are about its
+// ballots, which can't be worked out until the first has passed.
+pub fn checked_catalog(election: Election) -> Catalog fails Mistake {
+  claim if succeeds { is_valid(election) }
+  claim if is_valid(election) and Catalog(election) returns derived {
+    succeeds == (are_sendable(derived) and covers_everyone(derived, election))
+      and if succeeds { identical(result, derived) }
   }
+
+  check_declarations(election)
+  catalog = Catalog(election)
+  check_proof_sizes(catalog)
+  check_coverage(catalog, election)
+  catalog
 }
 
 // Each code is used once, and has been declared.
@@ -55,10 +56,7 @@ spec fn is_valid_contest(contest: Contest, election: Election) -> Bool {
     and contest.candidates.all_distinct(code => code)
     and (any portion in election.portions { portion.is_entitled_to(contest) })
     and if (contest.rotation else election.rotation) is :by_district(listed) {
-      are_among(listed, election.districts) and every portion in election.portions {
-        not portion.is_entitled_to(contest)
-          or portion.districts.count(district => listed.has(district)) == 1
-      }
+      are_among(listed, election.districts) and are_in_one_each(election.portions, contest, listed)
     }
 }
 
@@ -100,8 +98,8 @@ fn check_distinct(owner: Str, kind: Str, codes: [Code]) fails Mistake {
   }
 }
 
-// Fails with the first mistake that it finds.
-pub fn check_election(election: Election) fails Mistake {
+// Checks the election's own lists, then each portion, and then each contest.
+fn check_declarations(election: Election) fails Mistake {
   claim succeeds == is_valid(election)
 
   languages = Declared("language", election.languages)
@@ -156,5 +154,65 @@ fn check_one_district_each(portions: [Portion], contest: Contest, listed: [Code]
         message: "portion {portion.code} is in {count} of the districts that {contest.code} rotates by",
       }
     }
+  }
+}
+
+pub spec fn are_sendable(catalog: Catalog) -> Bool {
+  every portion in catalog.portions {
+    protocol.format_races(ballot.races_for(portion, catalog.contests)).size
+      <= protocol.max_proof_size
+  }
+}
+
+// No station could check a ballot that's too long to send, so the operator is told at the start.
+fn check_proof_sizes(catalog: Catalog) fails Mistake {
+  claim succeeds == are_sendable(catalog)
+
+  for at, portion in catalog.portions {
+    size = protocol.format_races(catalog.races_at(at)).size
+    if size > protocol.max_proof_size {
+      fail Mistake {
+        message: "portion {portion.code}'s ballot is {size} bytes, which is too long for a datagram",
+      }
+    }
+  }
+}
+
+pub spec fn covers_everyone(catalog: Catalog, election: Election) -> Bool {
+  are_none_blank(catalog)
+    and election.precincts.size > 0
+    and (every precinct in election.precincts {
+      any portion in catalog.portions { portion.precinct == precinct }
+    })
+    and every language in election.languages {
+      any portion in catalog.portions { portion.languages.has(language) }
+    }
+}
+
+pub spec fn are_none_blank(catalog: Catalog) -> Bool {
+  every portion in catalog.portions { ballot.races_for(portion, catalog.contests).size > 0 }
+}
+
+// A precinct with no portion would go unproofed, and shift the rotation of those after it. For a
+// portion with no contests, a blank proof would pass. With no precincts, or none that prints a
+// language, TODO would say that all is signed though ballots have fallen out of the file.
+fn check_coverage(catalog: Catalog, election: Election) fails Mistake {
+  claim succeeds == covers_everyone(catalog, election)
+
+  covered = Set.of(catalog.portions.map(portion => portion.precinct))
+  if election.precincts.first_where(each => not covered.has(each)) is some(precinct) {
+    fail Mistake { message: "precinct {precinct} has no portion" }
+  }
+
+  for at, portion in catalog.portions {
+    if catalog.races_at(at).is_empty() {
+      fail Mistake { message: "portion {portion.code} has no contests" }
+    }
+  }
+
+  if election.precincts.is_empty() { fail Mistake { message: "the election has no precincts" } }
+  printed = Set.of(catalog.portions.flat_map(portion => portion.languages))
+  if election.languages.first_where(each => not printed.has(each)) is some(language) {
+    fail Mistake { message: "language {language} is on nobody's ballot" }
   }
 }

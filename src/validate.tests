@@ -6,7 +6,7 @@ import ./sample
 fn mistake_after(change: fn(edit Election)) -> Text {
   var election = sample.alder()
   change(edit election)
-  check_election(election) catch mistake { return mistake.message }
+  check_declarations(election) catch mistake { return mistake.message }
   "nothing"
 }
 
@@ -76,7 +76,7 @@ test "the jurisdiction's rotation is checked even if every contest has its own" 
 }
 
 fn is_accepted(text: Str) -> Bool {
-  check_election(json.decode_strict<Election>(text)) catch Mistake { .. } { return false }
+  check_declarations(json.decode_strict<Election>(text)) catch Mistake { .. } { return false }
   true
 }
 
@@ -102,5 +102,26 @@ test "a declared code can't be misspelled or repeated, anywhere in the file" {
         expect not is_accepted("{text[..at]}{quoted},{quoted}{rest}")
       }
     }
+  }
+}
+
+test "a repeated or undeclared code is reported ahead of voters who have no ballot" {
+  var election = sample.alder()
+  if each(true, false) {
+    election.precincts.insert(0, "100")
+    expect checked_catalog(election) fails Mistake { message: "precinct 100 has no portion" }
+  } else {
+    election.portions[0].districts.clear()
+    expect checked_catalog(election) fails Mistake { message: "portion 101-A has no contests" }
+  }
+
+  election.contests[3].candidates.push("NO")
+  expect checked_catalog(election) fails Mistake {
+    message: "contest ROAD-LEVY lists candidate NO twice",
+  }
+
+  election.contests[3].except.push("CTY")
+  expect checked_catalog(election) fails Mistake {
+    message: "contest ROAD-LEVY names district CTY, which isn't declared",
   }
 }
