@@ -37,9 +37,24 @@ pub type Question =
 // `offset` is how many bytes of the report the station already has.
 pub data Request { id: Code, offset: Size, question: Question }
 
-// Tells a SIGN or an UNSIGN from any other, but not from a repeat or a later page of itself.
-// Fingerprints are saved, so the way that they're made mustn't change.
-pub fn fingerprint(id: Code, operands: [Code], proof: [Race]) -> Text {
+// Tells a SIGN or an UNSIGN from any other, but not from a repeat or a later page of itself. No
+// other request has one. Fingerprints are saved, so the way that they're made mustn't change.
+pub fn Request.fingerprint(self) -> Text? {
+  claim match @question {
+    :sign(portion, language, signer, proof) =>
+      result == digest(@id, [portion, language, signer], proof)
+    :unsign(portion, language) => result == digest(@id, [portion, language], [])
+    else => result is none
+  }
+
+  match @question {
+    :sign(portion, language, signer, proof) => digest(@id, [portion, language, signer], proof)
+    :unsign(portion, language) => digest(@id, [portion, language], [])
+    :ballot(_, _) | :check(_, _, _) | :versions | :status(_, _, _) | :todo(_) => none
+  }
+}
+
+fn digest(id: Code, operands: [Code], proof: [Race]) -> Text {
   codec.hex(sha256.sha256("{id} {operands.join(" ")}\n{format_races(proof)}"))
 }
 

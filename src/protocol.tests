@@ -35,6 +35,6 @@ test "only a CHECK or a SIGN has lines after its first" {
 }
 
 test "a fingerprint is made as it was for the records that hold it" {
-  expect fingerprint("7", ["101-A", "en", "ann"], [Race { contest: "MAYOR", candidates: ["DIAZ"] }])
+  expect parse_request("SIGN 7 0 101-A en ann\nMAYOR DIAZ").fingerprint()
     == "14b1d7290c7dcf18e04317582aa7553f41e2831a97adf3ae3ee0b68540163383"
 }

@@ -109,16 +109,14 @@ pub fn Service.unsaved_in(self, datagram: [u8]) -> Entry? {
       and protocol.parse_request(datagram) returns request
       and @report(request.question) returns report
       and request.offset <= report.size
-      and entry.fingerprint is some(fingerprint)
+      and request.fingerprint() is some(fingerprint)
+      and entry.fingerprint == fingerprint
       and not @has_heard(fingerprint)
       and match request.question {
-        :sign(code, language, signer, proof) => report.starts_with("matches\n")
-          and fingerprint == protocol.fingerprint(request.id, [code, language, signer], proof)
+        :sign(_, language, _, proof) => report.starts_with("matches\n")
           and (entry.change is some(:sign_off(_))
             or (entry.change is none and @has_signed(language, proof)))
-        :unsign(code, language) => fingerprint
-            == protocol.fingerprint(request.id, [code, language], [])
-          and @is_unsigned_by(entry, code, language)
+        :unsign(code, language) => @is_unsigned_by(entry, code, language)
         else => false
       }
   }
@@ -144,14 +142,13 @@ pub fn Service.unsaved_in(self, datagram: [u8]) -> Entry? {
   report = @report(request.question) catch _ { return none }
   if request.offset > report.size { return none }
 
+  fingerprint = try request.fingerprint()
   match request.question {
-    :sign(code, language, signer, proof) if report.starts_with("matches\n") => {
-      fingerprint = protocol.fingerprint(request.id, [code, language, signer], proof)
+    :sign(_, language, signer, proof) if report.starts_with("matches\n") =>
       so_far.to_sign(@catalog, fingerprint, Version { language, races: proof }, signer)
-    }
     :unsign(code, language) => {
       version = @expected_version(code, language) catch _ { return none }
-      so_far.to_unsign(@catalog, protocol.fingerprint(request.id, [code, language], []), version)
+      so_far.to_unsign(@catalog, fingerprint, version)
     }
     else => none
   }
@@ -224,19 +221,17 @@ pub fn Service.reply_to(self, datagram: [u8]) -> List<u8>? {
 
   // A SIGN is only told "matches" once it's in the record.
   claim if result is some(page) and page.starts_with("REPORT ") {
-    if protocol.parse_request(datagram) returns request
-        and request.question is :sign(code, language, signer, proof) {
+    if protocol.parse_request(datagram) returns request and request.question is :sign(_, _, _, _) {
       if @report(request.question) returns report and report.starts_with("matches\n") {
-        @has_heard(protocol.fingerprint(request.id, [code, language, signer], proof))
+        request.fingerprint() is some(fingerprint) and @has_heard(fingerprint)
       }
     }
   }
 
   // An UNSIGN is only told "unsigned" once it's in the record.
   claim if result is some(page) and page.starts_with("REPORT ") {
-    if protocol.parse_request(datagram) returns request
-        and request.question is :unsign(code, language) {
-      @has_heard(protocol.fingerprint(request.id, [code, language], []))
+    if protocol.parse_request(datagram) returns request and request.question is :unsign(_, _) {
+      request.fingerprint() is some(fingerprint) and @has_heard(fingerprint)
     }
   }
 
