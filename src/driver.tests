@@ -20,14 +20,15 @@ pub fn with_record(election: Election, saved: [Entry] = []) -> Driver {
 
 // Saves whatever the datagram calls for, and returns whether there was anything.
 pub fn Driver.save_for(edit self, datagram: [u8]) -> Bool {
-  entry = @service.unsaved_in(datagram) else return false
-  expect @reply_to(datagram) is none
-  @saved.push(entry)
-  @service.add(entry)
+  :save_first(unsaved) = @service.respond(datagram) else return false
+  @saved.push(unsaved.entry)
+  @service.add(unsaved.entry)
   true
 }
 
-pub fn Driver.reply_to(self, datagram: [u8]) -> List<u8>? { @service.reply_to(datagram) }
+pub fn Driver.reply_to(self, datagram: [u8]) -> List<u8>? {
+  if @service.respond(datagram) is :reply(bytes) { bytes } else { none }
+}
 
 // Pads a request that needs no save, and returns its reply.
 pub fn Driver.send(self, request: Str, size: Size = page_size) -> Text {

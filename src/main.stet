@@ -9,7 +9,7 @@ import serving
 import tasks
 import ./invent { PrecinctCount }
 import ./record { Entry }
-import ./service { Service }
+import ./service { Response, Service, Unsaved }
 import ./storage { Storage }
 import ./election { Election }
 
@@ -22,33 +22,30 @@ const max_requests_at_once = 64
 // asks again.
 const max_waiting_saves = 1024
 
-// Only `handle_datagram` sends anything.
-claim never uses Udp except [Udp.listen, Udp.receive, Udp.close, handle_datagram]
+// Only `try_to_answer` sends anything.
+claim never uses Udp except [Udp.listen, Udp.receive, Udp.close, try_to_answer]
 
 // Nothing counts as signed or taken back until it's saved, and nothing else is written to the
 // record.
-claim never uses Desk.add except [save_and_handle]
-claim never uses files except [files.read, storage.open, save_and_handle]
+claim never uses Desk.add except [save_and_answer]
+claim never uses files except [files.read, storage.open, save_and_answer]
 
 // The service, as the tasks share it.
 port Desk {
-  reply_to(datagram: [u8]) readonly -> List<u8>?
-    claim if result is some(reply) { reply.size <= datagram.size }
+  respond(datagram: [u8]) readonly -> Response
+    claim if result is :reply(reply) { reply.size <= datagram.size }
 
-  unsaved_in(datagram: [u8]) readonly -> Entry?
   add(entry: Entry)
 }
 
 shared type SharedService { service: Service }
 
 SharedService is Desk {
-  fn reply_to(self, datagram: [u8]) -> List<u8>? {
-    claim result == @service.reply_to(datagram)
+  fn respond(self, datagram: [u8]) -> Response {
+    claim result == @service.respond(datagram)
 
-    @service.reply_to(datagram)
+    @service.respond(datagram)
   }
-
-  fn unsaved_in(self, datagram: [u8]) -> Entry? { @service.unsaved_in(datagram) }
 
   fn add(edit self, entry: Entry) { @service.add(entry) }
 }
@@ -70,7 +67,9 @@ fn next_datagram(socket: net.Socket) -> tasks.Next<Datagram> {
   }
 }
 
-fn handle_datagram(socket: net.Socket, datagram: Datagram) {
+// Sends the datagram's reply, if it has one. If something has to be saved first, it sends nothing
+// and returns that.
+fn try_to_answer(socket: net.Socket, datagram: Datagram) -> Unsaved? {
   // A forged request gets its victim one datagram at most, which is no longer than the request.
   claim before Udp.reply(_, to, bytes) {
     to == datagram.sender and bytes.size <= datagram.bytes.size
@@ -81,46 +80,43 @@ fn handle_datagram(socket: net.Socket, datagram: Datagram) {
 
   // What's sent is the service's reply, and it's sent whenever there is one.
   claim before Udp.reply(_, _, bytes) {
-    last Desk.reply_to(asked) returned some(reply) and asked == datagram.bytes and bytes == reply
+    last Desk.respond(asked) returned :reply(reply) and asked == datagram.bytes and bytes == reply
   }
 
-  claim last Desk.reply_to(asked) returned reply
+  claim last Desk.respond(asked) returned response
     and asked == datagram.bytes
-    and (reply is none or Udp.reply called)
+    and (response is not :reply(_) or Udp.reply called)
 
-  reply = Desk.reply_to(datagram.bytes) else return
-
-  // A reply that can't be sent is like one that's lost on the way, and the station asks again.
-  _ = Udp.reply(socket, datagram.sender, reply)
+  match take Desk.respond(datagram.bytes) {
+    :ignore => none
+    :save_first(unsaved) => unsaved
+    :reply(bytes) => {
+      // A reply that can't be sent is like one that's lost on the way, and the station asks again.
+      _ = Udp.reply(socket, datagram.sender, bytes)
+      none
+    }
+  }
 }
 
-fn save_and_handle(socket: net.Socket, edit files: Storage, datagram: Datagram) {
+fn save_and_answer(socket: net.Socket, edit files: Storage, datagram: Datagram) {
   claim before Desk.add(added) { last Storage.save(_, saved) returned _ and saved == added }
   claim before Storage.save(_, saved) {
-    last Desk.unsaved_in(asked) returned some(unsaved)
+    last Desk.respond(asked) returned :save_first(unsaved)
       and asked == datagram.bytes
-      and saved == unsaved
+      and saved == unsaved.entry
   }
 
   claim never uses files except [Storage.save]
   claim Udp.reply.calls.size <= 1
 
-  // Other requests may have changed the record while this one was waiting.
-  if Desk.unsaved_in(datagram.bytes) is some(entry) {
-    files.save(entry) catch e {
-      if datagram.bytes.starts_with("UNSIGN ") {
-        Log.line("ballots: a take-back wasn't saved: {e}")
-      } else {
-        Log.line("ballots: a sign-off wasn't saved: {e}")
-      }
+  // What to save is worked out afresh, since other requests may have changed the record while this
+  // one was waiting. One of them may have been a copy of it, which leaves nothing to save.
+  Unsaved { kind, entry } = try_to_answer(socket, datagram) else return
+  files.save(entry) catch e { return Log.line("ballots: a {kind.noun} wasn't saved: {e}") }
+  Desk.add(entry)
 
-      return
-    }
-
-    Desk.add(entry)
-  }
-
-  handle_datagram(socket, datagram)
+  // The request is in the record now, so this time it gets its reply.
+  _ = try_to_answer(socket, datagram)
 }
 
 fn save_later(
@@ -137,7 +133,7 @@ fn answer_requests(socket: net.Socket, edit files: Storage?) -> Bool {
     waiting => tasks.cancel_when(
       () => while queue.pop(waiting) is :ok(datagram) {
         edit open = files else panic("without a record, nothing is unsaved")
-        save_and_handle(socket, edit open, datagram)
+        save_and_answer(socket, edit open, datagram)
       },
       () => tasks.workers<Datagram>(
         max_tasks: max_requests_at_once,
@@ -146,11 +142,7 @@ fn answer_requests(socket: net.Socket, edit files: Storage?) -> Bool {
         datagram => {
           claim Udp.reply.calls.size + save_later.calls.size <= 1
 
-          if Desk.unsaved_in(datagram.bytes) is none {
-            handle_datagram(socket, datagram)
-          } else {
-            save_later(waiting, datagram)
-          }
+          if try_to_answer(socket, datagram) is not none { save_later(waiting, datagram) }
         },
       ),
     )

@@ -6,7 +6,7 @@ import ./catalog { Catalog, Version }
 import ./compare
 import ./election { Code, Election }
 import ./progress { Progress }
-import ./protocol { Edition, Question, Refusal, ask_for_padding, min_request_size }
+import ./protocol { Edition, Question, Refusal, Request, ask_for_padding, min_request_size }
 import ./record { BallotId, Entry, Record }
 import ./validate
 
@@ -80,6 +80,20 @@ spec fn Service.has_heard(self, fingerprint: Text) -> Bool {
   @progress is some(so_far) and so_far.record.has_heard(fingerprint)
 }
 
+// The entry signs just the version's ballots that aren't signed, with this name and this proof. Or
+// it changes nothing, and they're all signed already.
+spec fn Service.is_signed_by(self, entry: Entry, signer: Code, version: Version) -> Bool {
+  match entry.change {
+    some(:sign_off(sign_off)) => sign_off.signer == signer
+      and sign_off.version == version
+      and @progress is some(so_far)
+      and sign_off.portions == so_far.unsigned_with(@catalog, sign_off.version)
+      and sign_off.portions.size > 0
+    some(:take_back(_)) => false
+    none => @has_signed(version.language, version.races)
+  }
+}
+
 // The entry takes back just the ballots that share the named one's version. Or it changes nothing,
 // and none of them has a sign-off.
 spec fn Service.is_unsigned_by(self, entry: Entry, code: Code, language: Code) -> Bool {
@@ -100,55 +114,113 @@ spec fn Service.is_unsigned_by(self, entry: Entry, code: Code, language: Code) -
   }
 }
 
-// Returns what has to be saved, and then added, before this datagram can be answered.
-pub fn Service.unsaved_in(self, datagram: [u8]) -> Entry? {
+// What the server is to do about a datagram. After `save_first`, it saves the entry, adds it and
+// asks again. The request is then a repeat, and gets its reply.
+pub type Response = ignore | reply(List<u8>) | save_first(Unsaved)
+
+// An entry that changes no ballot doesn't show which kind of request it's for, so this does.
+pub data Unsaved { kind: EntryKind, entry: Entry }
+
+pub table EntryKind | noun: Str {
+  sign_off          | "sign-off"
+  take_back         | "take-back"
+}
+
+pub fn Service.respond(self, datagram: [u8]) -> Response {
+  // No datagram, however damaged, makes this crash or loop.
+  claim never panics
+  claim terminates
+
+  // Whoever is named as the sender gets no more bytes than were sent in their name.
+  claim if result is :reply(reply) { reply.size <= datagram.size }
+
+  // Two servers can't be set to answering each other.
+  claim if result is :reply(reply) {
+    protocol.is_request(datagram) and not protocol.is_request(reply)
+  }
+
+  // A padded request is never ignored. If it can be read, it gets its own page of its own report,
+  // unless it's refused or has to be saved first.
+  claim if protocol.is_request(datagram) and datagram.size >= min_request_size {
+    result is not :ignore
+      and if protocol.parse_request(datagram) returns request
+          and @report(request.question) returns report {
+            request.offset > report.size
+              or result is :save_first(_)
+              or (result is :reply(page)
+                and protocol.is_page_of(
+                  page,
+                  request,
+                  @edition_for(request.question),
+                  report,
+                  datagram.size,
+                ))
+          }
+  }
+
+  // A SIGN is only told "matches", and an UNSIGN "unsigned", once it's in the record.
+  claim if result is :reply(page) and page.starts_with("REPORT ") {
+    if protocol.parse_request(datagram) returns request {
+      is_heard = request.fingerprint() is some(fingerprint) and @has_heard(fingerprint)
+      match request.question {
+        :sign(_, _, _, _) => if @report(request.question) returns report
+            and report.starts_with("matches\n") {
+          is_heard
+        }
+        :unsign(_, _) => is_heard
+        else => true
+      }
+    }
+  }
+
   // Only an UNSIGN that isn't refused, or a SIGN that's to be told "matches", records anything, and
   // a repeat of either never does.
-  claim if result is some(entry) {
+  claim if result is :save_first(unsaved) {
     datagram.size >= min_request_size
       and protocol.parse_request(datagram) returns request
       and @report(request.question) returns report
       and request.offset <= report.size
       and request.fingerprint() is some(fingerprint)
-      and entry.fingerprint == fingerprint
+      and unsaved.entry.fingerprint == fingerprint
       and not @has_heard(fingerprint)
       and match request.question {
-        :sign(_, language, _, proof) => report.starts_with("matches\n")
-          and (entry.change is some(:sign_off(_))
-            or (entry.change is none and @has_signed(language, proof)))
-        :unsign(code, language) => @is_unsigned_by(entry, code, language)
+        :sign(_, language, signer, proof) => report.starts_with("matches\n")
+          and @is_signed_by(unsaved.entry, signer, Version { language, races: proof })
+        :unsign(code, language) => @is_unsigned_by(unsaved.entry, code, language)
         else => false
       }
   }
 
-  // A SIGN records its own name and proof.
-  claim if result is some(entry) and entry.change is some(:sign_off(sign_off)) {
-    protocol.parse_request(datagram) returns request
-      and request.question is :sign(_, language, signer, proof)
-      and sign_off.signer == signer
-      and sign_off.version == Version { language, races: proof }
+  if not protocol.is_request(datagram) or datagram.size < ask_for_padding.size { return :ignore }
+  if datagram.size < min_request_size { return :reply(copy ask_for_padding.bytes) }
+  @answer(datagram) catch refusal {
+    :reply(protocol.format_refusal(protocol.request_id(datagram), refusal))
   }
+}
 
-  claim if result is some(entry) and entry.change is some(:sign_off(sign_off)) {
-    @progress is some(so_far)
-      and sign_off.portions == so_far.unsigned_with(@catalog, sign_off.version)
-      and sign_off.portions.size > 0
-  }
+fn Service.answer(self, datagram: [u8]) -> Response fails Refusal {
+  require datagram.size >= min_request_size
 
-  may_change = datagram.starts_with("SIGN ") or datagram.starts_with("UNSIGN ")
-  if not may_change or datagram.size < min_request_size { return none }
+  request = protocol.parse_request(datagram)
+  report = @report(request.question)
+
+  // The page comes first, so that a request with a bad offset is refused and saves nothing.
+  page = protocol.format_page(request, @edition_for(request.question), report, datagram.size)
+  if @unsaved_in(request, report) is some(unsaved) { :save_first(unsaved) } else { :reply(page) }
+}
+
+// Returns what has to be saved before the request can be sent this report.
+fn Service.unsaved_in(self, request: Request, report: Str) -> Unsaved? fails Refusal {
   so_far = try @progress
-  request = protocol.parse_request(datagram) catch _ { return none }
-  report = @report(request.question) catch _ { return none }
-  if request.offset > report.size { return none }
-
   fingerprint = try request.fingerprint()
   match request.question {
-    :sign(_, language, signer, proof) if report.starts_with("matches\n") =>
-      so_far.to_sign(@catalog, fingerprint, Version { language, races: proof }, signer)
+    :sign(_, language, signer, proof) if report.starts_with("matches\n") => {
+      version = Version { language, races: proof }
+      Unsaved { kind: :sign_off, entry: try so_far.to_sign(@catalog, fingerprint, version, signer) }
+    }
     :unsign(code, language) => {
-      version = @expected_version(code, language) catch _ { return none }
-      so_far.to_unsign(@catalog, fingerprint, version)
+      version = @expected_version(code, language)
+      Unsaved { kind: :take_back, entry: try so_far.to_unsign(@catalog, fingerprint, version) }
     }
     else => none
   }
@@ -188,73 +260,6 @@ pub fn Service.add(edit self, take entry: Entry) {
 
   // allow(slow-guard): It was worked out before a wait, and checking costs less than the save did.
   so_far.add(@catalog, entry)
-}
-
-pub fn Service.reply_to(self, datagram: [u8]) -> List<u8>? {
-  // No datagram, however damaged, makes this crash or loop.
-  claim never panics
-  claim terminates
-
-  // Whoever is named as the sender gets no more bytes than were sent in their name.
-  claim if result is some(reply) { reply.size <= datagram.size }
-  claim if protocol.is_request(datagram) and datagram.size >= min_request_size {
-    (result is none) == (@unsaved_in(datagram) is not none)
-  }
-
-  // A padded request that can be read gets its own page of its own report, unless it's refused.
-  claim if protocol.is_request(datagram) and datagram.size >= min_request_size {
-    if protocol.parse_request(datagram) returns request {
-      if @report(request.question) returns report {
-        request.offset > report.size
-          or @unsaved_in(datagram) is not none
-          or (result is some(page)
-            and protocol.is_page_of(
-              page,
-              request,
-              @edition_for(request.question),
-              report,
-              datagram.size,
-            ))
-      }
-    }
-  }
-
-  // A SIGN is only told "matches" once it's in the record.
-  claim if result is some(page) and page.starts_with("REPORT ") {
-    if protocol.parse_request(datagram) returns request and request.question is :sign(_, _, _, _) {
-      if @report(request.question) returns report and report.starts_with("matches\n") {
-        request.fingerprint() is some(fingerprint) and @has_heard(fingerprint)
-      }
-    }
-  }
-
-  // An UNSIGN is only told "unsigned" once it's in the record.
-  claim if result is some(page) and page.starts_with("REPORT ") {
-    if protocol.parse_request(datagram) returns request and request.question is :unsign(_, _) {
-      request.fingerprint() is some(fingerprint) and @has_heard(fingerprint)
-    }
-  }
-
-  // Two servers can't be set to answering each other.
-  claim if result is some(reply) {
-    protocol.is_request(datagram) and not protocol.is_request(reply)
-  }
-
-  if not protocol.is_request(datagram) or datagram.size < ask_for_padding.size { return none }
-  if datagram.size < min_request_size { return copy ask_for_padding.bytes }
-  if @unsaved_in(datagram) is not none { return none }
-  @answer(datagram) catch refusal {
-    protocol.format_refusal(protocol.request_id(datagram), refusal)
-  }
-}
-
-fn Service.answer(self, datagram: [u8]) -> List<u8> fails Refusal {
-  require datagram.size >= min_request_size
-  claim if succeeds { result.size <= datagram.size }
-
-  request = protocol.parse_request(datagram)
-  report = @report(request.question)
-  protocol.format_page(request, @edition_for(request.question), report, datagram.size)
 }
 
 // Only the reports that sign-offs change have editions of their own.
@@ -301,6 +306,8 @@ fn Service.report(self, question: Question) -> Text fails Refusal {
     }
     :unsign(code, language) => {
       if @progress is none { fail :no_record }
+
+      // This is only called for its refusal, if there's no such ballot.
       _ = @expected_version(code, language)
       "unsigned\n"
     }
