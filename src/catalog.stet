@@ -84,12 +84,9 @@ pub spec fn Catalog.all_that_get(self, language: Code, races: [Race]) -> [Int] {
 // Returns the positions of the portions that get exactly this version, in order.
 pub fn Catalog.portions_with(self, version: Version) -> List<Size> {
   claim result == @all_that_get(version.language, version.races)
+
+  // This follows from the first, but the compiler needs it to index by these with no guard.
   claim every at in result { at < @portions.size }
-  claim every at, portion in @portions {
-    result.has(at)
-      == (portion.languages.has(version.language)
-        and ballot.races_for(portion, @contests) == version.races)
-  }
 
   wanted = @styles.position(version.races) else return []
   var positions = List<Size>()

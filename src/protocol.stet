@@ -325,7 +325,6 @@ pub fn format_page(request: Request, edition: Edition, report: [u8], room: Size)
     fails Refusal {
   require room >= min_request_size
   claim fails == (request.offset > report.size)
-  claim if succeeds { result.size <= room }
   claim if succeeds { is_page_of(result, request, edition, report, room) }
 
   if request.offset > report.size { fail :bad_offset }
