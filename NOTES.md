@@ -34,10 +34,7 @@ The election:
 
 Starting and stopping:
 - The election is checked first, then the record, and then the port.
-- The election is read once, so a changed file needs a restart.
-- The server won't start if a field is unknown, or a ballot is over 65,000 bytes and so can't be sent.
-- A precinct with no portion, a portion with no contests, an election with no precincts and a language on
-  nobody's ballot are reported in that order, after any other mistake. The first in its list is named.
+- Of several precincts, portions or languages with the same mistake, the first in its list is named.
 - If its port is in use or its socket fails, the server says so and exits with 1.
 
 Reports:
@@ -46,6 +43,8 @@ Reports:
   their first portions.
 - A missing or extra contest is one finding, and its candidates aren't listed. A misplaced contest has
   its candidates checked. Of a contest that's printed twice, only the copy that isn't extra does.
+- A right copy of a contest is kept even if it's then misplaced. Position decides among several right
+  copies, and among copies of a candidate. Positions count every line of the proof.
 - "Misplaced" is about order among the other entries, so its two positions can be the same number.
   Where there's a choice, an entry that's at its expected position isn't the one named.
   If every copy of a code is out of order, the first is misplaced and the rest are extra.
@@ -60,3 +59,8 @@ Sign-offs:
   code is `dropped`. A dropped ballot can't be taken back, and doesn't affect how `todo` exits.
 - A record belongs to its election's name from the first start, even if nothing is signed.
 - A copy of `election` or of the last file will do in its place, but a link or a folder of that name won't.
+  Nor will a copy of the whole folder, while the server runs.
+- A SIGN or an UNSIGN gets no reply if the folder is moved or emptied during its save, or if 1,024 others
+  are waiting for the disk.
+- Records from before there was an UNSIGN still open, but a repeat of one of their SIGNs counts as new.
+  That older program can't open a record that this one has added to.
