@@ -206,7 +206,8 @@ The compiler has proved these, for any election that the server accepts:
   Rotation only moves names by whole turns, and `fixed`, `by_precinct` and `by_district` give those in the table.
 - **The start.** Once its JSON is read, an election is refused just for the mistakes listed above.
 - **Checks.** A proof `matches` just if it's exactly the ballot, and a blank one never does. Findings have true
-  positions, and name just what's missing or extra. The entries that they don't name are in order.
+  positions, and call an entry missing or extra just when it is. The entries that they don't name are in order.
+  A right copy of a contest is kept over a wrong one.
 - **Versions.** `shared` and `fits` list just the portions that they should, and VERSIONS lists each version once.
 - **Sign-offs.** A SIGN only signs if it matches, and then just its version's ballots that aren't signed. An
   UNSIGN clears just its version. Neither counts or is answered until its save has succeeded, and one that's
@@ -217,9 +218,10 @@ The compiler has proved these, for any election that the server accepts:
   save. No datagram causes a panic or an endless loop in working that out, given enough memory and time. A
   datagram gets one reply at most, which goes to its sender and is no longer than it.
 
-The rest is only tested. In particular, only tests show that:
+`invent` and the example station are only tested. It's also only tested that:
 - the JSON and well-formed requests can be read, and a bad one gets the right error;
 - `by_voters` gives the right turns, and what's called misplaced is out of order and as few entries as can be;
+- findings and versions come in the right order, and no finding is repeated;
 - TODO lists no version that's signed, and the other details of it and of STATUS are right;
 - a repeat is recognized, and lost, repeated or simultaneous requests change no answer;
 - a save is made in DIR, is followed by its reply and survives a crash, and an unusable record stops the start;
